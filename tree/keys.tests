@@ -1,0 +1,77 @@
+// Few letters make keys that overlap. A long one makes them differ only after many bytes.
+type Letter = zero | a | b | long | top
+type Word = List<Letter> where it.size <= 5
+
+fn spell(word: Word) -> List<u8> {
+  word.flat_map(letter => match letter {
+    :zero => [0]
+    :a => ['a']
+    :b => ['b']
+    :long => List.filled(15, u8('a'))
+    :top => [0xff]
+  })
+}
+
+fn sorted_set(words: [Word]) -> List<List<u8>> {
+  var list = words.map(spell).sorted()
+  list.dedup()
+  list
+}
+
+// Inserts the keys in the order given, each at the position that the search gives it.
+fn keys_of(words: [Word]) -> Keys {
+  var keys = Keys.new()
+  for key in words.map(spell) {
+    if keys.find(key) is none { keys.insert(keys.count_before(key), key) }
+  }
+
+  keys
+}
+
+fn expect_holds(keys: Keys, list: [List<u8>]) {
+  expect keys.count() == list.size
+  for at, key in list {
+    expect keys.get(at) == key
+    expect keys.find(key) == at and keys.floor(key) == at and keys.count_before(key) == at
+  }
+}
+
+test "searches agree with a plain list" (words: List<Word>, sought: Word) {
+  keys = keys_of(words)
+  list = sorted_set(words)
+  key = spell(sought)
+  expect_holds(keys, list)
+  expect keys.find(key) == list.find(key)
+  expect keys.count_before(key) == list.count(other => other < key)
+  expect keys.floor(key) == (list.find_last_where(other => other <= key) else 0)
+}
+
+test "removing a key leaves the others" (words: List<Word>, pick: u8) {
+  var keys = keys_of(words), list = sorted_set(words)
+  while not list.is_empty() {
+    at = Int(pick) % list.size
+    keys.remove(at)
+    list.remove(at)
+    expect_holds(keys, list)
+  }
+}
+
+test "keys are split and joined again" (words: List<Word>, pick: u8) {
+  var keys = keys_of(words)
+  list = sorted_set(words)
+  at = Int(pick) % (list.size + 1)
+  rest = keys.split_off(at)
+  expect_holds(keys, list[..at])
+  expect_holds(rest, list[at..])
+  keys.append(rest)
+  expect_holds(keys, list)
+}
+
+test "a prefix is added, replaced and removed" (words: List<Word>, first: Word, second: Word) {
+  var keys = keys_of(words), size = 0
+  for prefix in [spell(first), spell(second), spell([])] {
+    keys.replace_prefix(size, prefix)
+    expect_holds(keys, sorted_set(words).map(key => prefix + key))
+    size = prefix.size
+  }
+}
