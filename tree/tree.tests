@@ -1,0 +1,87 @@
+import random
+
+// With nodes this small, a few dozen keys make a tree several levels deep.
+const tiny = Fill { least: 2, most: 4 }
+const fills = [tiny, Fill { least: 3, most: 6 }, Fill { least: 2, most: 9 }]
+
+type Entry = (List<u8>, Int)
+
+// Reads every entry under a node, and checks the tree's rules on the way, without the help of any
+// function that maintains them.
+fn audit(node: Node<Int>, height: Int, fill: Fill) -> List<Entry> {
+  var entries = List<Entry>()
+  expect node.count() <= fill.most
+  match node {
+    :leaf(leaf) => {
+      expect height == 0 and leaf.keys.count() == leaf.values.size
+      for at, value in leaf.values { entries.push((copy leaf.keys.get(at), value)) }
+    }
+    :branch(branch) => {
+      expect branch.children.size >= 2 and branch.keys.count() == branch.children.size
+      for at, child in branch.children {
+        expect child.node.count() >= fill.least
+        below = audit(child.node, height - 1, fill)
+        lifted = branch.keys.get(at)[..child.lift]
+        expect branch.keys.get(at)[child.lift..] == below[0].0
+        expect below[0].0.common_prefix(below[below.size - 1].0).is_empty()
+        for (key, value) in below { entries.push((concat([lifted, key]), value)) }
+      }
+    }
+  }
+
+  entries
+}
+
+fn leftmost_depth(node: Node<Int>) -> Int {
+  if node is :branch(branch) { 1 + leftmost_depth(branch.children[0].node) } else { 0 }
+}
+
+type Model = Map<List<u8>, Int>
+
+fn sorted_entries(model: Model) -> List<Entry> { model.map((key, value) => (key, value)).sorted() }
+
+fn expect_agrees(tree: Tree<Int>, model: Model) {
+  expect audit(tree.root, leftmost_depth(tree.root), tree.fill) == sorted_entries(model)
+  for key, value in model { expect tree.get(key) == value }
+}
+
+// A dot and a zero are the bytes on either side of a slash.
+const pieces = ["/", "/", "/", ".", "0", "a", "b", "a-long-folder-name/"]
+
+fn any_key(edit rng: random.Rng, most_pieces: Int = 6) -> List<u8> {
+  var key = List<u8>()
+  for _ in 0..rng.between(0, most_pieces) { key.extend(pieces[rng.below(pieces.size)]) }
+  key
+}
+
+// Puts random keys in both a tree and its model.
+fn put_some(edit tree: Tree<Int>, edit model: Model, edit rng: random.Rng, count: Int) {
+  for _ in 0..count {
+    key = any_key(edit rng)
+    value = rng.below(1 << 30)
+    expect tree.put(key, value) == model.get(key)
+    model[key] = value
+  }
+}
+
+test "a tree has the keys that were put in it, and no others" (seed: u32) {
+  var rng = random.new(seed), tree = Tree<Int>.new(fills[Int(seed) % 3]), model = Model()
+  for _ in 0..12 {
+    expect_agrees(tree, model)
+    put_some(edit tree, edit model, edit rng, 10)
+    absent = any_key(edit rng)
+    expect tree.get(absent) == model.get(absent)
+  }
+}
+
+test "a shared prefix is stored in the root, and in no node below it" {
+  var tree = Tree<Int>.new(tiny)
+  for n in 100..200 { _ = tree.put("/srv/www/{n}", n) }
+  :branch(root) = tree.root else panic("100 keys need a branch")
+  for at, child in root.children {
+    expect root.lifted(at).starts_with("/srv/www/1") and child.node.keys().get(0).size <= 2
+  }
+
+  // It's no match for a key that only differs in the lifted bytes.
+  expect tree.get("/srv/www/150") == 150 and tree.get("/srv/xxx/150") is none
+}
