@@ -51,6 +51,21 @@ fn Node.split_at(edit self, at: Int) -> Node<V> {
   }
 }
 
+// Adds the entries of a node of the same height, whose keys all come after this one's.
+fn Node.append(edit self, take more: Node<V>, fill: Fill) {
+  match edit self {
+    :leaf(leaf) => {
+      :leaf(other) = take more else panic("only nodes of one height are joined")
+      leaf.keys.append(other.keys)
+      leaf.values.append(take other.values)
+    }
+    :branch(branch) => {
+      :branch(other) = take more else panic("only nodes of one height are joined")
+      branch.append(other, fill)
+    }
+  }
+}
+
 fn Node.put(edit self, key: [u8], take value: V, fill: Fill) -> V? {
   match edit self {
     :leaf(leaf) => {
@@ -69,11 +84,40 @@ fn Node.put(edit self, key: [u8], take value: V, fill: Fill) -> V? {
   }
 }
 
+fn Node.remove(edit self, key: [u8], fill: Fill) -> V? {
+  match edit self {
+    :leaf(leaf) => {
+      at = try leaf.keys.find(key)
+      leaf.keys.remove(at)
+      leaf.values.remove(at)
+    }
+    :branch(branch) => {
+      at = branch.keys.floor(key)
+      rest = try key.strip_prefix(branch.lifted(at))
+      value = try branch.children[at].node.remove(rest, fill)
+      branch.settle(at, fill)
+      value
+    }
+  }
+}
+
 // Returns the bytes that were lifted out of a child.
 fn Branch.lifted(self, at: Int) -> [u8] { @keys.get(at)[..@children[at].lift] }
 
 fn Branch.split_at(edit self, at: Int) -> Branch<V> {
   Branch { keys: @keys.split_off(at), children: @children.split_off(at) }
+}
+
+// An underfull child was the only child of its branch, so it ends up next to the seam.
+fn Branch.append(edit self, take more: Branch<V>, fill: Fill) {
+  seam = @children.size
+  @keys.append(more.keys)
+  @children.append(take more.children)
+  for at in [seam, seam - 1] {
+    if @children.get(at) is some(child) and child.node.count() < fill.least {
+      return @settle(at, fill)
+    }
+  }
 }
 
 // Chooses the child that a new key belongs in, and gives it back any lifted bytes that the key
@@ -116,8 +160,37 @@ fn Branch.adopt(edit self, at: Int, prefix: [u8], take node: Node<V>) {
   @relift(at)
 }
 
-// Restores the tree's rules for a child that has changed. This branch may become overfull.
-fn Branch.settle(edit self, at: Int, fill: Fill) {
+// Removes a child from this branch, and returns it.
+fn Branch.disown(edit self, at: Int) -> Node<V> {
+  @keys.remove(at)
+  Child { node, .. } = take @children.remove(at)
+  node
+}
+
+// Joins the next child to this one.
+fn Branch.merge(edit self, at: Int, fill: Fill) {
+  shared = @lifted(at).common_prefix(@lifted(at + 1)).size
+  @lower(at, shared)
+  @lower(at + 1, shared)
+  next = @disown(at + 1)
+  @children[at].node.append(next, fill)
+}
+
+// Restores the tree's rules for a child that has changed, whatever its size now is. An only child
+// has nothing to merge with, so it may stay underfull. This branch is then underfull too, and
+// `append` mends the child when this branch is merged in its turn.
+fn Branch.settle(edit self, changed: Int, fill: Fill) {
+  if @children[changed].node.count() == 0 {
+    _ = @disown(changed)
+    return
+  }
+
+  var at = changed
+  while @children[at].node.count() < fill.least and @children.size > 1 {
+    at = max(at - 1, 0)
+    @merge(at, fill)
+  }
+
   while @children[at].node.count() > fill.most {
     count = @children[at].node.count()
     last_share = @children[at].node.split_at(count - count / count.ceil_div(fill.most))

@@ -44,9 +44,23 @@ pub fn Tree.put(edit self, key: [u8], take value: V) -> V? {
   replaced
 }
 
-// Adds levels while the root is overfull.
+pub fn Tree.remove(edit self, key: [u8]) -> V? {
+  value = try @root.remove(key, @fill)
+  @settle_root()
+  value
+}
+
+// Adds levels while the root is overfull, and drops them while it has fewer than two children.
 fn Tree.settle_root(edit self) {
   while @root.count() > @fill.most { @add_level() }
+  while edit @root is :branch(branch) and branch.children.size < 2 {
+    if branch.children.is_empty() {
+      @root = Node.empty()
+    } else {
+      branch.lower(0, 0)
+      @root = branch.disown(0)
+    }
+  }
 }
 
 fn Tree.add_level(edit self) {

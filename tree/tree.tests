@@ -85,3 +85,17 @@ test "a shared prefix is stored in the root, and in no node below it" {
   // It's no match for a key that only differs in the lifted bytes.
   expect tree.get("/srv/www/150") == 150 and tree.get("/srv/xxx/150") is none
 }
+
+test "removing keys keeps the tree in shape, down to the last one" (seed: u32) {
+  var rng = random.new(seed), tree = Tree<Int>.new(fills[Int(seed) % 3]), model = Model()
+  put_some(edit tree, edit model, edit rng, 80)
+  var keys = model.keys()
+  rng.shuffle(edit keys)
+  for key in keys {
+    for doomed in [any_key(edit rng), key] {
+      expect tree.remove(doomed) == model.swap_remove(doomed)
+    }
+
+    expect_agrees(tree, model)
+  }
+}
