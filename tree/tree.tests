@@ -99,3 +99,21 @@ test "removing keys keeps the tree in shape, down to the last one" (seed: u32) {
     expect_agrees(tree, model)
   }
 }
+
+test "a scan starts where it's told to, and stops when it's told to" (seed: u32, limit: u8) {
+  var rng = random.new(seed), tree = Tree<Int>.new(fills[Int(seed) % 3]), model = Model()
+  put_some(edit tree, edit model, edit rng, rng.below(100))
+  entries = sorted_entries(model)
+  for _ in 0..10 {
+    start = any_key(edit rng)
+    var seen = List<Entry>()
+    tree.scan(start, (key, value) => {
+      seen.push((copy key, value))
+      seen.size <= limit
+    })
+
+    expected = entries.filter(((key, _)) => key >= start)
+    expect seen == expected.first_items(Int(limit) + 1)
+    expect tree.first_from(start) == expected.first()?.0
+  }
+}
