@@ -9,7 +9,7 @@
 // - A branch's key for a child is exactly the first key under that child.
 // - Every lift is as long as it can be.
 
-part node, scan
+part node, scan, surgery
 
 import ./keys { Keys }
 

@@ -117,3 +117,96 @@ test "a scan starts where it's told to, and stops when it's told to" (seed: u32,
     expect tree.first_from(start) == expected.first()?.0
   }
 }
+
+fn cut_model(edit model: Model, prefix: [u8]) -> Model {
+  var scion = Model()
+  for key, value in model {
+    if key.starts_with(prefix) { scion[copy key[prefix.size..]] = value }
+  }
+
+  model.retain((key, _) => not key.starts_with(prefix))
+  scion
+}
+
+fn any_prefix(edit rng: random.Rng, most_pieces: Int) -> List<u8> {
+  concat([pieces[rng.below(pieces.size)], any_key(edit rng, most_pieces - 1)])
+}
+
+test "cuts and grafts move just their keys, and leave both trees in shape" (seed: u32) {
+  var rng = random.new(seed), tree = Tree<Int>.new(fills[Int(seed) % 3]), model = Model()
+  for _ in 0..15 {
+    put_some(edit tree, edit model, edit rng, rng.below(25))
+    source = any_prefix(edit rng, 2)
+    scion = tree.cut(source)
+    moved = cut_model(edit model, source)
+    expect_agrees(tree, model)
+    expect_agrees(scion, moved)
+
+    var target = any_prefix(edit rng, 2)
+    while model.any((key, _) => key.starts_with(target)) { target.extend(any_prefix(edit rng, 1)) }
+    tree.graft(target, scion)
+    for key, value in moved { model[target + key] = value }
+    expect_agrees(tree, model)
+  }
+}
+
+// Trees of every pair of heights meet here, in either order, at either end and in the middle.
+test "a range of any size moves past a range of any other" {
+  sizes = [0, 1, 2, 5, 9, 17, 40, 130]
+  var tree = Tree<Int>.new(tiny), model = Model()
+  for (prefix, count) in [("b/", each(sizes)), ("d/", each(sizes))] {
+    for n in 0..count {
+      key = concat([prefix, n.zero_pad(3)])
+      _ = tree.put(key, n)
+      model[key] = n
+    }
+  }
+
+  var source = "b/"
+  for target in ["e/", "d/001/", "a/", "d/008/", "b/"] {
+    tree.graft(target, tree.cut(source))
+    for key, value in cut_model(edit model, source) { model[concat([target, key])] = value }
+    expect_agrees(tree, model)
+    source = target
+  }
+}
+
+// Describes each node by all that it stores: its keys, and its values or its children's lifts.
+fn add_images(node: Node<Int>, edit images: List<Text>) {
+  keys = List.filled_by(node.count(), at => node.keys().get(at).utf8_lossy()).join(" ")
+  match node {
+    :leaf(leaf) => images.push("{keys} {leaf.values}")
+    :branch(branch) => {
+      images.push("{keys} {branch.children.map(child => child.lift)}")
+      for child in branch.children { add_images(child.node, edit images) }
+    }
+  }
+}
+
+fn node_images(tree: Tree<Int>) -> List<Text> {
+  var images = List<Text>()
+  add_images(tree.root, edit images)
+  images
+}
+
+test "moving thousands of keys rewrites only a few nodes at each level" {
+  var rng = random.new(1), tree = Tree<Int>.new(Fill { least: 4, most: 16 })
+  var numbers = List.filled_by(12_000, n => n), names = ["0", "1", "2"].map(name => "{name}/")
+  rng.shuffle(edit numbers)
+  for n in numbers { _ = tree.put("{names[n % 3]}{n % 7}/{n}", n) }
+
+  for turn in 0..12 {
+    before = Set.of(node_images(tree))
+    source = names[turn % 3]
+
+    // The new place is in the middle of another range, so that there's a third cut.
+    target = "{names[(turn + 1) % 3]}{turn % 7}-moved/"
+    for (from, to) in [(source, target), (target, source)] {
+      tree.graft(to, tree.cut(from))
+      rewritten = node_images(tree).count(image => not before.has(image))
+
+      // There are three cuts, with a node on each side of each.
+      expect before.size > 1000 and rewritten <= 6 * (leftmost_depth(tree.root) + 1)
+    }
+  }
+}
