@@ -19,6 +19,16 @@ pub fn Tree.first_from(self, start: [u8]) -> List<u8>? {
   first
 }
 
+// Visits every node, so it takes time in proportion to the tree's size.
+pub fn Tree.count_keys(self) -> Size { @root.count_keys() }
+
+fn Node.count_keys(self) -> Size {
+  match self {
+    :leaf(leaf) => leaf.values.size
+    :branch(branch) => branch.children.sum(child => child.node.count_keys())
+  }
+}
+
 // `key` begins as all that was lifted above this node, and each whole key is put together in it.
 // Returns false once `visit` has.
 fn Node.scan<V: Owned, E>(

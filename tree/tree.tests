@@ -42,6 +42,7 @@ fn sorted_entries(model: Model) -> List<Entry> { model.map((key, value) => (key,
 
 fn expect_agrees(tree: Tree<Int>, model: Model) {
   expect audit(tree.root, leftmost_depth(tree.root), tree.fill) == sorted_entries(model)
+  expect tree.count_keys() == model.size
   for key, value in model { expect tree.get(key) == value }
 }
 

@@ -1,0 +1,52 @@
+// Makes an index whose files each hold the path that they were first given.
+fn index_of(files: [Str]) -> PathIndex<Text> {
+  var index = PathIndex<Text>.new()
+  for path in files {
+    index.make_folders(paths.parent(path))
+    index.put(path, path)
+  }
+
+  index
+}
+
+test "a file a dozen folders deep is put, opened, replaced and removed" {
+  path = "/a/b/c/d/e/f/g/h/i/j/k/l/índice.html"
+  var index = index_of([path])
+  expect index.size == 13 and index.open(path) == path and index.kind(path) == :file
+  expect index.open("/a/b") is none and index.kind("/a/b") == :folder
+  expect index.put(path, "new") == path
+  expect index.remove_file(path) == "new"
+  expect index.size == 12 and index.open(path) is none and index.kind(path) is none
+}
+
+test "a path that's spelled another way finds nothing, and is refused" {
+  var index = index_of(["/a/b"])
+  path = each("", "a/b", "/a/", "/a/b/", "//a/b", "/a//b", "/a/./b", "/a/../a/b", "/a/b\0")
+  refusal = Refusal { reason: :bad_path, path }
+  expect index.open(path) is none and index.kind(path) is none
+  expect index.put(path, "x") fails refusal
+  expect index.make_folders(path) fails refusal
+  expect index.remove_file(path) fails refusal
+  expect index.remove_tree(path) fails refusal
+}
+
+test "a refusal names the path that's at fault" {
+  var index = index_of(["/a/b"])
+  expect index.put("/c/d", "x") fails Refusal { reason: :missing, path: "/c" }
+  expect index.put("/a/b/c", "x") fails Refusal { reason: :not_a_folder, path: "/a/b" }
+  expect index.put("/a", "x") fails Refusal { reason: :not_a_file, path: "/a" }
+  expect index.put("/", "x") fails Refusal { reason: :not_a_file, path: "/" }
+  expect index.make_folders("/a/b/c/d") fails Refusal { reason: :not_a_folder, path: "/a/b" }
+  expect index.remove_file("/a") fails Refusal { reason: :not_a_file, path: "/a" }
+  expect index.remove_tree("/a/b") fails Refusal { reason: :not_a_folder, path: "/a/b" }
+  expect index.remove_tree("/") fails Refusal { reason: :is_root, path: "/" }
+  expect "{Refusal { reason: :missing, path: "/c" }}" == "/c doesn't exist"
+}
+
+test "removing a tree spares the siblings whose names start the same way" {
+  siblings: List<Str> = ["/site.bak/a", "/site0", "/site2/a", "/sit/a"]
+  var index = index_of(siblings + ["/site/a", "/site/b/c"])
+  index.remove_tree("/site")
+  expect index.size == 7 and index.kind("/site") is none and index.open("/site/b/c") is none
+  expect siblings.all(path => index.open(path) == path)
+}
