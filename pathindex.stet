@@ -63,6 +63,47 @@ pub fn Entry.kind(self) -> Kind {
   }
 }
 
+// Returns every path beneath a folder, at any depth, in byte order.
+pub fn PathIndex.list(self, folder: Str) -> List<Text> fails Refusal {
+  var found = List<Text>()
+  @walk(folder, (path, _) => found.push(path))
+  found
+}
+
+// Visits the paths that `list` would return, without collecting them. It stops if `visit` fails.
+pub fn PathIndex.walk<T: Owned, E>(self, folder: Str, visit: fn(Str, Entry<T>) fails E)
+    fails E | Refusal {
+  @check_kind(folder, :folder)
+  @tree.scan(paths.contents_prefix(folder), (key, entry) => {
+    path = path_of(key)
+    if not paths.is_beneath(path, folder) { return false }
+    visit(path, entry)
+    true
+  })
+}
+
+// Returns the paths that are directly in a folder, in byte order. It skips over what's deeper, so
+// its time depends on how many it returns.
+pub fn PathIndex.children(self, folder: Str) -> List<Text> fails Refusal {
+  @check_kind(folder, :folder)
+  prefix = paths.contents_prefix(folder)
+  var found = List<Text>(), next: List<u8>? = copy prefix.bytes
+  while next.take() is some(start) {
+    @tree.scan(start, (key, _) => {
+      rest = key.strip_prefix(prefix) else return false
+      if rest.find('/') is some(slash) {
+        next = tree.first_past(key[..=prefix.size + slash])
+        return false
+      }
+
+      found.push(path_of(key))
+      true
+    })
+  }
+
+  found
+}
+
 // Makes a folder, and any that are missing above it. It's fine if the folder is already there.
 pub fn PathIndex.make_folders(edit self, path: Str) fails Refusal {
   claim if fails { identical(self, old self) }
@@ -111,6 +152,10 @@ pub fn PathIndex.remove_tree(edit self, folder: Str) fails Refusal {
 
   _ = @tree.remove(folder)
   @size -= 1 + @tree.cut(paths.contents_prefix(folder)).count_keys()
+}
+
+fn path_of(key: [u8]) -> Str {
+  key.utf8() else panic("every key was put together from text")
 }
 
 fn check_spelling(path: Str) fails Refusal {

@@ -50,3 +50,34 @@ test "removing a tree spares the siblings whose names start the same way" {
   expect index.size == 7 and index.kind("/site") is none and index.open("/site/b/c") is none
   expect siblings.all(path => index.open(path) == path)
 }
+
+// The dash and the dot sort before a slash, and the zero comes right after it.
+const lookalikes: List<Str> = [
+  "/site/z", "/site/a/b", "/site/a.txt", "/site-1/a", "/site0/a", "/sit",
+]
+
+test "a listing has just what's beneath its folder, in byte order" {
+  index = index_of(lookalikes)
+  expect index.list("/site") == ["/site/a", "/site/a.txt", "/site/a/b", "/site/z"]
+  expect index.list("/").size == index.size and index.list("/").is_sorted()
+  expect index.list("/sit") fails Refusal { reason: :not_a_folder, .. }
+  expect index.list("/si") fails Refusal { reason: :missing, .. }
+  expect index.list("/site/") fails Refusal { reason: :bad_path, .. }
+  expect index_of([]).list("/").is_empty()
+}
+
+test "a folder's children leave out what's deeper" {
+  index = index_of(lookalikes)
+  expect index.children("/") == ["/sit", "/site", "/site-1", "/site0"]
+  expect index.children("/site") == ["/site/a", "/site/a.txt", "/site/z"]
+  expect index.children("/sit") fails Refusal { reason: :not_a_folder, .. }
+}
+
+data Found { record: Text }
+
+test "a walk sees records, and stops at its closure's first failure" {
+  index = index_of(lookalikes)
+  expect index.walk("/site", (_, entry) => {
+    if entry is :file(record) { fail Found { record } }
+  }) fails Found { record: "/site/a.txt" }
+}
