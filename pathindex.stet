@@ -27,6 +27,8 @@ pub table Reason | message: Str {
   missing        | "doesn't exist"
   not_a_folder   | "isn't a folder"
   not_a_file     | "isn't a file"
+  exists         | "already exists"
+  inside_itself  | "can't move inside itself"
   is_root        | "is the root, which has to stay"
 }
 
@@ -152,6 +154,71 @@ pub fn PathIndex.remove_tree(edit self, folder: Str) fails Refusal {
 
   _ = @tree.remove(folder)
   @size -= 1 + @tree.cut(paths.contents_prefix(folder)).count_keys()
+}
+
+// Moves a file, or a folder with everything beneath it, in a time that doesn't depend on how much
+// that is. Nothing may be at `to` yet, and its parent has to be a folder. Renaming something to its
+// own path does nothing.
+pub fn PathIndex.rename(edit self, from: Str, to: Str) fails Refusal {
+  claim if paths.lies_beneath(to, from) { fails }
+  claim if fails or from == to { identical(self, old self) }
+  claim succeeds == (old self).can_rename(from, to)
+
+  _ = @existing_kind(from)
+  check_spelling(to)
+  if from == to { return }
+  check_not_inside(from, to)
+  @check_kind(paths.parent(to), :folder)
+  if @kind(to) is not none { fail Refusal { reason: :exists, path: to } }
+
+  @attach(to, @detach(from))
+}
+
+spec fn PathIndex.can_rename(self, from: Str, to: Str) -> Bool {
+  is_free = @kind(to) is none and @kind(paths.parent(to)) == :folder
+  @kind(from) is not none
+    and paths.is_valid(to)
+    and (from == to or (is_free and not paths.lies_beneath(to, from)))
+}
+
+// Has two files or folders trade places, as when a new site tree takes over from the live one. It
+// costs as much as two renames.
+pub fn PathIndex.exchange(edit self, first: Str, second: Str) fails Refusal {
+  spec are_nested = paths.lies_beneath(first, second) or paths.lies_beneath(second, first)
+  spec both_exist = (old self).kind(first) is not none and (old self).kind(second) is not none
+
+  claim succeeds == (both_exist and not are_nested)
+  claim if fails or first == second { identical(self, old self) }
+
+  _ = @existing_kind(first)
+  _ = @existing_kind(second)
+  if first == second { return }
+  check_not_inside(first, second)
+  check_not_inside(second, first)
+
+  from_first = @detach(first)
+  @attach(first, @detach(second))
+  @attach(second, from_first)
+}
+
+// A folder's own key isn't next to those beneath it, since "/a.txt" sorts between "/a" and "/a/b".
+// So the two are moved separately.
+type Detached<T: Owned> { entry: Entry<T>, contents: Tree<Entry<T>>? }
+
+fn PathIndex.detach(edit self, path: Str) -> Detached<T> {
+  entry = @tree.remove(path) else panic("only a path that was just found is detached")
+  contents = if entry is :folder { @tree.cut(paths.contents_prefix(path)) } else { none }
+  Detached { entry, contents }
+}
+
+fn PathIndex.attach(edit self, path: Str, take detached: Detached<T>) {
+  Detached { entry, contents } = take detached
+  if take contents is some(scion) { @tree.graft(paths.contents_prefix(path), scion) }
+  _ = @tree.put(path, entry)
+}
+
+fn check_not_inside(from: Str, to: Str) fails Refusal {
+  if paths.is_beneath(to, from) { fail Refusal { reason: :inside_itself, path: from } }
 }
 
 fn path_of(key: [u8]) -> Str {

@@ -81,3 +81,62 @@ test "a walk sees records, and stops at its closure's first failure" {
     if entry is :file(record) { fail Found { record } }
   }) fails Found { record: "/site/a.txt" }
 }
+
+test "a rename moves a folder's contents, and leaves its lookalikes" {
+  var index = index_of(lookalikes)
+  index.rename("/site", "/site0/old")
+  expect index.list("/") == [
+    "/sit", "/site-1", "/site-1/a", "/site0", "/site0/a", "/site0/old", "/site0/old/a",
+    "/site0/old/a.txt", "/site0/old/a/b", "/site0/old/z",
+  ]
+
+  expect index.open("/site0/old/a/b") == "/site/a/b" and index.open("/site/a/b") is none
+}
+
+test "a folder can't move inside itself, but it can take a longer name" {
+  var index = index_of(["/a/b/c"])
+  before = index.list("/")
+  inside = Refusal { reason: :inside_itself, path: "/a" }
+  expect index.rename("/a", each("/a/new", "/a/b", "/a/b/new")) fails inside
+  expect index.exchange("/a", "/a/b") fails inside
+  expect index.exchange("/a/b/c", "/a") fails inside
+  expect index.rename("/", "/new") fails Refusal { reason: :inside_itself, path: "/" }
+  expect index.rename("/a", "//a/new") fails Refusal { reason: :bad_path, .. }
+  index.rename("/a", "/a")
+  expect index.list("/") == before
+
+  index.rename("/a", "/ab")
+  expect index.list("/") == ["/ab", "/ab/b", "/ab/b/c"]
+}
+
+test "a rename replaces nothing, and makes no folder" {
+  var index = index_of(["/a/file", "/b/file"])
+  index.make_folders("/empty")
+  taken = each("/b", "/b/file", "/empty", "/")
+  expect index.rename(each("/a", "/a/file"), taken) fails Refusal { reason: :exists, path: taken }
+  expect index.rename("/a", "/c/a") fails Refusal { reason: :missing, path: "/c" }
+  expect index.rename("/a", "/b/file/a") fails Refusal { reason: :not_a_folder, path: "/b/file" }
+  expect index.rename("/c", "/d") fails Refusal { reason: :missing, path: "/c" }
+}
+
+// This wouldn't compile if the package could copy a record.
+unique type Contents { bytes: List<u8> }
+
+test "site trees are swapped, with contents that can't be copied" {
+  var index = PathIndex<Contents>.new()
+  for (site, version) in [("/live", u8(1)), ("/next", u8(2))] {
+    index.make_folders("{site}/css")
+    for n in 0..300 {
+      _ = index.put("{site}/css/{n}", Contents { bytes: [version] })
+    }
+  }
+
+  index.exchange("/live", "/next")
+  index.rename("/next", "/retired")
+  for n in 0..300 {
+    expect index.open("/live/css/{n}")?.bytes == [2]
+    expect index.open("/retired/css/{n}")?.bytes == [1]
+  }
+
+  expect index.kind("/next") is none and index.size == 604
+}
