@@ -1,3 +1,5 @@
+import random
+
 // Makes an index whose files each hold the path that they were first given.
 fn index_of(files: [Str]) -> PathIndex<Text> {
   var index = PathIndex<Text>.new()
@@ -139,4 +141,119 @@ test "site trees are swapped, with contents that can't be copied" {
   }
 
   expect index.kind("/next") is none and index.size == 604
+}
+
+// A plain file system to compare with. It holds each path as a list of names, so it can't confuse
+// a folder with its siblings, and it uses nothing from the package. A folder's record is none.
+type Names = List<Text>
+type Model { entries: Map<Names, Int?> = Map.of_pairs([([], none)]) }
+
+fn spelled(names: Names) -> Text { "/" + names.join("/") }
+
+fn Model.kind(self, names: Names) -> Kind? {
+  if (try @entries.get(names)) is none { :folder } else { :file }
+}
+
+fn Model.has_room_for(self, names: Names) -> Bool {
+  not @entries.has(names) and @kind(copy names[..names.size - 1]) == :folder
+}
+
+fn Model.list(self, folder: Names, most_levels: Int = 1000) -> List<Text> {
+  @entries.keys()
+    .filter(names => names.starts_with(folder) and 0 < names.size - folder.size <= most_levels)
+    .map(spelled)
+    .sorted()
+}
+
+type Action = make_folders | put(u8) | remove_file | remove_tree | rename(Names) | exchange(Names)
+
+// Returns whether the action is allowed.
+fn Model.apply(edit self, action: Action, names: Names) -> Bool {
+  match action {
+    :make_folders => {
+      chain = List.filled_by(names.size + 1, size => copy names[..size])
+      if chain.any(folder => @kind(folder) == :file) { return false }
+      for folder in chain { @entries[folder] = none }
+    }
+    :put(record) => {
+      if not (@kind(names) == :file or @has_room_for(names)) { return false }
+      @entries[names] = Int(record)
+    }
+    :remove_file | :remove_tree => {
+      wanted: Kind = if action is :remove_file { :file } else { :folder }
+      if names.is_empty() or @kind(names) != wanted { return false }
+      @entries.retain((other, _) => not other.starts_with(names))
+    }
+    :rename(other) | :exchange(other) => {
+      if not @entries.has(names) { return false }
+      if other == names { return true }
+      is_allowed = if action is :rename(_) { @has_room_for(other) } else { @entries.has(other) }
+      if not is_allowed or other.starts_with(names) or names.starts_with(other) { return false }
+      @entries = Map.of_pairs(@entries.map((key, record) => (traded(key, names, other), record)))
+    }
+  }
+
+  true
+}
+
+fn traded(key: Names, first: Names, second: Names) -> Names {
+  if key.strip_prefix(first) is some(rest) { return second + rest }
+  if key.strip_prefix(second) is some(rest) { first + rest } else { key }
+}
+
+fn perform(edit index: PathIndex<Int>, action: Action, path: Str) {
+  match action {
+    :make_folders => index.make_folders(path)
+    :put(record) => _ = index.put(path, record)
+    :remove_file => _ = index.remove_file(path)
+    :remove_tree => index.remove_tree(path)
+    :rename(other) => index.rename(path, spelled(other))
+    :exchange(other) => index.exchange(path, spelled(other))
+  }
+}
+
+// "é" and "è" share their first byte, so a lift can end inside a character.
+const name_pool: Names = ["a", "a-", "a.b", "a0", "ab", "é", "è", "a name that is rather long"]
+
+// Picks a path that exists or is near one that does, and often a short one, with much beneath it.
+fn Model.any_path(self, edit rng: random.Rng, most_new_names: Int) -> Names {
+  var names = rng.choice(@entries.keys()) else panic("the root always exists")
+  if rng.chance(0.5) { names.truncate(rng.below(4)) }
+  for _ in 0..rng.between(0, most_new_names) { names.push(name_pool[rng.below(name_pool.size)]) }
+  names
+}
+
+fn Model.any_step(self, edit rng: random.Rng) -> (Action, Names) {
+  match rng.below(24) {
+    0..=5 => (:make_folders, @any_path(edit rng, 3))
+    6..=12 => (:put(u8(rng.below(256))), @any_path(edit rng, 1))
+    13..=14 => (:remove_file, @any_path(edit rng, 0))
+    15 => (:remove_tree, @any_path(edit rng, 1))
+    16..=20 => (:rename(@any_path(edit rng, 1)), @any_path(edit rng, rng.below(2)))
+    else => (:exchange(@any_path(edit rng, rng.below(2))), @any_path(edit rng, 0))
+  }
+}
+
+test "it behaves like a plain file system" (seed: u32) {
+  // Small nodes make a deep tree out of a few dozen paths.
+  var index = PathIndex<Int> { tree: Tree.new(Fill { least: 2, most: 4 }), size: 0 }
+  var model = Model {}, rng = random.new(seed)
+  for _ in 0..100 {
+    (action, names) = model.any_step(edit rng)
+    if model.apply(action, names) {
+      perform(edit index, action, spelled(names))
+    } else {
+      expect perform(edit index, action, spelled(names)) fails Refusal { .. }
+    }
+
+    expect index.list("/") == model.list([]) and index.size == model.entries.size - 1
+    for key, record in model.entries { expect index.open(spelled(key)) == record }
+
+    probe = model.any_path(edit rng, 1)
+    expect index.kind(spelled(probe)) == model.kind(probe)
+    if model.kind(probe) == :folder {
+      expect index.list(spelled(probe)) == model.list(probe)
+      expect index.children(spelled(probe)) == model.list(probe, most_levels: 1)
+    }
+  }
 }

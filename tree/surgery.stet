@@ -7,6 +7,8 @@ part of tree
 
 // Removes the keys that start with `prefix`, and returns them as a tree, without that prefix.
 pub fn Tree.cut(edit self, prefix: [u8]) -> Tree<V> {
+  require has_successor(prefix)
+
   var scion = Tree { root: @root.cut(prefix, first_past(prefix), @fill), fill: @fill }
   @settle_root()
   scion.settle_root()
@@ -30,9 +32,12 @@ pub fn Tree.graft(edit self, prefix: [u8], take scion: Tree<V>) {
   @settle_root()
 }
 
+// A folder's prefix ends in a slash, so it always has one.
+pub fn has_successor(prefix: [u8]) -> Bool { prefix.last() is some(last) and last < 0xff }
+
 // Returns the first key that's after all of those that start with `prefix`.
 pub fn first_past(prefix: [u8]) -> List<u8> {
-  require prefix.size > 0, prefix[prefix.size - 1] < 0xff
+  require has_successor(prefix)
 
   var bound = copy prefix
   bound[bound.size - 1] += 1
