@@ -110,6 +110,8 @@ pub fn PathIndex.children(self, folder: Str) -> List<Text> fails Refusal {
 pub fn PathIndex.make_folders(edit self, path: Str) fails Refusal {
   claim if fails { identical(self, old self) }
 
+  if @kind(path) == :folder { return }
+
   check_spelling(path)
   var missing = List<Str>(), nearest = path
   while @kind(nearest) is none {

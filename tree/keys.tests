@@ -75,3 +75,18 @@ test "a prefix is added, replaced and removed" (words: List<Word>, first: Word, 
     size = prefix.size
   }
 }
+
+test "keys with the same hash aren't taken for each other" {
+  var seen = Map<Int, Text>(), n = 0
+  while not seen.has(hash("{n}")) {
+    seen[hash("{n}")] = "{n}"
+    n += 1
+  }
+
+  pair = ["{n}", seen[hash("{n}")]].sorted()
+  var keys = Keys.new()
+  keys.insert(0, pair[0])
+  expect keys.find(pair[1]) is none
+  keys.insert(1, pair[1])
+  expect keys.find(pair[0]) == 0 and keys.find(pair[1]) == 1
+}
