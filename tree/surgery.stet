@@ -39,9 +39,46 @@ pub fn has_successor(prefix: [u8]) -> Bool { prefix.last() is some(last) and las
 pub fn first_past(prefix: [u8]) -> List<u8> {
   require has_successor(prefix)
 
+  // So a cut between the two takes the keys with that prefix, and no others.
+  claim every key: List<u8> {
+    key.starts_with(prefix) == (not key.less(prefix) and key.less(result))
+  }
+
   var bound = copy prefix
   bound[bound.size - 1] += 1
+  prove every key: List<u8> {
+    key.starts_with(prefix) == (not key.less(prefix) and key.less(bound))
+  } by {
+    range_has_prefix(key, prefix, bound)
+  }
+
   bound
+}
+
+// The two bounds differ only in their last byte, so the bytes before it decide most keys.
+proof fn range_has_prefix(key: [u8], prefix: [u8], bound: [u8]) {
+  require prefix.size > 0, bound.size == prefix.size
+  require bound[..prefix.size - 1] == prefix[..prefix.size - 1]
+  require bound[prefix.size - 1] == prefix[prefix.size - 1] + 1
+
+  claim key.starts_with(prefix) == (not key.less(prefix) and key.less(bound))
+
+  stem = min(key.size, prefix.size - 1)
+  prove bound[..stem] == prefix[..stem]
+  if key[..stem] != prefix[..stem] {
+    less_before(key, prefix, stem)
+    less_before(key, bound, stem)
+  } else {
+    less_past(key, prefix, stem)
+    less_past(key, bound, stem)
+    if key.size > stem and key[stem] == prefix[stem] {
+      prove key[..prefix.size] == prefix
+      less_past(key, prefix, prefix.size)
+    } else if key.size > stem and key[stem] == bound[stem] {
+      prove key[..bound.size] == bound
+      less_past(key, bound, bound.size)
+    }
+  }
 }
 
 fn Node.height(self) -> Size {
