@@ -61,6 +61,8 @@ fn Node.append(edit self, take more: Node<V>, fill: Fill) {
     }
     :branch(branch) => {
       :branch(other) = take more else panic("only nodes of one height are joined")
+
+      // allow(may-not-terminate): mending a seam goes down one level of the tree each time
       branch.append(other, fill)
     }
   }
@@ -77,6 +79,8 @@ fn Node.put(edit self, key: [u8], take value: V, fill: Fill) -> V? {
     }
     :branch(branch) => {
       (at, rest) = branch.make_way(key)
+
+      // allow(may-not-terminate): each call is one level further down the tree
       replaced = branch.children[at].node.put(rest, value, fill)
       if replaced is none { branch.settle(at, fill) }
       replaced

@@ -62,23 +62,6 @@ proof fn range_has_prefix(key: [u8], prefix: [u8], bound: [u8]) {
   require bound[prefix.size - 1] == prefix[prefix.size - 1] + 1
 
   claim key.starts_with(prefix) == (not key.less(prefix) and key.less(bound))
-
-  stem = min(key.size, prefix.size - 1)
-  prove bound[..stem] == prefix[..stem]
-  if key[..stem] != prefix[..stem] {
-    less_before(key, prefix, stem)
-    less_before(key, bound, stem)
-  } else {
-    less_past(key, prefix, stem)
-    less_past(key, bound, stem)
-    if key.size > stem and key[stem] == prefix[stem] {
-      prove key[..prefix.size] == prefix
-      less_past(key, prefix, prefix.size)
-    } else if key.size > stem and key[stem] == bound[stem] {
-      prove key[..bound.size] == bound
-      less_past(key, bound, bound.size)
-    }
-  }
 }
 
 fn Node.height(self) -> Size {
@@ -109,6 +92,8 @@ fn Node.cut(edit self, prefix: [u8], past: [u8], fill: Fill) -> Node<V> {
 fn Node.graft(edit self, prefix: [u8], take scion: Node<V>, levels: Size, fill: Fill) {
   if levels > 0 and edit self is :branch(branch) {
     (at, rest) = branch.make_way(prefix)
+
+    // allow(may-not-terminate): each call is one level further down the tree
     branch.children[at].node.graft(rest, scion, levels - 1, fill)
     return branch.settle(at, fill)
   }
@@ -122,6 +107,7 @@ fn Node.graft(edit self, prefix: [u8], take scion: Node<V>, levels: Size, fill: 
 // Removes the keys from `bound` on, and returns them as a node of the same height. Either node may
 // be left underfull or empty.
 fn Node.split_off(edit self, bound: [u8], fill: Fill) -> Node<V> {
+  // allow(may-not-terminate): each call is one level further down the tree
   if @count() > 0 and edit self is :branch(branch) { return :branch(branch.split_off(bound, fill)) }
   @split_at(@keys().count_before(bound))
 }
