@@ -12,3 +12,9 @@
 4. A rename moves everything beneath the folder and nothing else. No file is lost, and no file's contents are copied.
 5. A rename rewrites only the nodes along its cuts, however many files it moves.
 6. A change that's refused changes nothing.
+
+## Other rules
+- Names are compared as bytes, so case and Unicode form matter.
+- Renaming or exchanging a path with itself succeeds, and does nothing, if the path exists.
+- The root can't be removed or moved. To empty an index, make a new one.
+- `open` and `kind` return none for a path that's badly spelled, where the other calls refuse it.
