@@ -52,6 +52,7 @@ These times are from test/million.stet, on one core of a shared Xeon, with a mil
 ## What's proved
 - A rename or an exchange that would put a folder inside itself is refused.
 - A rename to another path is accepted exactly when its source exists, and its destination is a valid, free path in an existing folder and isn't beneath the source. An exchange is accepted exactly when both paths exist and neither is beneath the other. Looking those paths up, finding a parent and checking a spelling are only tested.
+- Given those same lookups, a put is accepted exactly when its path is valid, is in an existing folder and isn't a folder itself. A removal is accepted exactly when it names the right kind of thing, and not the root.
 - A refused change leaves the index as it was.
 - An open searches the tree once, and allocates nothing.
 - The test that ends a listing, and the bounds that a rename cuts between, take in the paths beneath the folder and no sibling. That the tree scans and cuts at the right places is only tested.

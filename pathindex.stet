@@ -126,6 +126,9 @@ pub fn PathIndex.make_folders(edit self, path: Str) fails Refusal {
 
 // Stores a file in a folder that exists. If it replaces a file, it returns that file's record.
 pub fn PathIndex.put(edit self, path: Str, take record: T) -> ignorable T? fails Refusal {
+  spec has_folder = (old self).kind(paths.parent(path)) == :folder
+
+  claim succeeds == (paths.is_valid(path) and has_folder and (old self).kind(path) != :folder)
   claim if fails { identical(self, old self) }
 
   check_spelling(path)
@@ -139,6 +142,7 @@ pub fn PathIndex.put(edit self, path: Str, take record: T) -> ignorable T? fails
 
 // Removes a file, and returns its record.
 pub fn PathIndex.remove_file(edit self, path: Str) -> ignorable T fails Refusal {
+  claim succeeds == ((old self).kind(path) == :file)
   claim if fails { identical(self, old self) }
 
   @check_kind(path, :file)
@@ -149,6 +153,7 @@ pub fn PathIndex.remove_file(edit self, path: Str) -> ignorable T fails Refusal 
 
 // Removes a folder and everything beneath it.
 pub fn PathIndex.remove_tree(edit self, folder: Str) fails Refusal {
+  claim succeeds == ((old self).kind(folder) == :folder and folder != "/")
   claim if fails { identical(self, old self) }
 
   @check_kind(folder, :folder)
