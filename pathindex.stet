@@ -76,33 +76,15 @@ pub fn PathIndex.list(self, folder: Str) -> List<Text> fails Refusal {
 pub fn PathIndex.walk<T: Owned, E>(self, folder: Str, visit: fn(Str, Entry<T>) fails E)
     fails E | Refusal {
   @check_kind(folder, :folder)
-  @tree.scan(paths.contents_prefix(folder), (key, entry) => {
-    path = path_of(key)
-    if not paths.is_beneath(path, folder) { return false }
-    visit(path, entry)
-    true
-  })
+  @tree.scan(paths.contents_prefix(folder), :deep, (key, entry) => visit(path_of(key), entry))
 }
 
 // Returns the paths that are directly in a folder, in byte order. It skips over what's deeper, so
 // its time depends on how many it returns.
 pub fn PathIndex.children(self, folder: Str) -> List<Text> fails Refusal {
   @check_kind(folder, :folder)
-  prefix = paths.contents_prefix(folder)
-  var found = List<Text>(), next: List<u8>? = copy prefix.bytes
-  while next.take() is some(start) {
-    @tree.scan(start, (key, _) => {
-      rest = key.strip_prefix(prefix) else return false
-      if rest.find('/') is some(slash) {
-        next = tree.first_past(key[..=prefix.size + slash])
-        return false
-      }
-
-      found.push(path_of(key))
-      true
-    })
-  }
-
+  var found = List<Text>()
+  @tree.scan(paths.contents_prefix(folder), :shallow, (key, _) => found.push(path_of(key)))
   found
 }
 

@@ -35,9 +35,9 @@ pub fn Keys.find(self, key: [u8]) -> Int? {
 // Returns how many keys sort before `key`, which is the position that it has or would have.
 pub fn Keys.count_before(self, key: [u8]) -> Int { @count_where(other => is_before(other, key)) }
 
-// Returns the position of the last key that isn't after `key`, or 0 if they all are.
-pub fn Keys.floor(self, key: [u8]) -> Int {
-  max(@count_where(other => not is_before(key, other)) - 1, 0)
+// Returns how many keys don't sort after `key`.
+pub fn Keys.count_through(self, key: [u8]) -> Int {
+  @count_where(other => not is_before(key, other))
 }
 
 // A binary search, for a test that's true of the keys up to some point.
@@ -103,15 +103,29 @@ pub fn Keys.remove(edit self, at: Int) {
   shift_ends(edit @slots[at..], start - end)
 }
 
-// Removes the keys from position `at` on, and returns them.
-pub fn Keys.split_off(edit self, at: Int) -> Keys {
+// Removes the keys from `first` up to `end`, and returns them.
+pub fn Keys.take_range(edit self, first: Int, end: Int) -> Keys {
+  after = @split_off(end)
+  taken = @split_off(first)
+  @append(after)
+  taken
+}
+
+// Inserts keys that all belong at one position.
+pub fn Keys.splice(edit self, at: Int, more: Keys) {
+  after = @split_off(at)
+  @append(more)
+  @append(after)
+}
+
+fn Keys.split_off(edit self, at: Int) -> Keys {
   start = @start(at)
   var rest = Keys { bytes: @bytes.split_off(start), slots: @slots.split_off(at) }
   shift_ends(edit rest.slots, -start)
   rest
 }
 
-pub fn Keys.append(edit self, more: Keys) {
+fn Keys.append(edit self, more: Keys) {
   seam = @count()
   @slots.extend(more.slots)
   shift_ends(edit @slots[seam..], @bytes.size)

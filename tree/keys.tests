@@ -32,7 +32,9 @@ fn expect_holds(keys: Keys, list: [List<u8>]) {
   expect keys.count() == list.size
   for at, key in list {
     expect keys.get(at) == key
-    expect keys.find(key) == at and keys.floor(key) == at and keys.count_before(key) == at
+    expect keys.find(key) == at
+      and keys.count_through(key) == at + 1
+      and keys.count_before(key) == at
   }
 }
 
@@ -43,7 +45,7 @@ test "searches agree with a plain list" (words: List<Word>, sought: Word) {
   expect_holds(keys, list)
   expect keys.find(key) == list.find(key)
   expect keys.count_before(key) == list.count(other => other < key)
-  expect keys.floor(key) == (list.find_last_where(other => other <= key) else 0)
+  expect keys.count_through(key) == list.count(other => other <= key)
 }
 
 test "removing a key leaves the others" (words: List<Word>, pick: u8) {
@@ -56,14 +58,15 @@ test "removing a key leaves the others" (words: List<Word>, pick: u8) {
   }
 }
 
-test "keys are split and joined again" (words: List<Word>, pick: u8) {
+test "keys are taken out and put back" (words: List<Word>, pick: u8, count: u8) {
   var keys = keys_of(words)
   list = sorted_set(words)
-  at = Int(pick) % (list.size + 1)
-  rest = keys.split_off(at)
-  expect_holds(keys, list[..at])
-  expect_holds(rest, list[at..])
-  keys.append(rest)
+  first = Int(pick) % (list.size + 1)
+  end = first + Int(count) % (list.size - first + 1)
+  taken = keys.take_range(first, end)
+  expect_holds(keys, list[..first] + list[end..])
+  expect_holds(taken, list[first..end])
+  keys.splice(first, taken)
   expect_holds(keys, list)
 }
 

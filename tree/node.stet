@@ -3,203 +3,209 @@
 
 part of tree
 
-type Node<V: Owned> = leaf(Leaf<V>) | branch(Branch<V>)
-type Leaf<V: Owned> { keys: Keys, values: List<V> }
-type Branch<V: Owned> { keys: Keys, children: List<Child<V>> }
+type Node<V: Owned> = leaf(Box<Leaf<V>>) | branch(Box<Branch<V>>)
+type Branch<V: Owned> { bounds: Keys, children: List<Child<V>> }
 type Child<V: Owned> { lift: Size, node: Node<V> }
 
-fn Node.empty() -> Node<V> { :leaf(Leaf { keys: Keys.new(), values: [] }) }
+// The keys from `low` up to, but not including, `high`. A node doesn't store its own range, so
+// that's passed down to it.
+type Range { low: [u8], high: [u8] }
 
-fn Node.keys(self) -> read Keys {
-  match self {
-    :leaf(leaf) => leaf.keys
-    :branch(branch) => branch.keys
+const after_every_key: [u8] = [0xff]
+
+fn everything() -> Range { Range { low: "", high: after_every_key } }
+
+// Returns the size of the folder that every key in the range is in, with its last slash.
+fn Range.lift(self) -> Size {
+  if @low.common_prefix(@high).find_last('/') is some(slash) { slash + 1 } else { 0 }
+}
+
+fn Range.without(self, lift: Size) -> Range { Range { low: @low[lift..], high: @high[lift..] } }
+
+// Returns the part of a branch's range that one of its children has.
+fn Range.part(self, bounds: Keys, at: Int) -> Range {
+  Range {
+    low: if at == 0 { @low } else { bounds.get(at - 1) },
+    high: if at == bounds.count() { @high } else { bounds.get(at) },
   }
 }
 
-fn Node.count(self) -> Size { @keys().count() }
+fn Node.empty() -> Node<V> { :leaf(Box.of(Leaf.new())) }
 
-// Returns the size of the prefix that all the keys under this node share. They're sorted, so the
-// first entry and the last decide it.
-fn Node.shared_size(self) -> Size {
-  last = @count() - 1
+fn Branch.around(take node: Node<V>) -> Branch<V> {
+  Branch { bounds: Keys.new(), children: [Child { lift: 0, node }] }
+}
+
+fn Node.count(self) -> Size {
   match self {
-    :leaf(leaf) => leaf.keys.get(0).common_prefix(leaf.keys.get(last)).size
-    :branch(branch) => branch.lifted(0).common_prefix(branch.lifted(last)).size
+    :leaf(leaf) => leaf.count()
+    :branch(branch) => branch.children.size
   }
 }
 
-// Replaces the first `size` bytes of every key under this node, which they have to share. Only this
-// node is rewritten, since those bytes were lifted out of its children.
+// Replaces the first `size` bytes of every key under this node, which its range has to share. Only
+// this node is rewritten, since those bytes were lifted out of its children.
 fn Node.replace_prefix(edit self, size: Size, prefix: [u8]) {
   if size == 0 and prefix.is_empty() { return }
 
   match edit self {
-    :leaf(leaf) => leaf.keys.replace_prefix(size, prefix)
-    :branch(branch) => {
-      branch.keys.replace_prefix(size, prefix)
-      for edit child in branch.children { child.lift += prefix.size - size }
-    }
+    :leaf(leaf) => leaf.replace_prefix(size, prefix)
+    :branch(branch) => branch.replace_prefix(size, prefix)
   }
 }
 
-// Removes the entries from position `at` on, and returns them as a node of the same height.
-fn Node.split_at(edit self, at: Int) -> Node<V> {
-  match edit self {
-    :leaf(leaf) => :leaf(Leaf { keys: leaf.keys.split_off(at), values: leaf.values.split_off(at) })
-    :branch(branch) => :branch(branch.split_at(at))
-  }
+fn Branch.replace_prefix(edit self, size: Size, prefix: [u8]) {
+  @bounds.replace_prefix(size, prefix)
+  for edit child in @children { child.lift += prefix.size - size }
 }
 
-// Adds the entries of a node of the same height, whose keys all come after this one's.
-fn Node.append(edit self, take more: Node<V>, fill: Fill) {
+// A leaf has to have room.
+fn Node.put(edit self, key: [u8], take value: V, range: Range, fill: Fill) -> V? {
   match edit self {
     :leaf(leaf) => {
-      :leaf(other) = take more else panic("only nodes of one height are joined")
-      leaf.keys.append(other.keys)
-      leaf.values.append(take other.values)
-    }
-    :branch(branch) => {
-      :branch(other) = take more else panic("only nodes of one height are joined")
-
-      // allow(may-not-terminate): mending a seam goes down one level of the tree each time
-      branch.append(other, fill)
-    }
-  }
-}
-
-fn Node.put(edit self, key: [u8], take value: V, fill: Fill) -> V? {
-  match edit self {
-    :leaf(leaf) => {
-      if leaf.keys.find(key) is some(at) { return replace(edit leaf.values[at], value) }
-      at = leaf.keys.count_before(key)
-      leaf.keys.insert(at, key)
-      leaf.values.insert(at, value)
+      if leaf.find(key) is some(at) { return leaf.replace(at, value) }
+      leaf.insert(leaf.count_before(key), key, value)
       none
     }
     :branch(branch) => {
-      (at, rest) = branch.make_way(key)
+      var at = branch.bounds.count_through(key)
+      if branch.children[at].node is :leaf(leaf) and leaf.count() == fill.most {
+        branch.halve(at, range, fill)
+        at = branch.bounds.count_through(key)
+      }
+
+      lift = branch.children[at].lift
+      inner = range.part(branch.bounds, at).without(lift)
 
       // allow(may-not-terminate): each call is one level further down the tree
-      replaced = branch.children[at].node.put(rest, value, fill)
-      if replaced is none { branch.settle(at, fill) }
+      replaced = branch.children[at].node.put(key[lift..], value, inner, fill)
+      branch.settle(at, range, fill)
       replaced
     }
   }
 }
 
-fn Node.remove(edit self, key: [u8], fill: Fill) -> V? {
+fn Node.remove(edit self, key: [u8], range: Range, fill: Fill) -> V? {
   match edit self {
-    :leaf(leaf) => {
-      at = try leaf.keys.find(key)
-      leaf.keys.remove(at)
-      leaf.values.remove(at)
-    }
+    :leaf(leaf) => leaf.remove(try leaf.find(key))
     :branch(branch) => {
-      at = branch.keys.floor(key)
-      rest = try key.strip_prefix(branch.lifted(at))
-      value = try branch.children[at].node.remove(rest, fill)
-      branch.settle(at, fill)
+      at = branch.bounds.count_through(key)
+      lift = branch.children[at].lift
+      inner = range.part(branch.bounds, at).without(lift)
+      value = try branch.children[at].node.remove(key[lift..], inner, fill)
+      branch.settle(at, range, fill)
       value
     }
   }
 }
 
-// Returns the bytes that were lifted out of a child.
-fn Branch.lifted(self, at: Int) -> [u8] { @keys.get(at)[..@children[at].lift] }
-
-fn Branch.split_at(edit self, at: Int) -> Branch<V> {
-  Branch { keys: @keys.split_off(at), children: @children.split_off(at) }
-}
-
-// An underfull child was the only child of its branch, so it ends up next to the seam.
-fn Branch.append(edit self, take more: Branch<V>, fill: Fill) {
-  seam = @children.size
-  @keys.append(more.keys)
-  @children.append(take more.children)
-  for at in [seam, seam - 1] {
-    if @children.get(at) is some(child) and child.node.count() < fill.least {
-      return @settle(at, fill)
-    }
-  }
-}
-
-// Chooses the child that a new key belongs in, and gives it back any lifted bytes that the key
-// doesn't share. Returns the child's position, and the key as that child sees it.
-fn Branch.make_way(edit self, key: [u8]) -> (Int, [u8]) {
-  from key
-
-  at = @keys.floor(key)
-  shared = @lifted(at).common_prefix(key).size
-  @lower(at, shared)
-  (at, key[shared..])
-}
-
-// Shortens a child's lift.
-fn Branch.lower(edit self, at: Int, lift: Size) {
-  edit child = @children[at]
-  child.node.replace_prefix(0, @keys.get(at)[lift..child.lift])
-  child.lift = lift
-}
-
-// Lifts all that a child's keys share, and brings this branch's key for it up to date.
-fn Branch.relift(edit self, at: Int) {
-  edit child = @children[at]
-  first = child.node.keys().get(0)
-  if @keys.get(at)[child.lift..] != first {
-    key = concat([@keys.get(at)[..child.lift], first])
-    @keys.remove(at)
-    @keys.insert(at, key)
-  }
-
-  shared = child.node.shared_size()
-  child.node.replace_prefix(shared, "")
-  child.lift += shared
-}
-
-// Inserts a child whose keys all have `prefix` left out.
-fn Branch.adopt(edit self, at: Int, prefix: [u8], take node: Node<V>) {
-  @keys.insert(at, concat([prefix, node.keys().get(0)]))
-  @children.insert(at, Child { lift: prefix.size, node })
-  @relift(at)
-}
-
-// Removes a child from this branch, and returns it.
-fn Branch.disown(edit self, at: Int) -> Node<V> {
-  @keys.remove(at)
-  Child { node, .. } = take @children.remove(at)
-  node
-}
-
-// Joins the next child to this one.
-fn Branch.merge(edit self, at: Int, fill: Fill) {
-  shared = @lifted(at).common_prefix(@lifted(at + 1)).size
-  @lower(at, shared)
-  @lower(at + 1, shared)
-  next = @disown(at + 1)
-  @children[at].node.append(next, fill)
-}
-
-// Restores the tree's rules for a child that has changed, whatever its size now is. An only child
-// has nothing to merge with, so it may stay underfull. This branch is then underfull too, and
-// `append` mends the child when this branch is merged in its turn.
-fn Branch.settle(edit self, changed: Int, fill: Fill) {
-  if @children[changed].node.count() == 0 {
-    _ = @disown(changed)
-    return
-  }
-
+// Brings a child within the tree's Fill, whatever its size now is. An only child has nothing to
+// merge with, so it may stay underfull. This branch is then underfull too, and `merge` mends the
+// child when this branch is merged in its turn.
+fn Branch.settle(edit self, changed: Int, range: Range, fill: Fill) {
   var at = changed
   while @children[at].node.count() < fill.least and @children.size > 1 {
     at = max(at - 1, 0)
-    @merge(at, fill)
+
+    // allow(may-not-terminate): mending a seam goes down one level of the tree each time
+    @merge(at, range, fill)
   }
 
-  while @children[at].node.count() > fill.most {
-    count = @children[at].node.count()
-    last_share = @children[at].node.split_at(count - count / count.ceil_div(fill.most))
-    @adopt(at + 1, copy @lifted(at), last_share)
+  if @children[at].node.count() > fill.most {
+    @halve(at, range, fill)
+    @settle(at + 1, range, fill)
+    @settle(at, range, fill)
+  }
+}
+
+// Settles the children on both sides of the gap before position `at`.
+fn Branch.settle_seam(edit self, at: Int, range: Range, fill: Fill) {
+  if at < @children.size { @settle(at, range, fill) }
+  if 0 < at <= @children.size { @settle(at - 1, range, fill) }
+}
+
+// Splits a child near its middle. A short bound there is quick to compare, and leaves long lifts on
+// both sides of it.
+fn Branch.halve(edit self, at: Int, range: Range, fill: Fill) {
+  edit child = @children[at]
+  margin = max(child.node.count() / 3, fill.least)
+  var bound = copy range.part(@bounds, at).low[..child.lift]
+  after: Node<V> = match edit child.node {
+    :leaf(leaf) => {
+      gap = leaf.widest_gap(margin)
+      leaf.add_bound(gap, edit bound)
+      :leaf(Box.of(leaf.take_range(gap, leaf.count())))
+    }
+    :branch(branch) => {
+      gap = branch.widest_gap(margin)
+      bound.extend(branch.bounds.get(gap - 1))
+      :branch(Box.of(branch.split_at(gap)))
+    }
   }
 
-  @relift(at)
+  @add_after(at, bound, after, range)
+}
+
+// Returns the position after the shortest bound that has at least `margin` children on each side.
+fn Branch.widest_gap(self, margin: Size) -> Int {
+  var best = @children.size / 2
+  for gap in margin..=@children.size - margin {
+    if @bounds.get(gap - 1).size < @bounds.get(best - 1).size { best = gap }
+  }
+
+  best
+}
+
+// Removes the children from position `at` on, and returns them. The bound before them is dropped.
+fn Branch.split_at(edit self, at: Int) -> Branch<V> {
+  bounds = @bounds.take_range(at, @bounds.count())
+  @bounds.remove(at - 1)
+  Branch { bounds, children: @children.split_off(at) }
+}
+
+// Adds a node that was split off from a child at `bound`.
+fn Branch.add_after(edit self, at: Int, bound: [u8], take node: Node<V>, range: Range) {
+  @bounds.insert(at, bound)
+  @children.insert(at + 1, Child { lift: @children[at].lift, node })
+  for part in at..=at + 1 {
+    edit child = @children[part]
+    lift = child.lift + range.part(@bounds, part).without(child.lift).lift()
+    child.node.replace_prefix(lift - child.lift, "")
+    child.lift = lift
+  }
+}
+
+// Joins the next child to this one. Two leaves that won't fit in one share their keys out instead.
+fn Branch.merge(edit self, at: Int, range: Range, fill: Fill) {
+  Child { lift: next_lift, node: taken } = take @children.remove(at + 1)
+  var next = taken
+  edit child = @children[at]
+  lift = min(child.lift, next_lift)
+  bound = @bounds.get(at)
+  child.node.replace_prefix(0, bound[lift..child.lift])
+  next.replace_prefix(0, bound[lift..next_lift])
+  child.lift = lift
+
+  match edit child.node {
+    :leaf(leaf) => {
+      :leaf(other) = edit next else panic("siblings have one height")
+      @bounds.remove(at)
+      if leaf.count() + other.count() <= fill.most {
+        return leaf.splice(leaf.count(), replace(edit other.value, Leaf.new()))
+      }
+
+      var new_bound = copy range.part(@bounds, at).low[..lift]
+      leaf.share_with(edit other.value, edit new_bound)
+      @add_after(at, new_bound, next, range)
+    }
+    :branch(branch) => {
+      :branch(other) = edit next else panic("siblings have one height")
+      seam = branch.children.size
+      branch.bounds.insert(seam - 1, bound[lift..])
+      branch.bounds.splice(seam, other.bounds)
+      branch.children.append(other.children.take())
+      @bounds.remove(at)
+      branch.settle_seam(seam, range.part(@bounds, at).without(lift), fill)
+    }
+  }
 }

@@ -2,21 +2,17 @@
 
 part of tree
 
-// Visits the keys from `start` on, in order, for as long as `visit` returns true.
-pub fn Tree.scan<V: Owned, E>(self, start: [u8], visit: fn([u8], V) -> Bool fails E) fails E {
+// Whether a scan takes in what's in the folders beneath its own.
+pub type Reach = shallow | deep
+
+// Visits the keys that start with `prefix`, in order. A shallow scan leaves out those that have
+// another slash after it.
+pub fn Tree.scan<V: Owned, E>(self, prefix: [u8], reach: Reach, visit: fn([u8], V) fails E)
+    fails E {
+  require prefix.ends_with("/")
+
   var key = List<u8>()
-  _ = @root.scan(start, edit key, visit)
-}
-
-// Returns the first key that isn't before `start`.
-pub fn Tree.first_from(self, start: [u8]) -> List<u8>? {
-  var first: List<u8>? = none
-  @scan(start, (key, _) => {
-    first = copy key
-    false
-  })
-
-  first
+  @root.scan(Range { low: prefix, high: past(prefix) }, reach, edit key, visit)
 }
 
 // Visits every node, so it takes time in proportion to the tree's size.
@@ -24,46 +20,37 @@ pub fn Tree.count_keys(self) -> Size { @root.count_keys() }
 
 fn Node.count_keys(self) -> Size {
   match self {
-    :leaf(leaf) => leaf.values.size
+    :leaf(leaf) => leaf.count()
     :branch(branch) => branch.children.sum(child => child.node.count_keys())
   }
 }
 
 // `key` begins as all that was lifted above this node, and each whole key is put together in it.
-// Returns false once `visit` has.
+// `span` is `everything()` once the whole prefix has been lifted.
 fn Node.scan<V: Owned, E>(
   self,
-  start: [u8],
+  span: Range,
+  reach: Reach,
   edit key: List<u8>,
-  visit: fn([u8], V) -> Bool fails E,
-) -> Bool fails E {
+  visit: fn([u8], V) fails E,
+) fails E {
   lifted_size = key.size
   match self {
-    :leaf(leaf) => for at in leaf.keys.count_before(start)..leaf.values.size {
+    :leaf(leaf) => for at in leaf.count_before(span.low)..leaf.count_before(span.high) {
       key.truncate(lifted_size)
-      key.extend(leaf.keys.get(at))
-      if not visit(key, leaf.values[at]) { return false }
+      leaf.add_key(at, edit key)
+      if reach is :deep or not key[lifted_size + span.low.size..].has('/') {
+        visit(key, leaf.value_at(at))
+      }
     }
     :branch(branch) => {
-      (first, rest) = branch.locate(start)
-      for at in first..branch.children.size {
+      for at in branch.bounds.count_through(span.low)..=branch.bounds.count_before(span.high) {
+        child = branch.children[at]
+        if reach is :shallow and child.lift > span.low.size { continue }
         key.truncate(lifted_size)
-        key.extend(branch.lifted(at))
-        child_start = if at == first { rest } else { rest[..0] }
-        if not branch.children[at].node.scan(child_start, edit key, visit) { return false }
+        key.extend(branch.bounds.get(max(at - 1, 0))[..child.lift])
+        child.node.scan(span.without(min(child.lift, span.low.size)), reach, edit key, visit)
       }
     }
   }
-
-  true
-}
-
-// Finds the gap between the keys before `bound` and the rest. Returns the child that it falls in,
-// and the bound as that child sees it. If that's empty, the gap is just before the child.
-fn Branch.locate(self, bound: [u8]) -> (Int, [u8]) {
-  from bound
-
-  at = @keys.floor(bound)
-  if bound.strip_prefix(@lifted(at)) is some(rest) { return (at, rest) }
-  (if bound.less(@lifted(at)) { at } else { at + 1 }, bound[..0])
 }

@@ -7,9 +7,10 @@ part of tree
 
 // Removes the keys that start with `prefix`, and returns them as a tree, without that prefix.
 pub fn Tree.cut(edit self, prefix: [u8]) -> Tree<V> {
-  require has_successor(prefix)
+  require prefix.ends_with("/")
 
-  var scion = Tree { root: @root.cut(prefix, first_past(prefix), @fill), fill: @fill }
+  span = Range { low: prefix, high: past(prefix) }
+  var scion = Tree { root: @root.cut(span, everything(), @fill), fill: @fill }
   @settle_root()
   scion.settle_root()
   scion
@@ -17,112 +18,162 @@ pub fn Tree.cut(edit self, prefix: [u8]) -> Tree<V> {
 
 // Adds all of another tree's keys, with `prefix` before each. No key here may start with it yet.
 pub fn Tree.graft(edit self, prefix: [u8], take scion: Tree<V>) {
-  require scion.fill == @fill
-  require not (@first_from(prefix) is some(key) and key.starts_with(prefix))
+  require prefix.ends_with("/"), scion.fill == @fill
 
   if scion.root.count() == 0 { return }
-  if @root.count() == 0 {
-    @root = take scion.root
-    return @root.replace_prefix(0, prefix)
-  }
-
   height = scion.root.height()
-  while @root.height() < height { @add_level() }
-  @root.graft(prefix, take scion.root, @root.height() - height, @fill)
+  while @root.height() < max(height, 1) { @add_level() }
+  levels = @root.height() - height
+  :branch(root) = edit @root else panic("a level was just added")
+  span = Range { low: prefix, high: past(prefix) }
+  root.graft(span, take scion.root, levels, everything(), @fill)
   @settle_root()
 }
 
-// A folder's prefix ends in a slash, so it always has one.
-pub fn has_successor(prefix: [u8]) -> Bool { prefix.last() is some(last) and last < 0xff }
-
-// Returns the first key that's after all of those that start with `prefix`.
-pub fn first_past(prefix: [u8]) -> List<u8> {
-  require has_successor(prefix)
-
+// Returns a bound that's after all the keys that start with `prefix`. Unlike the first key after
+// them, it starts with `prefix` itself, so a range that ends there can have all of that lifted.
+fn past(prefix: [u8]) -> List<u8> {
   // So a cut between the two takes the keys with that prefix, and no others.
-  claim every key: List<u8> {
-    key.starts_with(prefix) == (not key.less(prefix) and key.less(result))
+  tested claim every key: List<u8> {
+    key.has(0xff) or key.starts_with(prefix) == (not key.less(prefix) and key.less(result))
   }
 
-  var bound = copy prefix
-  bound[bound.size - 1] += 1
-  prove every key: List<u8> {
-    key.starts_with(prefix) == (not key.less(prefix) and key.less(bound))
-  } by {
-    range_has_prefix(key, prefix, bound)
-  }
-
-  bound
-}
-
-// The two bounds differ only in their last byte, so the bytes before it decide most keys.
-proof fn range_has_prefix(key: [u8], prefix: [u8], bound: [u8]) {
-  require prefix.size > 0, bound.size == prefix.size
-  require bound[..prefix.size - 1] == prefix[..prefix.size - 1]
-  require bound[prefix.size - 1] == prefix[prefix.size - 1] + 1
-
-  claim key.starts_with(prefix) == (not key.less(prefix) and key.less(bound))
+  concat([prefix, after_every_key])
 }
 
 fn Node.height(self) -> Size {
   if self is :branch(branch) { branch.children[0].node.height() + 1 } else { 0 }
 }
 
-// Returns the keys from `prefix` up to `past`, without the prefix, in a node that may be underfull.
-fn Node.cut(edit self, prefix: [u8], past: [u8], fill: Fill) -> Node<V> {
-  // Nothing is split above the lowest node that holds the whole range.
-  if edit self is :branch(branch) {
-    (first, inner_prefix) = branch.locate(prefix)
-    (last, inner_past) = branch.locate(past)
-    if first == last and not inner_prefix.is_empty() {
-      scion = branch.children[first].node.cut(inner_prefix, inner_past, fill)
-      branch.settle(first, fill)
-      return scion
+// Returns the keys in `span`, without their prefix, in a node that may be underfull.
+fn Node.cut(edit self, span: Range, range: Range, fill: Fill) -> Node<V> {
+  match edit self {
+    :leaf(leaf) => {
+      var scion = Box.of(leaf.take_range(leaf.count_before(span.low), leaf.count_before(span.high)))
+      scion.replace_prefix(span.low.size, "")
+      :leaf(scion)
+    }
+    :branch(branch) => {
+      // Nothing is split above the lowest node that holds more than the span.
+      at = branch.child_around(span, range) else return branch.cut_children(span, range, fill)
+      lift = branch.children[at].lift
+      inner = range.part(branch.bounds, at).without(lift)
+      scion = branch.children[at].node.cut(span.without(lift), inner, fill)
+      branch.settle(at, range, fill)
+      scion
+    }
+  }
+}
+
+// Returns the child whose range has all of `span` and more, if there is one.
+fn Branch.child_around(self, span: Range, range: Range) -> Int? {
+  at = @bounds.count_through(span.low)
+  is_inside = not range.part(@bounds, at).high.less(span.high)
+  if is_inside and @children[at].lift < span.low.size { at } else { none }
+}
+
+fn Branch.cut_children(edit self, span: Range, range: Range, fill: Fill) -> Node<V> {
+  (first, end) = @isolate(span, range, fill)
+  after = @children.split_off(end)
+  var scion = Branch {
+    bounds: @bounds.take_range(first, end - 1),
+    children: @children.split_off(first),
+  }
+
+  @children.append(after)
+
+  // A neighbor takes over the span. Its other end doesn't have the prefix, so no lift changes.
+  @bounds.remove(min(first, @bounds.count() - 1))
+  @settle_seam(first, range, fill)
+
+  scion.replace_prefix(span.low.size, "")
+  scion.settle_seam(scion.children.size, everything(), fill)
+  scion.settle_seam(0, everything(), fill)
+  :branch(Box.of(scion))
+}
+
+// `levels` is how much taller this branch is than the scion.
+fn Branch.graft(
+  edit self,
+  span: Range,
+  take scion: Node<V>,
+  levels: Size,
+  range: Range,
+  fill: Fill,
+) {
+  if levels > 0 and @child_around(span, range) is some(at) {
+    edit child = @children[at]
+    inner_span = span.without(child.lift)
+    match edit child.node {
+      :branch(branch) => {
+        inner = range.part(@bounds, at).without(child.lift)
+
+        // allow(may-not-terminate): each call is one level further down the tree
+        branch.graft(inner_span, scion, levels - 1, inner, fill)
+        return @settle(at, range, fill)
+      }
+      :leaf(leaf) => if leaf.count() + scion.count() <= fill.most {
+        :leaf(other) = edit scion else panic("a scion is no taller than its place")
+        other.replace_prefix(0, inner_span.low)
+        return leaf.splice(leaf.count_before(inner_span.low), replace(edit other.value, Leaf.new()))
+      }
     }
   }
 
-  after = @split_off(past, fill)
-  var scion = @split_off(prefix, fill)
-  @append(after, fill)
-  scion.replace_prefix(prefix.size, "")
-  scion
+  for _ in 0..levels { scion = :branch(Box.of(Branch.around(scion))) }
+  :branch(branch) = edit scion else panic("the scion is as tall as this branch")
+  @graft_children(span, edit branch.value, range, fill)
 }
 
-// `levels` is how much taller this node is than the scion.
-fn Node.graft(edit self, prefix: [u8], take scion: Node<V>, levels: Size, fill: Fill) {
-  if levels > 0 and edit self is :branch(branch) {
-    (at, rest) = branch.make_way(prefix)
-
-    // allow(may-not-terminate): each call is one level further down the tree
-    branch.children[at].node.graft(rest, scion, levels - 1, fill)
-    return branch.settle(at, fill)
+fn Branch.graft_children(edit self, span: Range, edit scion: Branch<V>, range: Range, fill: Fill) {
+  (first, end) = @isolate(span, range, fill)
+  if @children[first..end].any(child => child.node.count_keys() > 0) {
+    panic("a graft's place has to be free")
   }
 
-  after = @split_off(prefix, fill)
-  scion.replace_prefix(0, prefix)
-  @append(scion, fill)
-  @append(after, fill)
+  count = scion.children.size
+  scion.replace_prefix(0, span.low)
+  _ = @bounds.take_range(first, end - 1)
+  @bounds.splice(first, scion.bounds)
+  @children.replace_range(first, end, scion.children.take())
+  @settle_seam(first + count, range, fill)
+  @settle_seam(first, range, fill)
 }
 
-// Removes the keys from `bound` on, and returns them as a node of the same height. Either node may
-// be left underfull or empty.
-fn Node.split_off(edit self, bound: [u8], fill: Fill) -> Node<V> {
+// Splits children so that none is partly in `span`, and returns the positions of those that are in
+// it. The pieces may be underfull or empty.
+fn Branch.isolate(edit self, span: Range, range: Range, fill: Fill) -> (Int, Int) {
+  end = @divide(span.high, range, fill)
+  kept = @children.size - end
+  first = @divide(span.low, range, fill)
+  (first, @children.size - kept)
+}
+
+// Splits the child that `bound` falls in, and returns the position of the first child after it.
+fn Branch.divide(edit self, bound: [u8], range: Range, fill: Fill) -> Int {
+  if bound == range.high { return @children.size }
+  at = @bounds.count_through(bound)
+  part = range.part(@bounds, at)
+  if bound == part.low { return at }
+
+  lift = @children[at].lift
+
   // allow(may-not-terminate): each call is one level further down the tree
-  if @count() > 0 and edit self is :branch(branch) { return :branch(branch.split_off(bound, fill)) }
-  @split_at(@keys().count_before(bound))
+  after = @children[at].node.split_off(bound[lift..], part.without(lift), fill)
+  @add_after(at, bound, after, range)
+  at + 1
 }
 
-fn Branch.split_off(edit self, bound: [u8], fill: Fill) -> Branch<V> {
-  (at, rest) = @locate(bound)
-  if rest.is_empty() { return @split_at(at) }
-
-  var after = @split_at(at + 1)
-  part_after = @children[at].node.split_off(rest, fill)
-  if part_after.count() > 0 {
-    after.adopt(0, @lifted(at), part_after)
-    after.settle(0, fill)
+// Removes the keys from `bound` on, and returns them as a node of the same height.
+fn Node.split_off(edit self, bound: [u8], range: Range, fill: Fill) -> Node<V> {
+  match edit self {
+    :leaf(leaf) => :leaf(Box.of(leaf.take_range(leaf.count_before(bound), leaf.count())))
+    :branch(branch) => {
+      at = branch.divide(bound, range, fill)
+      var after = Box.of(branch.split_at(at))
+      branch.settle(at - 1, Range { ..range, high: bound }, fill)
+      after.settle(0, Range { ..range, low: bound }, fill)
+      :branch(after)
+    }
   }
-
-  @settle(at, fill)
-  after
 }

@@ -1,19 +1,20 @@
-// An ordered map from byte strings to values, kept as a B+ tree with lifted prefixes.
+// An ordered map from paths to values, kept as a B+ tree with lifted prefixes.
 //
-// A branch holds the first key of each child, and the child's *lift*: how many bytes at the start
-// of that key are shared by every key under the child. The child leaves those bytes out. So a
-// node's keys are relative to the way down to it, and a subtree doesn't know its own prefix.
+// A branch has a *bound* between each two of its children, which gives every node a range of keys.
+// A child's *lift* is the folder that both ends of its range are in, up to its last slash. The
+// child leaves those bytes out of all its keys and bounds, so a subtree doesn't know its own
+// prefix. Any key in the range starts with them too, so a search can skip them without a look.
 //
-// Between calls, these hold:
-// - All leaves are at the same depth, and every node but the root is within the tree's Fill.
-// - A branch's key for a child is exactly the first key under that child.
-// - Every lift is as long as it can be.
+// Between calls, all leaves are at the same depth, and every node but the root is within its Fill.
+//
+// The keys that are stored hold neither a NUL nor the byte 0xff, as no path does.
 
 part node, scan, surgery
 
 import ./keys { Keys }
+import ./leaf { Leaf }
 
-// How many entries a node may have. Half of an overfull node has to be full enough.
+// How many entries a node may have. Half of a full node has to be full enough.
 pub data Fill { least: Size, most: Size } where 2 <= least and 2 * least <= most
 
 pub type Tree<V: Owned> { root: Node<V>, fill: Fill }
@@ -27,11 +28,11 @@ pub fn Tree.get(self, key: [u8]) -> read V? {
   var node: read Node<V> = @root, rest = key
   loop {
     match node {
-      :leaf(leaf) => return leaf.values[try leaf.keys.find(rest)]
+      :leaf(leaf) => return leaf.value_at(try leaf.find(rest))
       :branch(branch) => {
-        at = branch.keys.floor(rest)
-        rest = try rest.strip_prefix(branch.lifted(at))
-        node = branch.children[at].node
+        child = branch.children[branch.bounds.count_through(rest)]
+        rest = rest[child.lift..]
+        node = child.node
       }
     }
   }
@@ -39,33 +40,31 @@ pub fn Tree.get(self, key: [u8]) -> read V? {
 
 // Returns the value that the key had before, if any.
 pub fn Tree.put(edit self, key: [u8], take value: V) -> V? {
-  replaced = @root.put(key, value, @fill)
+  if @root is :leaf(leaf) and leaf.count() == @fill.most { @add_level() }
+  replaced = @root.put(key, value, everything(), @fill)
   @settle_root()
   replaced
 }
 
 pub fn Tree.remove(edit self, key: [u8]) -> V? {
-  value = try @root.remove(key, @fill)
+  value = try @root.remove(key, everything(), @fill)
   @settle_root()
   value
 }
 
-// Adds levels while the root is overfull, and drops them while it has fewer than two children.
+// Adds levels while the root is overfull, and drops them while it has just one child.
 fn Tree.settle_root(edit self) {
-  while @root.count() > @fill.most { @add_level() }
-  while edit @root is :branch(branch) and branch.children.size < 2 {
-    if branch.children.is_empty() {
-      @root = Node.empty()
-    } else {
-      branch.lower(0, 0)
-      @root = branch.disown(0)
-    }
+  while @root.count() > @fill.most {
+    @add_level()
+    if edit @root is :branch(branch) { branch.settle(0, everything(), @fill) }
+  }
+
+  while edit @root is :branch(branch) and branch.children.size == 1 {
+    Child { node, .. } = take branch.children.remove(0)
+    @root = node
   }
 }
 
 fn Tree.add_level(edit self) {
-  var branch = Branch<V> { keys: Keys.new(), children: [] }
-  branch.adopt(0, "", replace(edit @root, Node.empty()))
-  branch.settle(0, @fill)
-  @root = :branch(branch)
+  @root = :branch(Box.of(Branch.around(replace(edit @root, Node.empty()))))
 }

@@ -7,29 +7,42 @@ const fills = [tiny, Fill { least: 3, most: 6 }, Fill { least: 2, most: 9 }]
 type Entry = (List<u8>, Int)
 
 // Reads every entry under a node, and checks the tree's rules on the way, without the help of any
-// function that maintains them.
-fn audit(node: Node<Int>, height: Int, fill: Fill) -> List<Entry> {
+// function that maintains them. The node's keys have to be from `low` up to `high`.
+fn audit(node: Node<Int>, low: [u8], high: [u8], height: Int, fill: Fill) -> List<Entry> {
   var entries = List<Entry>()
-  expect node.count() <= fill.most
+  expect node.count() <= fill.most and low.less(high)
   match node {
     :leaf(leaf) => {
-      expect height == 0 and leaf.keys.count() == leaf.values.size
-      for at, value in leaf.values { entries.push((copy leaf.keys.get(at), value)) }
+      expect height == 0
+      for at in 0..leaf.count() { entries.push((key_at(leaf.value, at), leaf.value_at(at))) }
     }
     :branch(branch) => {
-      expect branch.children.size >= 2 and branch.keys.count() == branch.children.size
+      expect branch.children.size >= 2 and branch.bounds.count() == branch.children.size - 1
+      ends = [copy low] + bounds_of(branch.value) + [copy high]
       for at, child in branch.children {
         expect child.node.count() >= fill.least
-        below = audit(child.node, height - 1, fill)
-        lifted = branch.keys.get(at)[..child.lift]
-        expect branch.keys.get(at)[child.lift..] == below[0].0
-        expect below[0].0.common_prefix(below[below.size - 1].0).is_empty()
+        shared = ends[at].common_prefix(ends[at + 1])
+        lifted = shared[..child.lift]
+        expect (lifted.is_empty() or lifted.ends_with("/")) and not shared[child.lift..].has('/')
+        below =
+          audit(child.node, ends[at][child.lift..], ends[at + 1][child.lift..], height - 1, fill)
         for (key, value) in below { entries.push((concat([lifted, key]), value)) }
       }
     }
   }
 
+  expect entries.all(((key, _)) => not key.less(low) and key.less(high))
   entries
+}
+
+fn key_at(leaf: Leaf<Int>, at: Int) -> List<u8> {
+  var key = List<u8>()
+  leaf.add_key(at, edit key)
+  key
+}
+
+fn bounds_of(branch: Branch<Int>) -> List<List<u8>> {
+  List.filled_by(branch.bounds.count(), at => copy branch.bounds.get(at))
 }
 
 fn leftmost_depth(node: Node<Int>) -> Int {
@@ -41,7 +54,7 @@ type Model = Map<List<u8>, Int>
 fn sorted_entries(model: Model) -> List<Entry> { model.map((key, value) => (key, value)).sorted() }
 
 fn expect_agrees(tree: Tree<Int>, model: Model) {
-  expect audit(tree.root, leftmost_depth(tree.root), tree.fill) == sorted_entries(model)
+  expect audit(tree.root, "", [0xff], leftmost_depth(tree.root), tree.fill) == sorted_entries(model)
   expect tree.count_keys() == model.size
   for key, value in model { expect tree.get(key) == value }
 }
@@ -75,12 +88,13 @@ test "a tree has the keys that were put in it, and no others" (seed: u32) {
   }
 }
 
-test "a shared prefix is stored in the root, and in no node below it" {
-  var tree = Tree<Int>.new(tiny)
+test "a shared folder is lifted out of every leaf but the two at the ends" {
+  var tree = Tree<Int>.new(Fill { least: 8, most: 16 })
   for n in 100..200 { _ = tree.put("/srv/www/{n}", n) }
   :branch(root) = tree.root else panic("100 keys need a branch")
-  for at, child in root.children {
-    expect root.lifted(at).starts_with("/srv/www/1") and child.node.keys().get(0).size <= 2
+  for child in root.children[1..root.children.size - 1] {
+    expect child.lift == "/srv/www/".size
+    expect child.node is :leaf(leaf) and key_at(leaf.value, 0).size == 3
   }
 
   // It's no match for a key that only differs in the lifted bytes.
@@ -101,21 +115,19 @@ test "removing keys keeps the tree in shape, down to the last one" (seed: u32) {
   }
 }
 
-test "a scan starts where it's told to, and stops when it's told to" (seed: u32, limit: u8) {
+test "a scan visits the keys with its prefix, or just the shallow ones" (seed: u32) {
   var rng = random.new(seed), tree = Tree<Int>.new(fills[Int(seed) % 3]), model = Model()
   put_some(edit tree, edit model, edit rng, rng.below(100))
   entries = sorted_entries(model)
   for _ in 0..10 {
-    start = any_key(edit rng)
-    var seen = List<Entry>()
-    tree.scan(start, (key, value) => {
-      seen.push((copy key, value))
-      seen.size <= limit
-    })
-
-    expected = entries.filter(((key, _)) => key >= start)
-    expect seen == expected.first_items(Int(limit) + 1)
-    expect tree.first_from(start) == expected.first()?.0
+    prefix = any_prefix(edit rng, 2)
+    for reach in Reach.all {
+      var seen = List<Entry>()
+      tree.scan(prefix, reach, (key, value) => seen.push((copy key, value)))
+      expect seen == entries.filter(((key, _)) => {
+        key.strip_prefix(prefix) is some(rest) and (reach is :deep or not rest.has('/'))
+      })
+    }
   }
 }
 
@@ -130,7 +142,7 @@ fn cut_model(edit model: Model, prefix: [u8]) -> Model {
 }
 
 fn any_prefix(edit rng: random.Rng, most_pieces: Int) -> List<u8> {
-  concat([pieces[rng.below(pieces.size)], any_key(edit rng, most_pieces - 1)])
+  concat([any_key(edit rng, most_pieces - 1), "/"])
 }
 
 test "cuts and grafts move just their keys, and leave both trees in shape" (seed: u32) {
@@ -172,13 +184,16 @@ test "a range of any size moves past a range of any other" {
   }
 }
 
-// Describes each node by all that it stores: its keys, and its values or its children's lifts.
+// Describes each node by all that it stores: its keys and values, or its bounds and lifts.
 fn add_images(node: Node<Int>, edit images: List<Text>) {
-  keys = List.filled_by(node.count(), at => node.keys().get(at).utf8_lossy()).join(" ")
   match node {
-    :leaf(leaf) => images.push("{keys} {leaf.values}")
+    :leaf(leaf) => {
+      images.push(
+        "{List.filled_by(leaf.count(), at => (key_at(leaf.value, at), leaf.value_at(at)))}"
+      )
+    }
     :branch(branch) => {
-      images.push("{keys} {branch.children.map(child => child.lift)}")
+      images.push("{bounds_of(branch.value)} {branch.children.map(child => child.lift)}")
       for child in branch.children { add_images(child.node, edit images) }
     }
   }
