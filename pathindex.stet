@@ -36,7 +36,7 @@ Refusal is Shown {
   fn text(self) -> Text { "{@path} {@reason.message}" }
 }
 
-const node_fill = Fill { least: 16, most: 64 }
+const node_fill = Fill { least: 32, most: 128 }
 
 pub fn PathIndex.new() -> PathIndex<T> { PathIndex { tree: Tree.new(node_fill), size: 0 } }
 

@@ -22,7 +22,8 @@ fn sorted_set(words: [Word]) -> List<List<u8>> {
 fn keys_of(words: [Word]) -> Keys {
   var keys = Keys.new()
   for key in words.map(spell) {
-    if keys.find(key) is none { keys.insert(keys.count_before(key), key) }
+    at = keys.count_before(key)
+    if keys.count_through(key) == at { keys.insert(at, key) }
   }
 
   keys
@@ -32,9 +33,7 @@ fn expect_holds(keys: Keys, list: [List<u8>]) {
   expect keys.count() == list.size
   for at, key in list {
     expect keys.get(at) == key
-    expect keys.find(key) == at
-      and keys.count_through(key) == at + 1
-      and keys.count_before(key) == at
+    expect keys.count_through(key) == at + 1 and keys.count_before(key) == at
   }
 }
 
@@ -43,7 +42,6 @@ test "searches agree with a plain list" (words: List<Word>, sought: Word) {
   list = sorted_set(words)
   key = spell(sought)
   expect_holds(keys, list)
-  expect keys.find(key) == list.find(key)
   expect keys.count_before(key) == list.count(other => other < key)
   expect keys.count_through(key) == list.count(other => other <= key)
 }
@@ -52,7 +50,7 @@ test "removing a key leaves the others" (words: List<Word>, pick: u8) {
   var keys = keys_of(words), list = sorted_set(words)
   while not list.is_empty() {
     at = Int(pick) % list.size
-    keys.remove(at)
+    keys.remove_range(at, at + 1)
     list.remove(at)
     expect_holds(keys, list)
   }
@@ -63,7 +61,8 @@ test "keys are taken out and put back" (words: List<Word>, pick: u8, count: u8) 
   list = sorted_set(words)
   first = Int(pick) % (list.size + 1)
   end = first + Int(count) % (list.size - first + 1)
-  taken = keys.take_range(first, end)
+  taken = keys.copy_range(first, end)
+  keys.remove_range(first, end)
   expect_holds(keys, list[..first] + list[end..])
   expect_holds(taken, list[first..end])
   keys.splice(first, taken)
@@ -77,19 +76,4 @@ test "a prefix is added, replaced and removed" (words: List<Word>, first: Word, 
     expect_holds(keys, sorted_set(words).map(key => prefix + key))
     size = prefix.size
   }
-}
-
-test "keys with the same hash aren't taken for each other" {
-  var seen = Map<Int, Text>(), n = 0
-  while not seen.has(hash("{n}")) {
-    seen[hash("{n}")] = "{n}"
-    n += 1
-  }
-
-  pair = ["{n}", seen[hash("{n}")]].sorted()
-  var keys = Keys.new()
-  keys.insert(0, pair[0])
-  expect keys.find(pair[1]) is none
-  keys.insert(1, pair[1])
-  expect keys.find(pair[0]) == 0 and keys.find(pair[1]) == 1
 }

@@ -63,8 +63,8 @@ fn Branch.replace_prefix(edit self, size: Size, prefix: [u8]) {
 fn Node.put(edit self, key: [u8], take value: V, range: Range, fill: Fill) -> V? {
   match edit self {
     :leaf(leaf) => {
-      if leaf.find(key) is some(at) { return leaf.replace(at, value) }
-      leaf.insert(leaf.count_before(key), key, value)
+      if leaf.find(key, 0) is some(at) { return leaf.replace(at, value) }
+      leaf.insert(leaf.count_before(key), key, 0, value)
       none
     }
     :branch(branch) => {
@@ -87,7 +87,7 @@ fn Node.put(edit self, key: [u8], take value: V, range: Range, fill: Fill) -> V?
 
 fn Node.remove(edit self, key: [u8], range: Range, fill: Fill) -> V? {
   match edit self {
-    :leaf(leaf) => leaf.remove(try leaf.find(key))
+    :leaf(leaf) => leaf.remove(try leaf.find(key, 0))
     :branch(branch) => {
       at = branch.bounds.count_through(key)
       lift = branch.children[at].lift
@@ -158,8 +158,8 @@ fn Branch.widest_gap(self, margin: Size) -> Int {
 
 // Removes the children from position `at` on, and returns them. The bound before them is dropped.
 fn Branch.split_at(edit self, at: Int) -> Branch<V> {
-  bounds = @bounds.take_range(at, @bounds.count())
-  @bounds.remove(at - 1)
+  bounds = @bounds.copy_range(at, @bounds.count())
+  @bounds.remove_range(at - 1, @bounds.count())
   Branch { bounds, children: @children.split_off(at) }
 }
 
@@ -189,7 +189,7 @@ fn Branch.merge(edit self, at: Int, range: Range, fill: Fill) {
   match edit child.node {
     :leaf(leaf) => {
       :leaf(other) = edit next else panic("siblings have one height")
-      @bounds.remove(at)
+      @bounds.remove_range(at, at + 1)
       if leaf.count() + other.count() <= fill.most {
         return leaf.splice(leaf.count(), replace(edit other.value, Leaf.new()))
       }
@@ -204,7 +204,7 @@ fn Branch.merge(edit self, at: Int, range: Range, fill: Fill) {
       branch.bounds.insert(seam - 1, bound[lift..])
       branch.bounds.splice(seam, other.bounds)
       branch.children.append(other.children.take())
-      @bounds.remove(at)
+      @bounds.remove_range(at, at + 1)
       branch.settle_seam(seam, range.part(@bounds, at).without(lift), fill)
     }
   }

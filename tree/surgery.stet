@@ -76,14 +76,19 @@ fn Branch.cut_children(edit self, span: Range, range: Range, fill: Fill) -> Node
   (first, end) = @isolate(span, range, fill)
   after = @children.split_off(end)
   var scion = Branch {
-    bounds: @bounds.take_range(first, end - 1),
+    bounds: @bounds.copy_range(first, end - 1),
     children: @children.split_off(first),
   }
 
   @children.append(after)
 
   // A neighbor takes over the span. Its other end doesn't have the prefix, so no lift changes.
-  @bounds.remove(min(first, @bounds.count() - 1))
+  if end <= @bounds.count() {
+    @bounds.remove_range(first, end)
+  } else {
+    @bounds.remove_range(first - 1, end - 1)
+  }
+
   @settle_seam(first, range, fill)
 
   scion.replace_prefix(span.low.size, "")
@@ -133,7 +138,7 @@ fn Branch.graft_children(edit self, span: Range, edit scion: Branch<V>, range: R
 
   count = scion.children.size
   scion.replace_prefix(0, span.low)
-  _ = @bounds.take_range(first, end - 1)
+  @bounds.remove_range(first, end - 1)
   @bounds.splice(first, scion.bounds)
   @children.replace_range(first, end, scion.children.take())
   @settle_seam(first + count, range, fill)

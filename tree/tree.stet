@@ -15,23 +15,23 @@ import ./keys { Keys }
 import ./leaf { Leaf }
 
 // How many entries a node may have. Half of a full node has to be full enough.
-pub data Fill { least: Size, most: Size } where 2 <= least and 2 * least <= most
+pub data Fill { least: Size, most: Size } where 2 <= least and 2 * least <= most <= leaf.capacity
 
 pub type Tree<V: Owned> { root: Node<V>, fill: Fill }
 
 pub fn Tree.new(fill: Fill) -> Tree<V> { Tree { root: Node.empty(), fill } }
 
 // Reads one node at each level, and never goes back.
-pub fn Tree.get(self, key: [u8]) -> read V? {
+pub simd fn Tree.get(self, key: [u8]) -> read V? {
   from self
 
-  var node: read Node<V> = @root, rest = key
+  var node: read Node<V> = @root, lifted = 0
   loop {
     match node {
-      :leaf(leaf) => return leaf.value_at(try leaf.find(rest))
+      :leaf(leaf) => return leaf.value_at(try leaf.find(key, lifted))
       :branch(branch) => {
-        child = branch.children[branch.bounds.count_through(rest)]
-        rest = rest[child.lift..]
+        child = branch.children[branch.bounds.count_through(key[lifted..])]
+        lifted += child.lift
         node = child.node
       }
     }

@@ -1,0 +1,115 @@
+import random
+
+// Some of these are too long for a tail, and one is too long to be a stem's spare end.
+const pieces: List<Text> = [
+  "/",
+  "/",
+  "/",
+  ".",
+  "0",
+  "a",
+  "b",
+  "nineteen-bytes-long",
+  "f".repeat(250),
+]
+
+fn any_key(edit rng: random.Rng) -> List<u8> {
+  var key = List<u8>()
+  for _ in 0..rng.between(0, 6) { key.extend(pieces[rng.below(pieces.size)]) }
+  key
+}
+
+// Each value is its own key, as it was first put.
+type Model = List<(List<u8>, List<u8>)>
+
+fn put_some(edit leaf: Leaf<List<u8>>, edit model: Model, edit rng: random.Rng, count: Int) {
+  for _ in 0..count {
+    key = any_key(edit rng)
+    at = model.count(((other, _)) => other < key)
+    expect leaf.count_before(key) == at
+    expect leaf.find(key, 0) == model.find_where(((other, _)) => other == key)
+    if leaf.find(key, 0) is none {
+      leaf.insert(at, key, 0, key)
+      model.insert(at, (key, key))
+    }
+  }
+}
+
+fn expect_holds(leaf: Leaf<List<u8>>, model: [(List<u8>, List<u8>)]) {
+  expect leaf.count() == model.size and leaf.tags[model.size..].all(tag => tag == 0)
+  for at, (key, value) in model {
+    var stored = List<u8>()
+    leaf.add_key(at, edit stored)
+    expect stored == key and leaf.value_at(at) == value
+    expect leaf.find(concat(["/lifted/", key]), 8) == at and leaf.count_before(key) == at
+  }
+
+  // Every stem is used, by one run.
+  var used = leaf.slots.map(slot => Int(slot.stem))
+  used.dedup()
+  expect used == List.filled_by(leaf.stems.count(), stem => stem)
+}
+
+test "a leaf agrees with a plain list as keys come and go" (seed: u32) {
+  var rng = random.new(seed), leaf = Leaf<List<u8>>.new(), model = Model()
+  put_some(edit leaf, edit model, edit rng, rng.below(capacity + 1))
+  while not model.is_empty() {
+    if model.size < 10 or rng.chance(0.1) { expect_holds(leaf, model) }
+    at = rng.below(model.size)
+    expect leaf.remove(at) == model.remove(at).1
+  }
+
+  expect_holds(leaf, model)
+}
+
+test "entries are taken out, given a prefix and put back" (seed: u32) {
+  var rng = random.new(seed), leaf = Leaf<List<u8>>.new(), model = Model()
+  for _ in 0..4 {
+    put_some(edit leaf, edit model, edit rng, rng.below(20))
+    first = rng.between(0, model.size)
+    end = rng.between(first, model.size)
+    var taken = leaf.take_range(first, end)
+    expect_holds(leaf, model[..first] + model[end..])
+    taken.replace_prefix(0, "new/")
+    expect_holds(taken, model[first..end].map(((key, value)) => (concat(["new/", key]), value)))
+    taken.replace_prefix(4, "")
+    leaf.splice(first, taken)
+    expect_holds(leaf, model)
+  }
+}
+
+test "a full leaf finds every key, though they all have one name" {
+  var leaf = Leaf<List<u8>>.new(), model = Model()
+  for at in 0..capacity {
+    key = concat([at.zero_pad(3), "/index.html"])
+    leaf.insert(at, key, 0, key)
+    model.push((key, key))
+  }
+
+  expect_holds(leaf, model)
+  expect leaf.find("999/index.html", 0) is none
+}
+
+test "keys with the same tag aren't taken for each other" {
+  var seen = Map<u16, Text>(), n = 0
+  while not seen.has(Tail.of("{n}").tag()) {
+    seen[Tail.of("{n}").tag()] = "{n}"
+    n += 1
+  }
+
+  pair = ["{n}", seen[Tail.of("{n}").tag()]].sorted()
+  var leaf = Leaf<Int>.new()
+  leaf.insert(0, pair[0], 0, 0)
+  expect leaf.find(pair[1], 0) is none
+  leaf.insert(1, pair[1], 0, 1)
+  expect leaf.find(pair[0], 0) == 0 and leaf.find(pair[1], 0) == 1
+}
+
+test "a folder's files and the folders above it share one stem" {
+  var leaf = Leaf<Int>.new()
+  for key in ["a", "a/b", "a/z", "a/b/c", "a/b/c/one", "a/b/c/two"] {
+    leaf.insert(leaf.count_before(key), key, 0, 0)
+  }
+
+  expect leaf.stems.count() == 1 and leaf.stems.get(0) == "a/b/c/".bytes
+}
