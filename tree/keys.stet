@@ -1,13 +1,18 @@
-// Byte strings, packed end to end: a branch's bounds, or a leaf's stems.
+// Byte strings, packed end to end: a branch's bounds, or a leaf's stems. None may hold a NUL.
 
-// Key number `at` is from `starts[at]` up to the next start.
+import hint
+import cpu/simd512
+import ./window { Window }
+
+// Key number `at` begins at `starts[at]`, and a NUL follows it. The bytes end with a window's worth
+// of padding, so that a whole window can be read from anywhere in a key.
 pub type Keys { bytes: List<u8>, starts: List<Int> }
 
-pub fn Keys.new() -> Keys { Keys { bytes: [], starts: [0] } }
+pub fn Keys.new() -> Keys { Keys { bytes: List.filled(window.width, 0), starts: [0] } }
 
 pub fn Keys.count(self) -> Size { @starts.size - 1 }
 
-pub inline fn Keys.get(self, at: Int) -> [u8] { @bytes[@starts[at]..@starts[at + 1]] }
+pub inline fn Keys.get(self, at: Int) -> [u8] { @bytes[@starts[at]..@starts[at + 1] - 1] }
 
 // Asks for the first few keys, which in most leaves is all of them.
 pub inline fn Keys.prefetch(self) {
@@ -15,54 +20,46 @@ pub inline fn Keys.prefetch(self) {
   for at in 0..256 by 64 { @bytes.prefetch(at) }
 }
 
-// Returns how many keys sort before `key`, which is the position that it has or would have.
-pub fn Keys.count_before(self, key: [u8]) -> Int { @count_where(other => is_before(other, key)) }
+// Returns how many keys don't sort after `key[from..]`, if they're in order. A `key` that has a NUL
+// may be put just before a key that it starts with, which is then the same up to that NUL.
+pub inline fn Keys.search(self, key: [u8], from: Size) -> Int {
+  sought = Window.of(key, from)
+  var low = 0, count = @starts.size
+  while count > 1 {
+    half = count >> 1
+    order = sought.compare(@bytes, @starts[low + half - 1])
+    var is_before = order.is_before()
+    if order.is_tied() {
+      hint.cold_path()
+      is_before = key[from..].less(@get(low + half - 1))
+    }
 
-// Returns how many keys don't sort after `key`.
-pub fn Keys.count_through(self, key: [u8]) -> Int {
-  @count_where(other => not is_before(key, other))
-}
-
-// A binary search, for a test that's true of the keys up to some point.
-inline fn Keys.count_where(self, is_early: fn([u8]) -> Bool) -> Int {
-  prefetch_all(@starts, 8)
-  prefetch_all(@bytes, 64)
-  var low = 0, high = @count()
-  while low < high {
-    middle = (low + high) >> 1
-    if is_early(@get(middle)) { low = middle + 1 } else { high = middle }
+    low = if is_before { low } else { low + half }
+    count -= half
   }
 
   low
 }
 
-// Asks for up to 32 cache lines at once, so that a search doesn't wait for each in turn.
-inline fn prefetch_all<T>(items: [T], per_line: Size) {
-  for at in 0..min(items.size, 32 * per_line) by per_line { items.prefetch(at) }
+// The same as `search`, for a caller that isn't `simd` itself.
+pub simd fn Keys.count_through(self, key: [u8]) -> Int {
+  simd512.enable()
+  @search(key, 0)
 }
 
-// This is `a.less(b)`, eight bytes at a time and with no call, which suits short keys.
-inline fn is_before(a: [u8], b: [u8]) -> Bool {
-  tested claim result == a.less(b)
-
-  size = min(a.size, b.size)
-  var at = 0
-  while at + 8 <= size {
-    if a.load_le64(at) != b.load_le64(at) { return a.load_be64(at) < b.load_be64(at) }
-    at += 8
-  }
-
-  x = a[at..size].load_le64_padded().swap_bytes()
-  y = b[at..size].load_le64_padded().swap_bytes()
-  if x != y { x < y } else { a.size < b.size }
+// Returns how many keys sort before `key`, which is the position that it has or would have.
+pub fn Keys.count_before(self, key: [u8]) -> Int {
+  count = @count_through(key)
+  if count > 0 and @get(count - 1) == key { count - 1 } else { count }
 }
 
 pub fn Keys.insert(edit self, at: Int, key: [u8]) {
   start = @starts[at]
-  @open_gap(start, key.size)
+  @open_gap(start, key.size + 1)
   @bytes[start..start + key.size].copy_from(key)
+  @bytes[start + key.size] = 0
   @starts.insert(at, start)
-  shift(edit @starts[at + 1..], key.size)
+  shift(edit @starts[at + 1..], key.size + 1)
 }
 
 pub fn Keys.splice(edit self, at: Int, more: Keys) {
@@ -92,7 +89,7 @@ pub fn Keys.remove_range(edit self, first: Int, end: Int) {
 pub fn Keys.copy_range(self, first: Int, end: Int) -> Keys {
   start = @starts[first]
   Keys {
-    bytes: copy @bytes[start..@starts[end]],
+    bytes: copy @bytes[start..@starts[end] + window.width],
     starts: @starts[first..=end].map(at => at - start),
   }
 }
@@ -108,6 +105,7 @@ pub fn Keys.replace_prefix(edit self, size: Int, prefix: [u8]) {
     end = bytes.size
   }
 
+  bytes.grow_by(window.width, 0)
   @bytes = bytes
 }
 

@@ -1,13 +1,13 @@
 // Few letters make keys that overlap. A long one makes them differ only after many bytes.
-type Letter = zero | a | b | long | top
+type Letter = one | a | b | long | top
 type Word = List<Letter> where it.size <= 5
 
 fn spell(word: Word) -> List<u8> {
   word.flat_map(letter => match letter {
-    :zero => [0]
+    :one => [1]
     :a => ['a']
     :b => ['b']
-    :long => List.filled(15, u8('a'))
+    :long => List.filled(31, u8('a'))
     :top => [0xff]
   })
 }
@@ -76,4 +76,16 @@ test "a prefix is added, replaced and removed" (words: List<Word>, first: Word, 
     expect_holds(keys, sorted_set(words).map(key => prefix + key))
     size = prefix.size
   }
+}
+
+test "a search for a key with a NUL lands in its place, or just before" (
+  words: List<Word>,
+  start: Word,
+  end: Word,
+) {
+  list = sorted_set(words + [start])
+  key = concat([spell(start), "\0", spell(end)])
+  found = keys_of(words + [start]).count_through(key)
+  place = list.count(other => other <= key)
+  expect found == place or (found == place - 1 and list[found] == spell(start))
 }

@@ -11,6 +11,7 @@
 
 part node, scan, surgery
 
+import cpu/simd512
 import ./keys { Keys }
 import ./leaf { Leaf }
 
@@ -25,12 +26,13 @@ pub fn Tree.new(fill: Fill) -> Tree<V> { Tree { root: Node.empty(), fill } }
 pub simd fn Tree.get(self, key: [u8]) -> read V? {
   from self
 
+  simd512.enable()
   var node: read Node<V> = @root, lifted = 0
   loop {
     match node {
       :leaf(leaf) => return leaf.value_at(try leaf.find(key, lifted))
       :branch(branch) => {
-        child = branch.children[branch.bounds.count_through(key[lifted..])]
+        child = branch.children[branch.bounds.search(key, lifted)]
         lifted += child.lift
         node = child.node
       }
