@@ -50,10 +50,21 @@ fn file_name(file: Int) -> Text {
   "{file_words[(digest >> 7) % 16]}.{digest.hex(8)}.{extensions[(digest >> 13) % 8]}"
 }
 
-fn Model.path(self, folder: Int) -> Text {
+fn Model.add_path(self, folder: Int, edit out: Text) {
   // allow(may-not-terminate): each call is one folder nearer to the top of its site
-  above = if @folders[folder].parent is some(parent) { @path(parent) } else { "/srv/www" }
-  "{above}/{@folders[folder].name}"
+  if @folders[folder].parent is some(parent) {
+    @add_path(parent, edit out)
+  } else {
+    out.add("/srv/www")
+  }
+
+  out.add("/{@folders[folder].name}")
+}
+
+fn Model.path(self, folder: Int) -> Text {
+  var path = ""
+  @add_path(folder, edit path)
+  path
 }
 
 fn Model.file_path(self, file: Int) -> Text { "{@path(@homes[file])}/{file_name(file)}" }
