@@ -7,7 +7,7 @@
 pub module
 
 import ./paths
-import ./tree/tree { Fill, Tree }
+import ./tree/tree { Fill, Shape, Tree }
 
 // T is what's kept for each file, such as its contents or where they're stored. Nothing here asks
 // for `T: Copy`, so no record can be copied.
@@ -36,9 +36,13 @@ Refusal is Shown {
   fn text(self) -> Text { "{@path} {@reason.message}" }
 }
 
-const node_fill = Fill { least: 32, most: 128 }
+// Large leaves keep the branches few enough to stay in the processor's cache.
+const shape = Shape {
+  leaves: Fill { least: 128, most: 512 },
+  branches: Fill { least: 16, most: 128 },
+}
 
-pub fn PathIndex.new() -> PathIndex<T> { PathIndex { tree: Tree.new(node_fill), size: 0 } }
+pub fn PathIndex.new() -> PathIndex<T> { PathIndex { tree: Tree.new(shape), size: 0 } }
 
 // Returns a file's record. It's none for a folder, and for a path that isn't valid.
 pub fn PathIndex.open(self, path: Str) -> read T? {

@@ -236,7 +236,8 @@ fn Model.any_step(self, edit rng: random.Rng) -> (Action, Names) {
 
 test "it behaves like a plain file system" (seed: u32) {
   // Small nodes make a deep tree out of a few dozen paths.
-  var index = PathIndex<Int> { tree: Tree.new(Fill { least: 2, most: 4 }), size: 0 }
+  tiny = Fill { least: 2, most: 4 }
+  var index = PathIndex<Int> { tree: Tree.new(Shape { leaves: tiny, branches: tiny }), size: 0 }
   var model = Model {}, rng = random.new(seed)
   for _ in 0..100 {
     (action, names) = model.any_step(edit rng)

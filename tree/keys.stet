@@ -14,10 +14,28 @@ pub fn Keys.count(self) -> Size { @starts.size - 1 }
 
 pub inline fn Keys.get(self, at: Int) -> [u8] { @bytes[@starts[at]..@starts[at + 1] - 1] }
 
-// Asks for the first few keys, which in most leaves is all of them.
 pub inline fn Keys.prefetch(self) {
   @starts.prefetch(0)
-  for at in 0..256 by 64 { @bytes.prefetch(at) }
+  @starts.prefetch(8)
+}
+
+// Whether a key, without its last `spare` bytes, is the `size` bytes at `other[from]`.
+pub inline fn Keys.is_cut_to(
+  self,
+  at: Int,
+  spare: Size,
+  other: [u8],
+  from: Size,
+  size: Size,
+) -> Bool {
+  start = @starts[at]
+  if @starts[at + 1] - 1 - spare - start != size { return false }
+  for done in 0..size by window.width {
+    same = Window.of(other, from + done).count_same(@bytes, start + done)
+    if same < min(size - done, window.width) { return false }
+  }
+
+  true
 }
 
 // Returns how many keys don't sort after `key[from..]`, if they're in order. A `key` that has a NUL

@@ -6,100 +6,122 @@
 //
 // A search is given a whole key, and `lifted`, the number of its bytes that the leaf leaves out.
 
+part runs
+
 import hint
-import masks
 import ./keys { Keys }
+import ./table { Table }
 import ./tail { Tail }
 
-pub const capacity = 128
+pub const capacity = table.capacity
 
 pub type Leaf<V: Owned> {
+  table: Table,
   slots: List<Slot<V>>,
-  stems: Keys,            // One for each run, in the same order.
-  tags: [u16; capacity],  // The hash of each slot's tail, and then zeros.
+  stems: Keys,        // One for each run, in the same order.
+  firsts: List<u16>,  // The position of each run's first slot.
 }
 
 // The key's head is all of its stem but the last `spare` bytes.
-type Slot<V: Owned> { tail: Tail, stem: u8, spare: u8, value: V }
+type Slot<V: Owned> { tail: tail.Packed, spare: u8, value: V }
 
 const most_spare = 255
 
 // The slots grow by this many at a time, since doubling would leave a quarter of them unused.
-const slot_step = 8
+const slot_step = 16
 
-pub fn Leaf.new() -> Leaf<V> { Leaf { slots: [], stems: Keys.new(), tags: [0; capacity] } }
+pub fn Leaf.new() -> Leaf<V> {
+  Leaf { table: Table.new(), slots: [], stems: Keys.new(), firsts: [] }
+}
 
 pub fn Leaf.count(self) -> Size { @slots.size }
 
 pub fn Leaf.value_at(self, at: Int) -> read V { @slots[at].value }
 
-inline fn Leaf.head(self, at: Int) -> [u8] {
-  stem = @stems.get(@slots[at].stem)
+fn Leaf.head(self, at: Int) -> [u8] {
+  stem = @stems.get(@run_of(at))
   stem[..stem.size - @slots[at].spare]
 }
 
 pub fn Leaf.add_key(self, at: Int, edit out: List<u8>) {
   out.extend(@head(at))
-  end = out.size + @slots[at].tail.size()
-  out.grow_by(tail.room, 0)
-  @slots[at].tail.write(edit out, out.size - tail.room)
-  out.truncate(end)
+  out.extend(tail.bytes_of(@slots[at].tail))
 }
 
-// Goes by the tags, so it nearly always reads just the one slot that it's after.
+// Goes by the table, so it nearly always reads just the one slot that it's after. No branch here
+// is hard to predict from the key alone, so the processor can start on its caller's next search
+// while this one waits for memory.
 pub inline fn Leaf.find(self, key: [u8], lifted: Size) -> Int? {
   sought = Tail.of(key)
-  tag = sought.tag()
-  head = key[lifted..key.size - sought.size()]
+  head_size = key.size - sought.size() - lifted
+  @firsts.prefetch(0)
   @stems.prefetch()
-  low = masks.bitmask_x64(at => @tags[at] == tag)
-  high = masks.bitmask_x64(at => @tags[64 + at] == tag)
-  if (low | high) == 0 { return none }
+  found = @table.find(sought.hash(), at => {
+    Tail.unpack(@slots[at].tail).equals(sought)
+      and @stems.is_cut_to(@run_of(at), @slots[at].spare, key, lifted, head_size)
+  })
 
-  // A branch on which half it's in would be a guess, and a wrong one would wait for memory.
-  first = low.trailing_zeros() + (high.trailing_zeros() & -Int(low == 0))
-  if @holds(first, head, sought) { return first }
-  @find_namesake(first + 1, head, sought)
-}
-
-fn Leaf.find_namesake(self, start: Int, head: [u8], sought: Tail) -> Int? {
-  hint.no_inline()
-  tag = sought.tag()
-  for at in start..@count() {
-    if @tags[at] == tag and @holds(at, head, sought) { return at }
+  if found is none and not @table.is_complete(sought.hash()) {
+    @find_in_order(key, lifted)
+  } else {
+    found
   }
-
-  none
 }
 
-inline fn Leaf.holds(self, at: Int, head: [u8], sought: Tail) -> Bool {
-  @slots[at].tail.equals(sought) and head == @head(at)
+fn Leaf.find_in_order(self, key: [u8], lifted: Size) -> Int? {
+  hint.no_inline()
+  at = @count_before(key, lifted)
+  if at < @count() and key[lifted..].strip_prefix(@head(at)) == tail.bytes_of(@slots[at].tail) {
+    at
+  } else {
+    none
+  }
 }
 
 // Returns how many keys sort before `key`, which is the position that it has or would have.
 pub fn Leaf.count_before(self, key: [u8], lifted: Size = 0) -> Int {
-  sought = Tail.of(key)
-  head = key[lifted..key.size - sought.size()]
-  var low = 0, high = @count()
+  runs = count_where(0, @firsts.size, run => {
+    Gauge.of(@stems.get(run), key, lifted).is_past(@slots[@firsts[run]])
+  })
+
+  if runs == 0 { return 0 }
+  gauge = Gauge.of(@stems.get(runs - 1), key, lifted)
+  count_where(Int(@firsts[runs - 1]) + 1, @run_end(runs - 1), at => gauge.is_past(@slots[at]))
+}
+
+// A binary search, for a test that's true from `first` up to some point. It returns that point.
+inline fn count_where(first: Int, end: Int, is_early: fn(Int) -> Bool) -> Int {
+  var low = first, high = end
   while low < high {
     middle = (low + high) >> 1
-    is_before = if @head(middle) == head {
-      @slots[middle].tail.is_before(sought)
-    } else {
-      @sorts_before(middle, key[lifted..])
-    }
-
-    if is_before { low = middle + 1 } else { high = middle }
+    if is_early(middle) { low = middle + 1 } else { high = middle }
   }
 
   low
 }
 
-fn Leaf.sorts_before(self, at: Int, key: [u8]) -> Bool {
-  rest = key.strip_prefix(@head(at)) else return @head(at).less(key)
-  var bytes = [u8(0); tail.room]
-  @slots[at].tail.write(edit bytes, 0)
-  bytes[..@slots[at].tail.size()].less(rest)
+// A key that has been compared with a run's stem, so that it's quick to compare with each slot.
+type Gauge {
+  key: [u8],
+  stem_end: Int,    // Where in the key the stem would end.
+  shared_end: Int,  // Where in the key they stop being the same.
+  is_past_stem: Bool,
+}
+
+inline fn Gauge.of(stem: [u8], key: [u8], lifted: Size) -> Gauge {
+  from key
+
+  shared = stem.common_prefix(key[lifted..]).size
+  shared_end = lifted + shared
+  is_past_stem = shared < stem.size and shared_end < key.size and stem[shared] < key[shared_end]
+  Gauge { key, stem_end: lifted + stem.size, shared_end, is_past_stem }
+}
+
+// Whether the key sorts after a slot's.
+inline fn Gauge.is_past<V: Owned>(self, slot: Slot<V>) -> Bool {
+  head_end = @stem_end - slot.spare
+  if head_end > @shared_end { return @is_past_stem }
+  Tail.unpack(slot.tail).is_before(Tail.starting(@key, head_end))
 }
 
 pub fn Leaf.replace(edit self, at: Int, take value: V) -> V {
@@ -109,61 +131,70 @@ pub fn Leaf.replace(edit self, at: Int, take value: V) -> V {
 pub fn Leaf.insert(edit self, at: Int, key: [u8], lifted: Size, take value: V) {
   added = Tail.of(key)
   head = key[lifted..key.size - added.size()]
-  @tags.copy_items(at, at + 1, @count() - at)
-  @tags[at] = added.tag()
+  @table.shift(at, at, at + 1)
+  @table.add(added.hash(), at)
   @slots.reserve_exact(slot_step - @count() % slot_step)
   for near in max(at - 1, 0)..min(at + 1, @count()) {
-    stem = @slots[near].stem
-    if @stems.get(stem).strip_prefix(head) is some(rest) and rest.size <= most_spare {
-      return @slots.insert(at, Slot { tail: added, stem, spare: u8(rest.size), value })
+    run = @run_of(near)
+    if @stems.get(run).strip_prefix(head) is some(rest) and rest.size <= most_spare {
+      shift(edit @firsts[run + 1..], 1)
+      return @slots.insert(at, Slot { tail: added.packed(), spare: u8(rest.size), value })
     }
   }
 
-  stem = @break_run(at)
-  @stems.insert(stem, head)
-  renumber(edit @slots[at..], 1)
-  @slots.insert(at, Slot { tail: added, stem: u8(stem), spare: 0, value })
-  @join_runs(at + 1)
-  @join_runs(at)
+  run = @break_run(at)
+  @stems.insert(run, head)
+  @firsts.insert(run, u16(at))
+  shift(edit @firsts[run + 1..], 1)
+  @slots.insert(at, Slot { tail: added.packed(), spare: 0, value })
+  @join_runs(run + 1)
+  @join_runs(run)
 }
 
 pub fn Leaf.remove(edit self, at: Int) -> V {
+  @forget(at, at + 1)
   Slot { value, .. } = take @slots.remove(at)
   @close_gap(at, 1)
   value
 }
 
 // Removes the entries from `first` up to `end`, and returns them.
-pub fn Leaf.take_range(edit self, first: Int, end: Int) -> Leaf<V> {
-  var taken = Leaf<V>.new()
+pub fn Leaf.take_range(edit self, first: Int, end: Int) -> Box<Leaf<V>> {
+  var taken = Box.of(Leaf<V>.new())
   if first == end { return taken }
 
-  first_stem: Int = @slots[first].stem
-  taken.stems = @stems.copy_range(first_stem, Int(@slots[end - 1].stem) + 1)
-  taken.tags[..end - first].copy_from(@tags[first..end])
+  (first_run, end_run) = (@run_of(first), @run_of(end - 1) + 1)
+  taken.stems = @stems.copy_range(first_run, end_run)
+  taken.firsts = @firsts[first_run..end_run].map(at => u16(max(Int(at) - first, 0)))
+  taken.table = @table
+  taken.table.shift(end, capacity, end)
+  taken.table.shift(0, first, 0)
+
+  @forget(first, end)
   after = @slots.split_off(end)
   taken.slots = @slots.split_off(first)
-  renumber(edit taken.slots, -first_stem)
   @slots.append(after)
   @close_gap(first, end - first)
   taken
 }
 
-// Inserts entries that all belong at one position.
-pub fn Leaf.splice(edit self, at: Int, take more: Leaf<V>) {
+// Inserts all of another leaf's entries, which belong at one position.
+pub fn Leaf.splice(edit self, at: Int, take more: Box<Leaf<V>>) {
   count = more.count()
   if count == 0 { return }
 
-  @tags.copy_items(at, at + count, @count() - at)
-  @tags[at..at + count].copy_from(more.tags[..count])
-  stem = @break_run(at)
-  @stems.splice(stem, more.stems)
-  renumber(edit @slots[at..], more.stems.count())
-  renumber(edit more.slots, stem)
+  @table.shift(at, at, at + count)
+  for n, slot in more.slots { @table.add(Tail.unpack(slot.tail).hash(), at + n) }
+  run = @break_run(at)
+  end_run = run + more.firsts.size
+  @stems.splice(run, more.stems)
+  shift(edit @firsts[run..], count)
+  shift(edit more.firsts, at)
+  @firsts.replace_range(run, run, more.firsts.take())
   @slots.reserve_exact(count)
-  @slots.replace_range(at, at, take more.slots)
-  @join_runs(at + count)
-  @join_runs(at)
+  @slots.replace_range(at, at, more.slots.take())
+  @join_runs(end_run)
+  @join_runs(run)
 }
 
 // Replaces the first `size` bytes of every key with `prefix`. Both have to be whole folders.
@@ -171,79 +202,28 @@ pub fn Leaf.replace_prefix(edit self, size: Size, prefix: [u8]) {
   @stems.replace_prefix(size, prefix)
 }
 
+// Takes some positions out of the table and the runs, before their slots are removed.
+fn Leaf.forget(edit self, first: Int, end: Int) {
+  @table.shift(first, end, first)
+  (first_run, last_run) = (@run_of(first), @run_of(end - 1))
+  first_unused = first_run + Int(@firsts[first_run] < first)
+  next_used = max(last_run + Int(@run_end(last_run) == end), first_unused)
+  for edit at in @firsts[next_used..] { at = u16(max(Int(at), end) - (end - first)) }
+  @remove_runs(first_unused, next_used)
+}
+
 // Tidies up after `count` slots were removed at position `at`.
 fn Leaf.close_gap(edit self, at: Int, count: Int) {
-  @tags.copy_items(at + count, at, @count() - at)
-  @tags[@count()..@count() + count].fill(0)
-  first_unused = if at == 0 { 0 } else { Int(@slots[at - 1].stem) + 1 }
-  next_used = if at == @count() { @stems.count() } else { Int(@slots[at].stem) }
-  if first_unused < next_used {
-    @stems.remove_range(first_unused, next_used)
-    renumber(edit @slots[at..], first_unused - next_used)
-    @join_runs(at)
-  }
-
+  if at < @count() and @firsts[@run_of(at)] == at { @join_runs(@run_of(at)) }
   if @count() / (2 * slot_step) < (@count() + count) / (2 * slot_step) { @slots.shrink_to_fit() }
-}
-
-// Makes a run start at position `at`, and returns the number of its stem.
-fn Leaf.break_run(edit self, at: Int) -> Int {
-  if at == @count() { return @stems.count() }
-  stem: Int = @slots[at].stem
-  if at == 0 or @slots[at - 1].stem != stem { return stem }
-  @stems.insert(stem, copy @stems.get(stem))
-  renumber(edit @slots[at..], 1)
-  stem + 1
-}
-
-// If two runs meet at position `at`, and either stem would do for both, makes them one run.
-fn Leaf.join_runs(edit self, at: Int) {
-  if at == 0 or at == @count() or @slots[at - 1].stem == @slots[at].stem { return }
-
-  left: Int = @slots[at - 1].stem
-  dropped = if @can_move(at - 1, -1, left + 1) {
-    left
-  } else if @can_move(at, 1, left) {
-    left + 1
-  } else {
-    return
-  }
-
-  growth = @stems.get(2 * left + 1 - dropped).size - @stems.get(dropped).size
-  for edit slot in if dropped == left { @slots[..at] } else { @slots[at..] } {
-    if slot.stem == dropped { slot.spare = u8(slot.spare + growth) }
-  }
-
-  @stems.remove_range(dropped, dropped + 1)
-  renumber(edit @slots[at..], -1)
-}
-
-// Whether every head in a run could use another stem. The run is read from `start`, by `step`.
-fn Leaf.can_move(self, start: Int, step: Int, other: Int) -> Bool {
-  stem = @slots[start].stem
-  (old_stem, new_stem) = (@stems.get(stem), @stems.get(other))
-  shared = old_stem.common_prefix(new_stem).size
-  var at = start
-  while @slots.get(at) is some(slot) and slot.stem == stem {
-    if not new_stem.size - most_spare <= old_stem.size - slot.spare <= shared { return false }
-    at += step
-  }
-
-  true
-}
-
-fn renumber<V: Owned>(edit slots: [Slot<V>], change: Int) {
-  if change == 0 { return }
-  for edit slot in slots { slot.stem = u8(slot.stem + change) }
 }
 
 // Returns the best position to split at, among those with at least `margin` keys on each side.
 // That's where two runs share least, if any meet there.
 pub fn Leaf.widest_gap(self, margin: Size) -> Int {
   var best = @count() / 2, least_shared = @shared_size(best)
-  for gap in margin..=@count() - margin {
-    (left, right) = (@slots[gap - 1], @slots[gap])
-    if (left.stem != right.stem or left.spare != right.spare) and @shared_size(gap) < least_shared {
+  for gap in @firsts {
+    if margin <= gap <= @count() - margin and @shared_size(gap) < least_shared {
       (best, least_shared) = (gap, @shared_size(gap))
     }
   }

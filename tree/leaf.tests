@@ -36,7 +36,7 @@ fn put_some(edit leaf: Leaf<List<u8>>, edit model: Model, edit rng: random.Rng, 
 }
 
 fn expect_holds(leaf: Leaf<List<u8>>, model: [(List<u8>, List<u8>)]) {
-  expect leaf.count() == model.size and leaf.tags[model.size..].all(tag => tag == 0)
+  expect leaf.count() == model.size
   for at, (key, value) in model {
     var stored = List<u8>()
     leaf.add_key(at, edit stored)
@@ -44,15 +44,17 @@ fn expect_holds(leaf: Leaf<List<u8>>, model: [(List<u8>, List<u8>)]) {
     expect leaf.find(concat(["/lifted/", key]), 8) == at and leaf.count_before(key) == at
   }
 
-  // Every stem is used, by one run.
-  var used = leaf.slots.map(slot => Int(slot.stem))
-  used.dedup()
-  expect used == List.filled_by(leaf.stems.count(), stem => stem)
+  // Every run has a stem and some slots, and the table has no position that's out of date.
+  expect leaf.firsts.size == leaf.stems.count() and (model.is_empty() or leaf.firsts[0] == 0)
+  for run, first in leaf.firsts { expect first < leaf.run_end(run) }
+  for (key, _) in model {
+    expect leaf.table.find(Tail.of(key).hash(), at => at >= model.size) is none
+  }
 }
 
 test "a leaf agrees with a plain list as keys come and go" (seed: u32) {
   var rng = random.new(seed), leaf = Leaf<List<u8>>.new(), model = Model()
-  put_some(edit leaf, edit model, edit rng, rng.below(capacity + 1))
+  put_some(edit leaf, edit model, edit rng, rng.below(129))
   while not model.is_empty() {
     if model.size < 10 or rng.chance(0.1) { expect_holds(leaf, model) }
     at = rng.below(model.size)
@@ -71,7 +73,10 @@ test "entries are taken out, given a prefix and put back" (seed: u32) {
     var taken = leaf.take_range(first, end)
     expect_holds(leaf, model[..first] + model[end..])
     taken.replace_prefix(0, "new/")
-    expect_holds(taken, model[first..end].map(((key, value)) => (concat(["new/", key]), value)))
+    expect_holds(
+      taken.value,
+      model[first..end].map(((key, value)) => (concat(["new/", key]), value)),
+    )
     taken.replace_prefix(4, "")
     leaf.splice(first, taken)
     expect_holds(leaf, model)
@@ -91,13 +96,13 @@ test "a full leaf finds every key, though they all have one name" {
 }
 
 test "keys with the same tag aren't taken for each other" {
-  var seen = Map<u16, Text>(), n = 0
-  while not seen.has(Tail.of("{n}").tag()) {
-    seen[Tail.of("{n}").tag()] = "{n}"
+  var seen = Map<u64, Text>(), n = 0
+  while not seen.has(Tail.of("{n}").hash() >> 48) {
+    seen[Tail.of("{n}").hash() >> 48] = "{n}"
     n += 1
   }
 
-  pair = ["{n}", seen[Tail.of("{n}").tag()]].sorted()
+  pair = ["{n}", seen[Tail.of("{n}").hash() >> 48]].sorted()
   var leaf = Leaf<Int>.new()
   leaf.insert(0, pair[0], 0, 0)
   expect leaf.find(pair[1], 0) is none

@@ -36,6 +36,15 @@ fn Branch.around(take node: Node<V>) -> Branch<V> {
   Branch { bounds: Keys.new(), children: [Child { lift: 0, node }] }
 }
 
+fn Node.into_leaf(take self) -> Box<Leaf<V>> {
+  :leaf(leaf) = take self else panic("only nodes of one height are joined")
+  leaf
+}
+
+fn Node.fill(self, shape: Shape) -> Fill {
+  if self is :leaf(_) { shape.leaves } else { shape.branches }
+}
+
 fn Node.count(self) -> Size {
   match self {
     :leaf(leaf) => leaf.count()
@@ -60,7 +69,7 @@ fn Branch.replace_prefix(edit self, size: Size, prefix: [u8]) {
 }
 
 // A leaf has to have room.
-fn Node.put(edit self, key: [u8], take value: V, range: Range, fill: Fill) -> V? {
+fn Node.put(edit self, key: [u8], take value: V, range: Range, shape: Shape) -> V? {
   match edit self {
     :leaf(leaf) => {
       if leaf.find(key, 0) is some(at) { return leaf.replace(at, value) }
@@ -69,8 +78,8 @@ fn Node.put(edit self, key: [u8], take value: V, range: Range, fill: Fill) -> V?
     }
     :branch(branch) => {
       var at = branch.bounds.count_through(key)
-      if branch.children[at].node is :leaf(leaf) and leaf.count() == fill.most {
-        branch.halve(at, range, fill)
+      if branch.children[at].node is :leaf(leaf) and leaf.count() == shape.leaves.most {
+        branch.halve(at, range, shape)
         at = branch.bounds.count_through(key)
       }
 
@@ -78,63 +87,64 @@ fn Node.put(edit self, key: [u8], take value: V, range: Range, fill: Fill) -> V?
       inner = range.part(branch.bounds, at).without(lift)
 
       // allow(may-not-terminate): each call is one level further down the tree
-      replaced = branch.children[at].node.put(key[lift..], value, inner, fill)
-      branch.settle(at, range, fill)
+      replaced = branch.children[at].node.put(key[lift..], value, inner, shape)
+      branch.settle(at, range, shape)
       replaced
     }
   }
 }
 
-fn Node.remove(edit self, key: [u8], range: Range, fill: Fill) -> V? {
+fn Node.remove(edit self, key: [u8], range: Range, shape: Shape) -> V? {
   match edit self {
     :leaf(leaf) => leaf.remove(try leaf.find(key, 0))
     :branch(branch) => {
       at = branch.bounds.count_through(key)
       lift = branch.children[at].lift
       inner = range.part(branch.bounds, at).without(lift)
-      value = try branch.children[at].node.remove(key[lift..], inner, fill)
-      branch.settle(at, range, fill)
+      value = try branch.children[at].node.remove(key[lift..], inner, shape)
+      branch.settle(at, range, shape)
       value
     }
   }
 }
 
-// Brings a child within the tree's Fill, whatever its size now is. An only child has nothing to
+// Brings a child within the tree's Shape, whatever its size now is. An only child has nothing to
 // merge with, so it may stay underfull. This branch is then underfull too, and `merge` mends the
 // child when this branch is merged in its turn.
-fn Branch.settle(edit self, changed: Int, range: Range, fill: Fill) {
+fn Branch.settle(edit self, changed: Int, range: Range, shape: Shape) {
   var at = changed
+  fill = @children[at].node.fill(shape)
   while @children[at].node.count() < fill.least and @children.size > 1 {
     at = max(at - 1, 0)
 
     // allow(may-not-terminate): mending a seam goes down one level of the tree each time
-    @merge(at, range, fill)
+    @merge(at, range, shape)
   }
 
   if @children[at].node.count() > fill.most {
-    @halve(at, range, fill)
-    @settle(at + 1, range, fill)
-    @settle(at, range, fill)
+    @halve(at, range, shape)
+    @settle(at + 1, range, shape)
+    @settle(at, range, shape)
   }
 }
 
 // Settles the children on both sides of the gap before position `at`.
-fn Branch.settle_seam(edit self, at: Int, range: Range, fill: Fill) {
-  if at < @children.size { @settle(at, range, fill) }
-  if 0 < at <= @children.size { @settle(at - 1, range, fill) }
+fn Branch.settle_seam(edit self, at: Int, range: Range, shape: Shape) {
+  if at < @children.size { @settle(at, range, shape) }
+  if 0 < at <= @children.size { @settle(at - 1, range, shape) }
 }
 
 // Splits a child near its middle. A short bound there is quick to compare, and leaves long lifts on
 // both sides of it.
-fn Branch.halve(edit self, at: Int, range: Range, fill: Fill) {
+fn Branch.halve(edit self, at: Int, range: Range, shape: Shape) {
   edit child = @children[at]
-  margin = max(child.node.count() / 3, fill.least)
+  margin = max(child.node.count() / 3, child.node.fill(shape).least)
   var bound = copy range.part(@bounds, at).low[..child.lift]
   after: Node<V> = match edit child.node {
     :leaf(leaf) => {
       gap = leaf.widest_gap(margin)
       leaf.add_bound(gap, edit bound)
-      :leaf(Box.of(leaf.take_range(gap, leaf.count())))
+      :leaf(leaf.take_range(gap, leaf.count()))
     }
     :branch(branch) => {
       gap = branch.widest_gap(margin)
@@ -176,7 +186,7 @@ fn Branch.add_after(edit self, at: Int, bound: [u8], take node: Node<V>, range: 
 }
 
 // Joins the next child to this one. Two leaves that won't fit in one share their keys out instead.
-fn Branch.merge(edit self, at: Int, range: Range, fill: Fill) {
+fn Branch.merge(edit self, at: Int, range: Range, shape: Shape) {
   Child { lift: next_lift, node: taken } = take @children.remove(at + 1)
   var next = taken
   edit child = @children[at]
@@ -188,15 +198,15 @@ fn Branch.merge(edit self, at: Int, range: Range, fill: Fill) {
 
   match edit child.node {
     :leaf(leaf) => {
-      :leaf(other) = edit next else panic("siblings have one height")
+      var other = next.into_leaf()
       @bounds.remove_range(at, at + 1)
-      if leaf.count() + other.count() <= fill.most {
-        return leaf.splice(leaf.count(), replace(edit other.value, Leaf.new()))
+      if leaf.count() + other.count() <= shape.leaves.most {
+        return leaf.splice(leaf.count(), other)
       }
 
       var new_bound = copy range.part(@bounds, at).low[..lift]
       leaf.share_with(edit other.value, edit new_bound)
-      @add_after(at, new_bound, next, range)
+      @add_after(at, new_bound, :leaf(other), range)
     }
     :branch(branch) => {
       :branch(other) = edit next else panic("siblings have one height")
@@ -205,7 +215,7 @@ fn Branch.merge(edit self, at: Int, range: Range, fill: Fill) {
       branch.bounds.splice(seam, other.bounds)
       branch.children.append(other.children.take())
       @bounds.remove_range(at, at + 1)
-      branch.settle_seam(seam, range.part(@bounds, at).without(lift), fill)
+      branch.settle_seam(seam, range.part(@bounds, at).without(lift), shape)
     }
   }
 }

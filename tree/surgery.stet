@@ -10,7 +10,7 @@ pub fn Tree.cut(edit self, prefix: [u8]) -> Tree<V> {
   require prefix.ends_with("/")
 
   span = Range { low: prefix, high: past(prefix) }
-  var scion = Tree { root: @root.cut(span, everything(), @fill), fill: @fill }
+  var scion = Tree { root: @root.cut(span, everything(), @shape), shape: @shape }
   @settle_root()
   scion.settle_root()
   scion
@@ -18,7 +18,7 @@ pub fn Tree.cut(edit self, prefix: [u8]) -> Tree<V> {
 
 // Adds all of another tree's keys, with `prefix` before each. No key here may start with it yet.
 pub fn Tree.graft(edit self, prefix: [u8], take scion: Tree<V>) {
-  require prefix.ends_with("/"), scion.fill == @fill
+  require prefix.ends_with("/"), scion.shape == @shape
 
   if scion.root.count() == 0 { return }
   height = scion.root.height()
@@ -26,7 +26,7 @@ pub fn Tree.graft(edit self, prefix: [u8], take scion: Tree<V>) {
   levels = @root.height() - height
   :branch(root) = edit @root else panic("a level was just added")
   span = Range { low: prefix, high: past(prefix) }
-  root.graft(span, take scion.root, levels, everything(), @fill)
+  root.graft(span, take scion.root, levels, everything(), @shape)
   @settle_root()
 }
 
@@ -46,20 +46,20 @@ fn Node.height(self) -> Size {
 }
 
 // Returns the keys in `span`, without their prefix, in a node that may be underfull.
-fn Node.cut(edit self, span: Range, range: Range, fill: Fill) -> Node<V> {
+fn Node.cut(edit self, span: Range, range: Range, shape: Shape) -> Node<V> {
   match edit self {
     :leaf(leaf) => {
-      var scion = Box.of(leaf.take_range(leaf.count_before(span.low), leaf.count_before(span.high)))
+      var scion = leaf.take_range(leaf.count_before(span.low), leaf.count_before(span.high))
       scion.replace_prefix(span.low.size, "")
       :leaf(scion)
     }
     :branch(branch) => {
       // Nothing is split above the lowest node that holds more than the span.
-      at = branch.child_around(span, range) else return branch.cut_children(span, range, fill)
+      at = branch.child_around(span, range) else return branch.cut_children(span, range, shape)
       lift = branch.children[at].lift
       inner = range.part(branch.bounds, at).without(lift)
-      scion = branch.children[at].node.cut(span.without(lift), inner, fill)
-      branch.settle(at, range, fill)
+      scion = branch.children[at].node.cut(span.without(lift), inner, shape)
+      branch.settle(at, range, shape)
       scion
     }
   }
@@ -72,8 +72,8 @@ fn Branch.child_around(self, span: Range, range: Range) -> Int? {
   if is_inside and @children[at].lift < span.low.size { at } else { none }
 }
 
-fn Branch.cut_children(edit self, span: Range, range: Range, fill: Fill) -> Node<V> {
-  (first, end) = @isolate(span, range, fill)
+fn Branch.cut_children(edit self, span: Range, range: Range, shape: Shape) -> Node<V> {
+  (first, end) = @isolate(span, range, shape)
   after = @children.split_off(end)
   var scion = Branch {
     bounds: @bounds.copy_range(first, end - 1),
@@ -89,11 +89,11 @@ fn Branch.cut_children(edit self, span: Range, range: Range, fill: Fill) -> Node
     @bounds.remove_range(first - 1, end - 1)
   }
 
-  @settle_seam(first, range, fill)
+  @settle_seam(first, range, shape)
 
   scion.replace_prefix(span.low.size, "")
-  scion.settle_seam(scion.children.size, everything(), fill)
-  scion.settle_seam(0, everything(), fill)
+  scion.settle_seam(scion.children.size, everything(), shape)
+  scion.settle_seam(0, everything(), shape)
   :branch(Box.of(scion))
 }
 
@@ -104,7 +104,7 @@ fn Branch.graft(
   take scion: Node<V>,
   levels: Size,
   range: Range,
-  fill: Fill,
+  shape: Shape,
 ) {
   if levels > 0 and @child_around(span, range) is some(at) {
     edit child = @children[at]
@@ -114,24 +114,30 @@ fn Branch.graft(
         inner = range.part(@bounds, at).without(child.lift)
 
         // allow(may-not-terminate): each call is one level further down the tree
-        branch.graft(inner_span, scion, levels - 1, inner, fill)
-        return @settle(at, range, fill)
+        branch.graft(inner_span, scion, levels - 1, inner, shape)
+        return @settle(at, range, shape)
       }
-      :leaf(leaf) => if leaf.count() + scion.count() <= fill.most {
-        :leaf(other) = edit scion else panic("a scion is no taller than its place")
+      :leaf(leaf) => if leaf.count() + scion.count() <= shape.leaves.most {
+        var other = scion.into_leaf()
         other.replace_prefix(0, inner_span.low)
-        return leaf.splice(leaf.count_before(inner_span.low), replace(edit other.value, Leaf.new()))
+        return leaf.splice(leaf.count_before(inner_span.low), other)
       }
     }
   }
 
   for _ in 0..levels { scion = :branch(Box.of(Branch.around(scion))) }
   :branch(branch) = edit scion else panic("the scion is as tall as this branch")
-  @graft_children(span, edit branch.value, range, fill)
+  @graft_children(span, edit branch.value, range, shape)
 }
 
-fn Branch.graft_children(edit self, span: Range, edit scion: Branch<V>, range: Range, fill: Fill) {
-  (first, end) = @isolate(span, range, fill)
+fn Branch.graft_children(
+  edit self,
+  span: Range,
+  edit scion: Branch<V>,
+  range: Range,
+  shape: Shape,
+) {
+  (first, end) = @isolate(span, range, shape)
   if @children[first..end].any(child => child.node.count_keys() > 0) {
     panic("a graft's place has to be free")
   }
@@ -141,21 +147,21 @@ fn Branch.graft_children(edit self, span: Range, edit scion: Branch<V>, range: R
   @bounds.remove_range(first, end - 1)
   @bounds.splice(first, scion.bounds)
   @children.replace_range(first, end, scion.children.take())
-  @settle_seam(first + count, range, fill)
-  @settle_seam(first, range, fill)
+  @settle_seam(first + count, range, shape)
+  @settle_seam(first, range, shape)
 }
 
 // Splits children so that none is partly in `span`, and returns the positions of those that are in
 // it. The pieces may be underfull or empty.
-fn Branch.isolate(edit self, span: Range, range: Range, fill: Fill) -> (Int, Int) {
-  end = @divide(span.high, range, fill)
+fn Branch.isolate(edit self, span: Range, range: Range, shape: Shape) -> (Int, Int) {
+  end = @divide(span.high, range, shape)
   kept = @children.size - end
-  first = @divide(span.low, range, fill)
+  first = @divide(span.low, range, shape)
   (first, @children.size - kept)
 }
 
 // Splits the child that `bound` falls in, and returns the position of the first child after it.
-fn Branch.divide(edit self, bound: [u8], range: Range, fill: Fill) -> Int {
+fn Branch.divide(edit self, bound: [u8], range: Range, shape: Shape) -> Int {
   if bound == range.high { return @children.size }
   at = @bounds.count_through(bound)
   part = range.part(@bounds, at)
@@ -164,20 +170,20 @@ fn Branch.divide(edit self, bound: [u8], range: Range, fill: Fill) -> Int {
   lift = @children[at].lift
 
   // allow(may-not-terminate): each call is one level further down the tree
-  after = @children[at].node.split_off(bound[lift..], part.without(lift), fill)
+  after = @children[at].node.split_off(bound[lift..], part.without(lift), shape)
   @add_after(at, bound, after, range)
   at + 1
 }
 
 // Removes the keys from `bound` on, and returns them as a node of the same height.
-fn Node.split_off(edit self, bound: [u8], range: Range, fill: Fill) -> Node<V> {
+fn Node.split_off(edit self, bound: [u8], range: Range, shape: Shape) -> Node<V> {
   match edit self {
-    :leaf(leaf) => :leaf(Box.of(leaf.take_range(leaf.count_before(bound), leaf.count())))
+    :leaf(leaf) => :leaf(leaf.take_range(leaf.count_before(bound), leaf.count()))
     :branch(branch) => {
-      at = branch.divide(bound, range, fill)
+      at = branch.divide(bound, range, shape)
       var after = Box.of(branch.split_at(at))
-      branch.settle(at - 1, Range { ..range, high: bound }, fill)
-      after.settle(0, Range { ..range, low: bound }, fill)
+      branch.settle(at - 1, Range { ..range, high: bound }, shape)
+      after.settle(0, Range { ..range, low: bound }, shape)
       :branch(after)
     }
   }

@@ -9,21 +9,33 @@ const most_bytes = 23
 // The bytes are big-endian and padded with zeros, and the very last one is the size.
 pub type Tail { first: u64, second: u64, third: u64 }
 
-// How many bytes `write` needs.
-pub const room = 24
+// A tail as it's stored. It needs no alignment, so a slot that holds one has no padding.
+pub type Packed = [u8; most_bytes + 1]
 
-pub inline fn Tail.of(key: [u8]) -> Tail {
-  tested claim same as plain_tail
+pub inline fn Tail.of(key: [u8]) -> Tail { Tail.starting(key, key.size - size_of(key)) }
 
-  if key.size < 32 { return plain_tail(key) }
+inline fn size_of(key: [u8]) -> Size {
+  if key.size < 32 {
+    ending = key.last_items(most_bytes)
+    return if ending.find_last('/') is some(slash) { ending.size - slash - 1 } else { ending.size }
+  }
+
   ending = key[key.size - 32..]
   slashes = masks.bitmask_x32(at => ending[at] == '/')
-  size = (slashes | (1 << (31 - most_bytes))).leading_zeros()
-  start = key.size - size
+  (slashes | (1 << (31 - most_bytes))).leading_zeros()
+}
+
+// Returns a value that real tails sort against just as they do against `key[start..]`.
+pub inline fn Tail.starting(key: [u8], start: Size) -> Tail {
+  size = u64(min(key.size - start, most_bytes + 1))
+  if key.size < 8 {
+    return Tail { first: key[start..].load_le64_padded().swap_bytes(), second: 0, third: size }
+  }
+
   Tail {
     first: word_at(key, start),
     second: word_at(key, start + 8),
-    third: word_at(key, start + 16) | u64(size),
+    third: (word_at(key, start + 16) & ~0xff) | size,
   }
 }
 
@@ -35,15 +47,19 @@ inline fn word_at(key: [u8], at: Int) -> u64 {
   if missing < 8 { shifted } else { 0 }
 }
 
-fn plain_tail(key: [u8]) -> Tail {
-  ending = key.last_items(most_bytes)
-  name = if ending.find_last('/') is some(slash) { ending[slash + 1..] } else { ending }
-  Tail {
-    first: name.load_le64_padded().swap_bytes(),
-    second: name[min(8, name.size)..].load_le64_padded().swap_bytes(),
-    third: name[min(16, name.size)..].load_le64_padded().swap_bytes() | u64(name.size),
-  }
+pub inline fn Tail.packed(self) -> Packed {
+  var bytes: Packed = [0; most_bytes + 1]
+  bytes.store_be64(0, @first)
+  bytes.store_be64(8, @second)
+  bytes.store_be64(16, @third)
+  bytes
 }
+
+pub inline fn Tail.unpack(bytes: Packed) -> Tail {
+  Tail { first: bytes.load_be64(0), second: bytes.load_be64(8), third: bytes.load_be64(16) }
+}
+
+pub fn bytes_of(packed: Packed) -> [u8] { packed[..packed[most_bytes]] }
 
 pub fn Tail.size(self) -> Size { Int(@third & 0xff) }
 
@@ -57,15 +73,8 @@ pub inline fn Tail.is_before(self, other: Tail) -> Bool {
   if @second != other.second { @second < other.second } else { @third < other.third }
 }
 
-// Returns a hash that's never 0.
-pub inline fn Tail.tag(self) -> u16 {
+// Its high bits are the good ones.
+pub inline fn Tail.hash(self) -> u64 {
   mixed = @first ^ (@second ^ @third.rotate_left(23)).rotate_left(13)
-  u16(((mixed ^ (mixed >> 32)) *% 0x9e37_79b9_7f4a_7c15) >> 48) | 1
-}
-
-// Writes the tail's bytes at `at`, and may overwrite the rest of its room.
-pub inline fn Tail.write(self, edit out: [u8], at: Int) {
-  out.store_be64(at, @first)
-  out.store_be64(at + 8, @second)
-  out.store_be64(at + 16, @third)
+  (mixed ^ (mixed >> 32)) *% 0x9e37_79b9_7f4a_7c15
 }

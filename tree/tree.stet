@@ -16,11 +16,13 @@ import ./keys { Keys }
 import ./leaf { Leaf }
 
 // How many entries a node may have. Half of a full node has to be full enough.
-pub data Fill { least: Size, most: Size } where 2 <= least and 2 * least <= most <= leaf.capacity
+pub data Fill { least: Size, most: Size } where 2 <= least and 2 * least <= most
 
-pub type Tree<V: Owned> { root: Node<V>, fill: Fill }
+pub data Shape { leaves: Fill, branches: Fill } where leaves.most <= leaf.capacity
 
-pub fn Tree.new(fill: Fill) -> Tree<V> { Tree { root: Node.empty(), fill } }
+pub type Tree<V: Owned> { root: Node<V>, shape: Shape }
+
+pub fn Tree.new(shape: Shape) -> Tree<V> { Tree { root: Node.empty(), shape } }
 
 // Reads one node at each level, and never goes back.
 pub simd fn Tree.get(self, key: [u8]) -> read V? {
@@ -42,23 +44,23 @@ pub simd fn Tree.get(self, key: [u8]) -> read V? {
 
 // Returns the value that the key had before, if any.
 pub fn Tree.put(edit self, key: [u8], take value: V) -> V? {
-  if @root is :leaf(leaf) and leaf.count() == @fill.most { @add_level() }
-  replaced = @root.put(key, value, everything(), @fill)
+  if @root is :leaf(leaf) and leaf.count() == @shape.leaves.most { @add_level() }
+  replaced = @root.put(key, value, everything(), @shape)
   @settle_root()
   replaced
 }
 
 pub fn Tree.remove(edit self, key: [u8]) -> V? {
-  value = try @root.remove(key, everything(), @fill)
+  value = try @root.remove(key, everything(), @shape)
   @settle_root()
   value
 }
 
 // Adds levels while the root is overfull, and drops them while it has just one child.
 fn Tree.settle_root(edit self) {
-  while @root.count() > @fill.most {
+  while @root.count() > @root.fill(@shape).most {
     @add_level()
-    if edit @root is :branch(branch) { branch.settle(0, everything(), @fill) }
+    if edit @root is :branch(branch) { branch.settle(0, everything(), @shape) }
   }
 
   while edit @root is :branch(branch) and branch.children.size == 1 {

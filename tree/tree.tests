@@ -1,16 +1,25 @@
 import random
 
 // With nodes this small, a few dozen keys make a tree several levels deep.
-const tiny = Fill { least: 2, most: 4 }
-const fills = [tiny, Fill { least: 3, most: 6 }, Fill { least: 2, most: 9 }]
+const tiny = even(Fill { least: 2, most: 4 })
+
+const shapes = [
+  tiny,
+  even(Fill { least: 3, most: 6 }),
+  even(Fill { least: 2, most: 9 }),
+  Shape { leaves: Fill { least: 3, most: 12 }, branches: Fill { least: 2, most: 4 } },
+]
+
+fn even(fill: Fill) -> Shape { Shape { leaves: fill, branches: fill } }
 
 type Entry = (List<u8>, Int)
 
 // Reads every entry under a node, and checks the tree's rules on the way, without the help of any
 // function that maintains them. The node's keys have to be from `low` up to `high`.
-fn audit(node: Node<Int>, low: [u8], high: [u8], height: Int, fill: Fill) -> List<Entry> {
+fn audit(node: Node<Int>, low: [u8], high: [u8], height: Int, shape: Shape) -> List<Entry> {
   var entries = List<Entry>()
-  expect node.count() <= fill.most and low.less(high)
+  expect node.count() <= (if height == 0 { shape.leaves } else { shape.branches }).most
+    and low.less(high)
   match node {
     :leaf(leaf) => {
       expect height == 0
@@ -20,12 +29,12 @@ fn audit(node: Node<Int>, low: [u8], high: [u8], height: Int, fill: Fill) -> Lis
       expect branch.children.size >= 2 and branch.bounds.count() == branch.children.size - 1
       ends = [copy low] + bounds_of(branch.value) + [copy high]
       for at, child in branch.children {
-        expect child.node.count() >= fill.least
+        expect child.node.count() >= (if height == 1 { shape.leaves } else { shape.branches }).least
         shared = ends[at].common_prefix(ends[at + 1])
         lifted = shared[..child.lift]
         expect (lifted.is_empty() or lifted.ends_with("/")) and not shared[child.lift..].has('/')
         below =
-          audit(child.node, ends[at][child.lift..], ends[at + 1][child.lift..], height - 1, fill)
+          audit(child.node, ends[at][child.lift..], ends[at + 1][child.lift..], height - 1, shape)
         for (key, value) in below { entries.push((concat([lifted, key]), value)) }
       }
     }
@@ -54,7 +63,8 @@ type Model = Map<List<u8>, Int>
 fn sorted_entries(model: Model) -> List<Entry> { model.map((key, value) => (key, value)).sorted() }
 
 fn expect_agrees(tree: Tree<Int>, model: Model) {
-  expect audit(tree.root, "", [0xff], leftmost_depth(tree.root), tree.fill) == sorted_entries(model)
+  expect audit(tree.root, "", [0xff], leftmost_depth(tree.root), tree.shape)
+    == sorted_entries(model)
   expect tree.count_keys() == model.size
   for key, value in model { expect tree.get(key) == value }
 }
@@ -79,7 +89,7 @@ fn put_some(edit tree: Tree<Int>, edit model: Model, edit rng: random.Rng, count
 }
 
 test "a tree has the keys that were put in it, and no others" (seed: u32) {
-  var rng = random.new(seed), tree = Tree<Int>.new(fills[Int(seed) % 3]), model = Model()
+  var rng = random.new(seed), tree = Tree<Int>.new(shapes[Int(seed) % 4]), model = Model()
   for _ in 0..12 {
     expect_agrees(tree, model)
     put_some(edit tree, edit model, edit rng, 10)
@@ -89,7 +99,7 @@ test "a tree has the keys that were put in it, and no others" (seed: u32) {
 }
 
 test "a shared folder is lifted out of every leaf but the two at the ends" {
-  var tree = Tree<Int>.new(Fill { least: 8, most: 16 })
+  var tree = Tree<Int>.new(even(Fill { least: 8, most: 16 }))
   for n in 100..200 { _ = tree.put("/srv/www/{n}", n) }
   :branch(root) = tree.root else panic("100 keys need a branch")
   for child in root.children[1..root.children.size - 1] {
@@ -102,7 +112,7 @@ test "a shared folder is lifted out of every leaf but the two at the ends" {
 }
 
 test "removing keys keeps the tree in shape, down to the last one" (seed: u32) {
-  var rng = random.new(seed), tree = Tree<Int>.new(fills[Int(seed) % 3]), model = Model()
+  var rng = random.new(seed), tree = Tree<Int>.new(shapes[Int(seed) % 4]), model = Model()
   put_some(edit tree, edit model, edit rng, 80)
   var keys = model.keys()
   rng.shuffle(edit keys)
@@ -116,7 +126,7 @@ test "removing keys keeps the tree in shape, down to the last one" (seed: u32) {
 }
 
 test "a scan visits the keys with its prefix, or just the shallow ones" (seed: u32) {
-  var rng = random.new(seed), tree = Tree<Int>.new(fills[Int(seed) % 3]), model = Model()
+  var rng = random.new(seed), tree = Tree<Int>.new(shapes[Int(seed) % 4]), model = Model()
   put_some(edit tree, edit model, edit rng, rng.below(100))
   entries = sorted_entries(model)
   for _ in 0..10 {
@@ -146,7 +156,7 @@ fn any_prefix(edit rng: random.Rng, most_pieces: Int) -> List<u8> {
 }
 
 test "cuts and grafts move just their keys, and leave both trees in shape" (seed: u32) {
-  var rng = random.new(seed), tree = Tree<Int>.new(fills[Int(seed) % 3]), model = Model()
+  var rng = random.new(seed), tree = Tree<Int>.new(shapes[Int(seed) % 4]), model = Model()
   for _ in 0..15 {
     put_some(edit tree, edit model, edit rng, rng.below(25))
     source = any_prefix(edit rng, 2)
@@ -206,7 +216,7 @@ fn node_images(tree: Tree<Int>) -> List<Text> {
 }
 
 test "moving thousands of keys rewrites only a few nodes at each level" {
-  var rng = random.new(1), tree = Tree<Int>.new(Fill { least: 4, most: 16 })
+  var rng = random.new(1), tree = Tree<Int>.new(even(Fill { least: 4, most: 16 }))
   var numbers = List.filled_by(12_000, n => n), names = ["0", "1", "2"].map(name => "{name}/")
   rng.shuffle(edit numbers)
   for n in numbers { _ = tree.put("{names[n % 3]}{n % 7}/{n}", n) }

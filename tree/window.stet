@@ -34,6 +34,12 @@ pub inline fn Window.of(key: [u8], from: Size) -> Window {
   Window { bytes }
 }
 
+// Returns how many bytes at the start of this window are the same as those at `stored[start]`.
+pub inline fn Window.count_same(self, stored: [u8], start: Int) -> Size {
+  other = stored[start..start + width]
+  masks.bitmask_x64(at => @bytes[at] != other[at]).trailing_zeros()
+}
+
 // Each has a bit for every byte of a window, which is set if the window's byte is lower or higher.
 pub type Order { lower: u64, higher: u64 }
 
