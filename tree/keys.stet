@@ -1,25 +1,25 @@
-// Byte strings, packed end to end: a branch's bounds, or a leaf's stems. None may hold a NUL.
+// Byte strings, packed end to end: a branch's bounds, or a leaf's stems.
 
 import hint
-import cpu/simd512
-import ./window { Window }
+import ./window { Mirror, Window }
 
-// Key number `at` begins at `starts[at]`, and a NUL follows it. The bytes end with a window's worth
-// of padding, so that a whole window can be read from anywhere in a key.
+// Key number `at` is from `starts[at]` up to the next start. The bytes end with a window's worth of
+// padding, so that a whole window can be read from anywhere in a key.
 pub type Keys { bytes: List<u8>, starts: List<Int> }
 
 pub fn Keys.new() -> Keys { Keys { bytes: List.filled(window.width, 0), starts: [0] } }
 
 pub fn Keys.count(self) -> Size { @starts.size - 1 }
 
-pub inline fn Keys.get(self, at: Int) -> [u8] { @bytes[@starts[at]..@starts[at + 1] - 1] }
+pub inline fn Keys.get(self, at: Int) -> [u8] { @bytes[@starts[at]..@starts[at + 1]] }
 
 pub inline fn Keys.prefetch(self) {
   @starts.prefetch(0)
   @starts.prefetch(8)
 }
 
-// Whether a key, without its last `spare` bytes, is the `size` bytes at `other[from]`.
+// Whether a key, without its last `spare` bytes, is the `size` bytes at `other[from]`, which
+// has to be padded.
 pub inline fn Keys.is_cut_to(
   self,
   at: Int,
@@ -29,55 +29,29 @@ pub inline fn Keys.is_cut_to(
   size: Size,
 ) -> Bool {
   start = @starts[at]
-  if @starts[at + 1] - 1 - spare - start != size { return false }
-  for done in 0..size by window.width {
-    same = Window.of(other, from + done).count_same(@bytes, start + done)
-    if same < min(size - done, window.width) { return false }
+  if @starts[at + 1] - spare - start != size { return false }
+  if size > window.width {
+    return is_same(@bytes[start..start + size], other[from..from + size])
   }
 
-  true
+  Window.of(other, from).count_same(@bytes, start) >= size
 }
 
-// Returns how many keys don't sort after `key[from..]`, if they're in order. A `key` that has a NUL
-// may be put just before a key that it starts with, which is then the same up to that NUL.
-pub inline fn Keys.search(self, key: [u8], from: Size) -> Int {
-  sought = Window.of(key, from)
-  var low = 0, count = @starts.size
-  while count > 1 {
-    half = count >> 1
-    order = sought.compare(@bytes, @starts[low + half - 1])
-    var is_before = order.is_before()
-    if order.is_tied() {
-      hint.cold_path()
-      is_before = key[from..].less(@get(low + half - 1))
-    }
-
-    low = if is_before { low } else { low + half }
-    count -= half
-  }
-
-  low
+fn is_same(first: [u8], second: [u8]) -> Bool {
+  hint.no_inline()
+  first == second
 }
 
-// The same as `search`, for a caller that isn't `simd` itself.
-pub simd fn Keys.count_through(self, key: [u8]) -> Int {
-  simd512.enable()
-  @search(key, 0)
-}
-
-// Returns how many keys sort before `key`, which is the position that it has or would have.
-pub fn Keys.count_before(self, key: [u8]) -> Int {
-  count = @count_through(key)
-  if count > 0 and @get(count - 1) == key { count - 1 } else { count }
+pub inline fn Keys.mirror(self, at: Int) -> Mirror {
+  Mirror.of_stored(@bytes, @starts[at], @starts[at + 1] - @starts[at])
 }
 
 pub fn Keys.insert(edit self, at: Int, key: [u8]) {
   start = @starts[at]
-  @open_gap(start, key.size + 1)
+  @open_gap(start, key.size)
   @bytes[start..start + key.size].copy_from(key)
-  @bytes[start + key.size] = 0
   @starts.insert(at, start)
-  shift(edit @starts[at + 1..], key.size + 1)
+  shift(edit @starts[at + 1..], key.size)
 }
 
 pub fn Keys.splice(edit self, at: Int, more: Keys) {

@@ -9,9 +9,11 @@
 part runs
 
 import hint
+import cpu/simd512
 import ./keys { Keys }
 import ./table { Table }
 import ./tail { Tail }
+import ./window
 
 pub const capacity = table.capacity
 
@@ -50,32 +52,45 @@ pub fn Leaf.add_key(self, at: Int, edit out: List<u8>) {
 
 // Goes by the table, so it nearly always reads just the one slot that it's after. No branch here
 // is hard to predict from the key alone, so the processor can start on its caller's next search
-// while this one waits for memory.
+// while this one waits for memory. The key has to be padded.
 pub inline fn Leaf.find(self, key: [u8], lifted: Size) -> Int? {
   sought = Tail.of(key)
-  head_size = key.size - sought.size() - lifted
   @firsts.prefetch(0)
   @stems.prefetch()
-  found = @table.find(sought.hash(), at => {
-    Tail.unpack(@slots[at].tail).equals(sought)
-      and @stems.is_cut_to(@run_of(at), @slots[at].spare, key, lifted, head_size)
-  })
-
-  if found is none and not @table.is_complete(sought.hash()) {
-    @find_in_order(key, lifted)
-  } else {
-    found
+  if @table.first(sought.hash()) is some(at) {
+    if @holds(at, sought, key, lifted) { return at }
+  } else if @table.is_complete(sought.hash()) {
+    return none
   }
+
+  @find_slowly(key, lifted)
 }
 
-fn Leaf.find_in_order(self, key: [u8], lifted: Size) -> Int? {
+// The same as `find`, for a key that isn't padded and has nothing lifted.
+pub simd fn Leaf.position(self, key: [u8]) -> Int? {
+  simd512.enable()
+  room = window.room_for(key)
+  padded = window.pad(key, room)
+  @find(padded, padded.size - key.size)
+}
+
+inline fn Leaf.holds(self, at: Int, sought: Tail, key: [u8], lifted: Size) -> Bool {
+  head_size = key.size - sought.size() - lifted
+  Tail.unpack(@slots[at].tail).equals(sought)
+    and @stems.is_cut_to(@run_of(at), @slots[at].spare, key, lifted, head_size)
+}
+
+// This is for a key that shares its tag with another, or may have been left out of the table.
+simd fn Leaf.find_slowly(self, key: [u8], lifted: Size) -> Int? {
   hint.no_inline()
-  at = @count_before(key, lifted)
-  if at < @count() and key[lifted..].strip_prefix(@head(at)) == tail.bytes_of(@slots[at].tail) {
-    at
-  } else {
-    none
+  simd512.enable()
+  sought = Tail.of(key)
+  if @table.is_complete(sought.hash()) {
+    return @table.find(sought.hash(), at => @holds(at, sought, key, lifted))
   }
+
+  at = @count_before(key, lifted)
+  if at < @count() and @holds(at, sought, key, lifted) { at } else { none }
 }
 
 // Returns how many keys sort before `key`, which is the position that it has or would have.

@@ -27,8 +27,8 @@ fn put_some(edit leaf: Leaf<List<u8>>, edit model: Model, edit rng: random.Rng, 
     key = any_key(edit rng)
     at = model.count(((other, _)) => other < key)
     expect leaf.count_before(key) == at
-    expect leaf.find(key, 0) == model.find_where(((other, _)) => other == key)
-    if leaf.find(key, 0) is none {
+    expect leaf.position(key) == model.find_where(((other, _)) => other == key)
+    if leaf.position(key) is none {
       leaf.insert(at, key, 0, key)
       model.insert(at, (key, key))
     }
@@ -41,7 +41,7 @@ fn expect_holds(leaf: Leaf<List<u8>>, model: [(List<u8>, List<u8>)]) {
     var stored = List<u8>()
     leaf.add_key(at, edit stored)
     expect stored == key and leaf.value_at(at) == value
-    expect leaf.find(concat(["/lifted/", key]), 8) == at and leaf.count_before(key) == at
+    expect leaf.find(concat(["/lifted/".repeat(8), key]), 64) == at and leaf.count_before(key) == at
   }
 
   // Every run has a stem and some slots, and the table has no position that's out of date.
@@ -92,7 +92,7 @@ test "a full leaf finds every key, though they all have one name" {
   }
 
   expect_holds(leaf, model)
-  expect leaf.find("999/index.html", 0) is none
+  expect leaf.position("999/index.html") is none
 }
 
 test "keys with the same tag aren't taken for each other" {
@@ -105,9 +105,9 @@ test "keys with the same tag aren't taken for each other" {
   pair = ["{n}", seen[Tail.of("{n}").hash() >> 48]].sorted()
   var leaf = Leaf<Int>.new()
   leaf.insert(0, pair[0], 0, 0)
-  expect leaf.find(pair[1], 0) is none
+  expect leaf.position(pair[1]) is none
   leaf.insert(1, pair[1], 0, 1)
-  expect leaf.find(pair[0], 0) == 0 and leaf.find(pair[1], 0) == 1
+  expect leaf.position(pair[0]) == 0 and leaf.position(pair[1]) == 1
 }
 
 test "a folder's files and the folders above it share one stem" {

@@ -4,7 +4,7 @@
 part of tree
 
 type Node<V: Owned> = leaf(Box<Leaf<V>>) | branch(Box<Branch<V>>)
-type Branch<V: Owned> { bounds: Keys, children: List<Child<V>> }
+type Branch<V: Owned> { bounds: Bounds, children: List<Child<V>> }
 type Child<V: Owned> { lift: Size, node: Node<V> }
 
 // The keys from `low` up to, but not including, `high`. A node doesn't store its own range, so
@@ -23,7 +23,7 @@ fn Range.lift(self) -> Size {
 fn Range.without(self, lift: Size) -> Range { Range { low: @low[lift..], high: @high[lift..] } }
 
 // Returns the part of a branch's range that one of its children has.
-fn Range.part(self, bounds: Keys, at: Int) -> Range {
+fn Range.part(self, bounds: Bounds, at: Int) -> Range {
   Range {
     low: if at == 0 { @low } else { bounds.get(at - 1) },
     high: if at == bounds.count() { @high } else { bounds.get(at) },
@@ -33,7 +33,7 @@ fn Range.part(self, bounds: Keys, at: Int) -> Range {
 fn Node.empty() -> Node<V> { :leaf(Box.of(Leaf.new())) }
 
 fn Branch.around(take node: Node<V>) -> Branch<V> {
-  Branch { bounds: Keys.new(), children: [Child { lift: 0, node }] }
+  Branch { bounds: Bounds.new(), children: [Child { lift: 0, node }] }
 }
 
 fn Node.into_leaf(take self) -> Box<Leaf<V>> {
@@ -72,7 +72,7 @@ fn Branch.replace_prefix(edit self, size: Size, prefix: [u8]) {
 fn Node.put(edit self, key: [u8], take value: V, range: Range, shape: Shape) -> V? {
   match edit self {
     :leaf(leaf) => {
-      if leaf.find(key, 0) is some(at) { return leaf.replace(at, value) }
+      if leaf.position(key) is some(at) { return leaf.replace(at, value) }
       leaf.insert(leaf.count_before(key), key, 0, value)
       none
     }
@@ -96,7 +96,7 @@ fn Node.put(edit self, key: [u8], take value: V, range: Range, shape: Shape) -> 
 
 fn Node.remove(edit self, key: [u8], range: Range, shape: Shape) -> V? {
   match edit self {
-    :leaf(leaf) => leaf.remove(try leaf.find(key, 0))
+    :leaf(leaf) => leaf.remove(try leaf.position(key))
     :branch(branch) => {
       at = branch.bounds.count_through(key)
       lift = branch.children[at].lift

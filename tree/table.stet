@@ -39,6 +39,9 @@ pub inline fn Table.find(self, hash: u64, is_wanted: fn(Int) -> Bool) -> Int? {
   none
 }
 
+// Returns the first position that `find` would try.
+pub inline fn Table.first(self, hash: u64) -> Int? { @find(hash, _ => true) }
+
 // Whether `find` tries every position that was added with this hash.
 pub inline fn Table.is_complete(self, hash: u64) -> Bool {
   ((@overflowed >> bucket_of(hash)) & 1) == 0

@@ -12,8 +12,9 @@
 part node, scan, surgery
 
 import cpu/simd512
-import ./keys { Keys }
+import ./bounds { Bounds }
 import ./leaf { Leaf }
+import ./window
 
 // How many entries a node may have. Half of a full node has to be full enough.
 pub data Fill { least: Size, most: Size } where 2 <= least and 2 * least <= most
@@ -29,12 +30,14 @@ pub simd fn Tree.get(self, key: [u8]) -> read V? {
   from self
 
   simd512.enable()
-  var node: read Node<V> = @root, lifted = 0
+  room = window.room_for(key)
+  padded = window.pad(key, room)
+  var node: read Node<V> = @root, lifted = padded.size - key.size
   loop {
     match node {
-      :leaf(leaf) => return leaf.value_at(try leaf.find(key, lifted))
+      :leaf(leaf) => return leaf.value_at(try leaf.find(padded, lifted))
       :branch(branch) => {
-        child = branch.children[branch.bounds.search(key, lifted)]
+        child = branch.children[branch.bounds.search(padded, lifted)]
         lifted += child.lift
         node = child.node
       }

@@ -1,37 +1,63 @@
-// Compares 64 bytes of a key at once, in vector registers and with no branch.
+// Up to 64 bytes of a key, which are compared at once, in vector registers and with no branch.
 
 import masks
 
 pub const width = 64
 
-// A stretch of a key. If the key ends inside it, a NUL comes next and then 0xff. So it doesn't sort
-// before a stored key that's equal to it, whatever is stored after that key's NUL.
+// Some bytes, and then zeros.
 pub type Window { bytes: [u8; width] }
 
-// Returns the window that starts at `key[from]`.
-pub inline fn Window.of(key: [u8], from: Size) -> Window {
-  require from <= key.size
+// A window with its first byte last. The masks that come from comparing two of these are then
+// numbers that say which sorts first.
+pub type Mirror { bytes: [u8; width] }
 
-  // A window can't be read past the key's end, so it's read from further back and then shifted.
-  var source = [u8(0); width], skipped = from
-  if key.size >= width {
-    start = min(from, key.size - width)
-    for at in 0..width { source[at] = key[start + at] }
-    skipped -= start
-  } else {
-    source[width - key.size..].copy_from(key)
-    skipped += width - key.size
-  }
+// Returns what `pad` needs: a copy of a short key, after enough slashes to fill a window.
+pub inline fn room_for(key: [u8]) -> [u8; width] {
+  var room = [u8('/'); width]
+  if key.size < width { room[width - key.size..].copy_from(key) }
+  room
+}
 
-  var bytes = [u8(0); width]
+// Returns bytes that end with `key`, and fill at least a window.
+pub inline fn pad(key: [u8], room: [u8]) -> [u8] {
+  if key.size < width { room } else { key }
+}
+
+pub inline fn Window.of(padded: [u8], from: Size) -> Window {
+  Window { bytes: gather(padded, from, 0) }
+}
+
+pub inline fn Mirror.of(padded: [u8], from: Size) -> Mirror {
+  Mirror { bytes: gather(padded, from, 63) }
+}
+
+// Returns the bytes from `padded[from]` on, each at its position xor `flip`. They can't be read
+// past the key's end, so they're read from further back and then shifted.
+inline fn gather(padded: [u8], from: Size, flip: u8) -> [u8; width] {
+  require padded.size >= width, from <= padded.size
+
+  start = min(from, padded.size - width)
+  var source = [u8(0); width], bytes = [u8(0); width]
+  for at in 0..width { source[at] = padded[start + at] }
   for at in 0..width {
-    position = u8(at) +% u8.wrap(skipped)
+    position = (u8(at) ^ flip) +% u8.wrap(from - start)
     byte = source[Int(position & 63)]
-    padding: u8 = if position == width { 0 } else { 0xff }
-    bytes[at] = if position < width { byte } else { padding }
+    bytes[at] = if position < width { byte } else { 0 }
   }
 
-  Window { bytes }
+  bytes
+}
+
+// Returns the mirror of the `size` bytes at `stored[start]`, which has a whole window after it.
+pub inline fn Mirror.of_stored(stored: [u8], start: Int, size: Size) -> Mirror {
+  (other, kept) = (stored[start..start + width], u8(min(size, width)))
+  var source = [u8(0); width], bytes = [u8(0); width]
+  for at in 0..width {
+    source[at] = if u8(at) < kept { other[at] } else { 0 }
+  }
+
+  for at in 0..width { bytes[at] = source[width - 1 - at] }
+  Mirror { bytes }
 }
 
 // Returns how many bytes at the start of this window are the same as those at `stored[start]`.
@@ -40,19 +66,15 @@ pub inline fn Window.count_same(self, stored: [u8], start: Int) -> Size {
   masks.bitmask_x64(at => @bytes[at] != other[at]).trailing_zeros()
 }
 
-// Each has a bit for every byte of a window, which is set if the window's byte is lower or higher.
-pub type Order { lower: u64, higher: u64 }
+// No key's mirror sorts as late as this.
+pub fn Mirror.last() -> Mirror { Mirror { bytes: [0xff; width] } }
 
-// Compares this window with the one at `stored[start]`.
-pub inline fn Window.compare(self, stored: [u8], start: Int) -> Order {
-  other = stored[start..start + width]
-  Order {
-    lower: masks.bitmask_x64(at => @bytes[at] < other[at]),
-    higher: masks.bitmask_x64(at => @bytes[at] > other[at]),
-  }
+pub inline fn Mirror.is_before(self, other: Mirror) -> Bool {
+  masks.bitmask_x64(at => @bytes[at] < other.bytes[at])
+    > masks.bitmask_x64(at => @bytes[at] > other.bytes[at])
 }
 
-pub inline fn Order.is_tied(self) -> Bool { (@lower | @higher) == 0 }
-
-// Whether the first byte that differs is lower.
-pub inline fn Order.is_before(self) -> Bool { (@lower & (@higher ^ (@higher -% 1))) != 0 }
+// Whether they're the same and both full, so that only later bytes could tell their keys apart.
+pub inline fn Mirror.ties_with(self, other: Mirror) -> Bool {
+  masks.bitmask_x64(at => (@bytes[at] != other.bytes[at]) | (other.bytes[at] == 0)) == 0
+}
