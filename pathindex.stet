@@ -7,7 +7,7 @@
 pub module
 
 import ./paths
-import ./tree/tree { Fill, Shape, Tree }
+import ./tree/tree { Fill, Shape, Spot, Tree }
 
 // T is what's kept for each file, such as its contents or where they're stored. Nothing here asks
 // for `T: Copy`, so no record can be copied.
@@ -114,25 +114,31 @@ pub fn PathIndex.make_folders(edit self, path: Str) fails Refusal {
 pub fn PathIndex.put(edit self, path: Str, take record: T) -> ignorable T? fails Refusal {
   spec has_folder = (old self).kind(paths.parent(path)) == :folder
 
-  claim succeeds == (paths.is_valid(path) and has_folder and (old self).kind(path) != :folder)
+  tested claim succeeds
+    == (paths.is_valid(path) and has_folder and (old self).kind(path) != :folder)
   claim if fails { identical(self, old self) }
 
-  check_spelling(path)
-  @check_kind(paths.parent(path), :folder)
-  if @kind(path) == :folder { fail Refusal { reason: :not_a_file, path } }
+  spot = @tree.seek(path)
+  if not is_in_a_folder(path, spot) {
+    check_spelling(path)
+    @check_kind(paths.parent(path), :folder)
+  }
 
-  if take @tree.put(path, :file(record)) is some(:file(replaced)) { return replaced }
+  if @kind_at(path, spot) == :folder { fail Refusal { reason: :not_a_file, path } }
+
+  if take @tree.put_at(spot, path, :file(record)) is some(:file(replaced)) { return replaced }
   @size += 1
   none
 }
 
 // Removes a file, and returns its record.
 pub fn PathIndex.remove_file(edit self, path: Str) -> ignorable T fails Refusal {
-  claim succeeds == ((old self).kind(path) == :file)
+  tested claim succeeds == ((old self).kind(path) == :file)
   claim if fails { identical(self, old self) }
 
-  @check_kind(path, :file)
-  some(:file(record)) = take @tree.remove(path) else panic("the file was just found")
+  spot = @tree.seek(path)
+  if @kind_at(path, spot) != :file { @check_kind(path, :file) }
+  :file(record) = take @tree.remove_at(spot, path) else panic("the file was just found")
   @size -= 1
   record
 }
@@ -155,16 +161,18 @@ pub fn PathIndex.remove_tree(edit self, folder: Str) fails Refusal {
 pub fn PathIndex.rename(edit self, from: Str, to: Str) fails Refusal {
   claim if paths.lies_beneath(to, from) { fails }
   claim if fails or from == to { identical(self, old self) }
-  claim succeeds == (old self).can_rename(from, to)
+  tested claim succeeds == (old self).can_rename(from, to)
 
-  _ = @existing_kind(from)
-  check_spelling(to)
+  (source, target) = (@tree.seek(from), @tree.seek(to))
+  if not source.is_found { _ = @existing_kind(from) }
+  is_placed = is_in_a_folder(to, target)
+  if not is_placed { check_spelling(to) }
   if from == to { return }
   check_not_inside(from, to)
-  @check_kind(paths.parent(to), :folder)
-  if @kind(to) is not none { fail Refusal { reason: :exists, path: to } }
+  if not is_placed { @check_kind(paths.parent(to), :folder) }
+  if @kind_at(to, target) is not none { fail Refusal { reason: :exists, path: to } }
 
-  @attach(to, @detach(from))
+  @attach(to, @detach(from, source))
 }
 
 spec fn PathIndex.can_rename(self, from: Str, to: Str) -> Bool {
@@ -189,8 +197,8 @@ pub fn PathIndex.exchange(edit self, first: Str, second: Str) fails Refusal {
   check_not_inside(first, second)
   check_not_inside(second, first)
 
-  from_first = @detach(first)
-  @attach(first, @detach(second))
+  from_first = @detach(first, @tree.seek(first))
+  @attach(first, @detach(second, @tree.seek(second)))
   @attach(second, from_first)
 }
 
@@ -198,8 +206,8 @@ pub fn PathIndex.exchange(edit self, first: Str, second: Str) fails Refusal {
 // So the two are moved separately.
 type Detached<T: Owned> { entry: Entry<T>, contents: Tree<Entry<T>>? }
 
-fn PathIndex.detach(edit self, path: Str) -> Detached<T> {
-  entry = @tree.remove(path) else panic("only a path that was just found is detached")
+fn PathIndex.detach(edit self, path: Str, spot: Spot) -> Detached<T> {
+  entry = @tree.remove_at(spot, path)
   contents = if entry is :folder { @tree.cut(paths.contents_prefix(path)) } else { none }
   Detached { entry, contents }
 }
@@ -208,6 +216,17 @@ fn PathIndex.attach(edit self, path: Str, take detached: Detached<T>) {
   Detached { entry, contents } = take detached
   if take contents is some(scion) { @tree.graft(paths.contents_prefix(path), scion) }
   _ = @tree.put(path, entry)
+}
+
+// A quick test that a path is valid and its parent is a folder, which may miss a folder's first
+// entry. Every stored path is valid and in a folder, so a neighbor vouches for all but the last
+// name.
+fn is_in_a_folder(path: Str, spot: Spot) -> Bool {
+  spot.has_neighbor and paths.ends_in_a_name(path)
+}
+
+fn PathIndex.kind_at(self, path: Str, spot: Spot) -> Kind? {
+  if path == paths.root { :folder } else { (try @tree.value_at(spot)).kind() }
 }
 
 fn check_not_inside(from: Str, to: Str) fails Refusal {

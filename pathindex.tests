@@ -23,13 +23,30 @@ test "a file a dozen folders deep is put, opened, replaced and removed" {
 
 test "a path that's spelled another way finds nothing, and is refused" {
   var index = index_of(["/a/b"])
-  path = each("", "a/b", "/a/", "/a/b/", "//a/b", "/a//b", "/a/./b", "/a/../a/b", "/a/b\0")
+  path = each(
+    "",
+    "a/b",
+    "/a/",
+    "/a/b/",
+    "//a/b",
+    "/a//b",
+    "/a/./b",
+    "/a/../a/b",
+    "/a/b\0",
+    "b",
+    "/a/.",
+    "/a/..",
+    "/.",
+    "/a/\0",
+  )
   refusal = Refusal { reason: :bad_path, path }
   expect index.open(path) is none and index.kind(path) is none
   expect index.put(path, "x") fails refusal
   expect index.make_folders(path) fails refusal
   expect index.remove_file(path) fails refusal
   expect index.remove_tree(path) fails refusal
+  expect index.rename("/a/b", path) fails refusal
+  expect index.rename(path, "/c") fails refusal
 }
 
 test "a refusal names the path that's at fault" {

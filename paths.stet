@@ -9,7 +9,14 @@ pub const root = "/"
 pub fn is_valid(path: Str) -> Bool {
   if path == root { return true }
   names = path.strip_prefix("/") else return false
-  not names.has(0) and names.split('/').all(name => name != "" and name != "." and name != "..")
+  names.split('/').all(is_name)
+}
+
+// Whether a path has a slash, and a valid name after the last one.
+pub fn ends_in_a_name(path: Str) -> Bool { path.cut_last('/').1 is some(name) and is_name(name) }
+
+fn is_name(name: Str) -> Bool {
+  name != "" and name != "." and name != ".." and not name.has(0)
 }
 
 // Returns the folder that holds a valid path. The root is its own parent.

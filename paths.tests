@@ -13,6 +13,16 @@ test is_valid {
   "/a\0b"        => false
 }
 
+test ends_in_a_name {
+  "/a/b"    => true
+  "//..."   => true
+  "a"       => false
+  "/"       => false
+  "/a/."    => false
+  "/a/.."   => false
+  "/a/b\0c" => false
+}
+
 test parent {
   "/a/b/c" => "/a/b"
   "/a"     => "/"

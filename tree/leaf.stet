@@ -13,7 +13,6 @@ import cpu/simd512
 import ./keys { Keys }
 import ./table { Table }
 import ./tail { Tail }
-import ./window
 
 pub const capacity = table.capacity
 
@@ -64,14 +63,6 @@ pub inline fn Leaf.find(self, key: [u8], lifted: Size) -> Int? {
   }
 
   @find_slowly(key, lifted)
-}
-
-// The same as `find`, for a key that isn't padded and has nothing lifted.
-pub simd fn Leaf.position(self, key: [u8]) -> Int? {
-  simd512.enable()
-  room = window.room_for(key)
-  padded = window.pad(key, room)
-  @find(padded, padded.size - key.size)
 }
 
 inline fn Leaf.holds(self, at: Int, sought: Tail, key: [u8], lifted: Size) -> Bool {
@@ -137,6 +128,13 @@ inline fn Gauge.is_past<V: Owned>(self, slot: Slot<V>) -> Bool {
   head_end = @stem_end - slot.spare
   if head_end > @shared_end { return @is_past_stem }
   Tail.unpack(slot.tail).is_before(Tail.starting(@key, head_end))
+}
+
+// Whether a key next to position `at` starts with all of `key` up to its last slash.
+pub fn Leaf.has_neighbor(self, at: Int, key: [u8]) -> Bool {
+  folder = if key.find_last('/') is some(slash) { key[..=slash] } else { key[..0] }
+  (at > 0 and @head(at - 1).starts_with(folder))
+    or (at < @count() and @head(at).starts_with(folder))
 }
 
 pub fn Leaf.replace(edit self, at: Int, take value: V) -> V {

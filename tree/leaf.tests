@@ -1,4 +1,11 @@
 import random
+import ./window
+
+fn Leaf.position(self, key: [u8]) -> Int? {
+  room = window.room_for(key)
+  padded = window.pad(key, room)
+  @find(padded, padded.size - key.size)
+}
 
 // Some of these are too long for a tail, and one is too long to be a stem's spare end.
 const pieces: List<Text> = [
@@ -28,6 +35,8 @@ fn put_some(edit leaf: Leaf<List<u8>>, edit model: Model, edit rng: random.Rng, 
     at = model.count(((other, _)) => other < key)
     expect leaf.count_before(key) == at
     expect leaf.position(key) == model.find_where(((other, _)) => other == key)
+    folder = key.first_items((key.find_last('/') else -1) + 1)
+    expect leaf.has_neighbor(at, key) == model.any(((other, _)) => other.starts_with(folder))
     if leaf.position(key) is none {
       leaf.insert(at, key, 0, key)
       model.insert(at, (key, key))

@@ -68,44 +68,38 @@ fn Branch.replace_prefix(edit self, size: Size, prefix: [u8]) {
   for edit child in @children { child.lift += prefix.size - size }
 }
 
-// A leaf has to have room.
-fn Node.put(edit self, key: [u8], take value: V, range: Range, shape: Shape) -> V? {
+// A new key's leaf has to have room.
+fn Node.put(edit self, spot: Spot, level: Int, key: [u8], take value: V) -> V? {
   match edit self {
     :leaf(leaf) => {
-      if leaf.position(key) is some(at) { return leaf.replace(at, value) }
-      leaf.insert(leaf.count_before(key), key, 0, value)
+      if spot.is_found { return leaf.replace(spot.at, value) }
+      leaf.insert(spot.at, key, spot.lifted, value)
       none
     }
-    :branch(branch) => {
-      var at = branch.bounds.count_through(key)
-      if branch.children[at].node is :leaf(leaf) and leaf.count() == shape.leaves.most {
-        branch.halve(at, range, shape)
-        at = branch.bounds.count_through(key)
-      }
 
-      lift = branch.children[at].lift
-      inner = range.part(branch.bounds, at).without(lift)
-
-      // allow(may-not-terminate): each call is one level further down the tree
-      replaced = branch.children[at].node.put(key[lift..], value, inner, shape)
-      branch.settle(at, range, shape)
-      replaced
-    }
+    // allow(may-not-terminate): each call is one level further down the tree
+    :branch(branch) => branch.children[spot.route[level]].node.put(spot, level + 1, key, value)
   }
 }
 
-fn Node.remove(edit self, key: [u8], range: Range, shape: Shape) -> V? {
+fn Node.remove(edit self, spot: Spot, level: Int) -> V {
   match edit self {
-    :leaf(leaf) => leaf.remove(try leaf.position(key))
-    :branch(branch) => {
-      at = branch.bounds.count_through(key)
-      lift = branch.children[at].lift
-      inner = range.part(branch.bounds, at).without(lift)
-      value = try branch.children[at].node.remove(key[lift..], inner, shape)
-      branch.settle(at, range, shape)
-      value
-    }
+    :leaf(leaf) => leaf.remove(spot.at)
+    :branch(branch) => branch.children[spot.route[level]].node.remove(spot, level + 1)
   }
+}
+
+// Settles each node on the way down to a key's leaf, which is first split if it's full.
+fn Branch.mend(edit self, key: [u8], range: Range, shape: Shape) {
+  at = @bounds.count_through(key)
+  edit child = @children[at]
+  match edit child.node {
+    :leaf(leaf) => if leaf.count() == shape.leaves.most { @halve(at, range, shape) }
+    :branch(branch) =>
+      branch.mend(key[child.lift..], range.part(@bounds, at).without(child.lift), shape)
+  }
+
+  @settle(at, range, shape)
 }
 
 // Brings a child within the tree's Shape, whatever its size now is. An only child has nothing to

@@ -19,7 +19,8 @@ import ./window
 // How many entries a node may have. Half of a full node has to be full enough.
 pub data Fill { least: Size, most: Size } where 2 <= least and 2 * least <= most
 
-pub data Shape { leaves: Fill, branches: Fill } where leaves.most <= leaf.capacity
+pub data Shape { leaves: Fill, branches: Fill }
+  where leaves.most <= leaf.capacity and branches.most <= 256
 
 pub type Tree<V: Owned> { root: Node<V>, shape: Shape }
 
@@ -45,18 +46,97 @@ pub simd fn Tree.get(self, key: [u8]) -> read V? {
   }
 }
 
-// Returns the value that the key had before, if any.
-pub fn Tree.put(edit self, key: [u8], take value: V) -> V? {
-  if @root is :leaf(leaf) and leaf.count() == @shape.leaves.most { @add_level() }
-  replaced = @root.put(key, value, everything(), @shape)
-  @settle_root()
-  replaced
+// Where a key is, or would go. It's good until the tree is next changed.
+pub type Spot {
+  route: [u8; most_levels],  // Which child to take at each level.
+  at: Int,
+  lifted: Size,  // How many of the key's bytes its leaf leaves out.
+  leaf_count: Size,
+  pub readonly is_found: Bool,
+
+  // If this is true, a stored key starts with all of this one up to its last slash.
+  pub readonly has_neighbor: Bool,
+}
+
+// A branch has at least two children, so no tree that fits in memory is this tall.
+const most_levels = 64
+
+// Finds a key's spot, in one descent.
+pub simd fn Tree.seek(self, key: [u8]) -> Spot {
+  simd512.enable()
+  room = window.room_for(key)
+  padded = window.pad(key, room)
+  start = padded.size - key.size
+  var node: read Node<V> = @root, lifted = start, route = [u8(0); most_levels], level = 0
+  loop {
+    match node {
+      :leaf(leaf) => {
+        found = leaf.find(padded, lifted)
+        at = found else leaf.count_before(padded, lifted)
+        return Spot {
+          route,
+          at,
+          lifted: lifted - start,
+          leaf_count: leaf.count(),
+          is_found: found is not none,
+          has_neighbor: found is not none or leaf.has_neighbor(at, key[lifted - start..]),
+        }
+      }
+      :branch(branch) => {
+        at = branch.bounds.search(padded, lifted)
+        route[level] = u8(at)
+        level += 1
+        lifted += branch.children[at].lift
+        node = branch.children[at].node
+      }
+    }
+  }
+}
+
+pub fn Tree.value_at(self, spot: Spot) -> read V? {
+  from self
+
+  if not spot.is_found { return none }
+  var node: read Node<V> = @root, level = 0
+  loop {
+    match node {
+      :leaf(leaf) => return leaf.value_at(spot.at)
+      :branch(branch) => node = branch.children[spot.route[level]].node
+    }
+
+    level += 1
+  }
+}
+
+// Stores a value at its key's spot. Returns the value that the key had before, if any.
+pub fn Tree.put_at(edit self, spot: Spot, key: [u8], take value: V) -> V? {
+  if spot.is_found or spot.leaf_count < @shape.leaves.most { return @root.put(spot, 0, key, value) }
+
+  if @root is :leaf(_) { @add_level() }
+  @mend(key)
+  @root.put(@seek(key), 0, key, value)
+}
+
+pub fn Tree.put(edit self, key: [u8], take value: V) -> V? { @put_at(@seek(key), key, value) }
+
+// Removes the key that was found at a spot, and returns its value.
+pub fn Tree.remove_at(edit self, spot: Spot, key: [u8]) -> V {
+  require spot.is_found
+
+  value = @root.remove(spot, 0)
+  if spot.leaf_count <= @shape.leaves.least { @mend(key) }
+  value
 }
 
 pub fn Tree.remove(edit self, key: [u8]) -> V? {
-  value = try @root.remove(key, everything(), @shape)
+  spot = @seek(key)
+  if spot.is_found { @remove_at(spot, key) } else { none }
+}
+
+// Splits a key's leaf if that's full, or merges it if it's underfull.
+fn Tree.mend(edit self, key: [u8]) {
+  if edit @root is :branch(branch) { branch.mend(key, everything(), @shape) }
   @settle_root()
-  value
 }
 
 // Adds levels while the root is overfull, and drops them while it has just one child.

@@ -83,7 +83,11 @@ fn put_some(edit tree: Tree<Int>, edit model: Model, edit rng: random.Rng, count
   for _ in 0..count {
     key = any_key(edit rng)
     value = rng.below(1 << 30)
-    expect tree.put(key, value) == model.get(key)
+    spot = tree.seek(key)
+    folder = key.first_items((key.find_last('/') else -1) + 1)
+    expect tree.value_at(spot) == model.get(key)
+    expect not spot.has_neighbor or model.any((other, _) => other.starts_with(folder))
+    expect tree.put_at(spot, key, value) == model.get(key)
     model[key] = value
   }
 }
