@@ -76,34 +76,46 @@ simd fn Leaf.find_slowly(self, key: [u8], lifted: Size) -> Int? {
   hint.no_inline()
   simd512.enable()
   sought = Tail.of(key)
-  if @table.is_complete(sought.hash()) {
-    return @table.find(sought.hash(), at => @holds(at, sought, key, lifted))
-  }
-
+  found = @table.find(sought.hash(), at => @holds(at, sought, key, lifted))
+  if found is not none or @table.is_complete(sought.hash()) { return found }
   at = @count_before(key, lifted)
   if at < @count() and @holds(at, sought, key, lifted) { at } else { none }
 }
 
 // Returns how many keys sort before `key`, which is the position that it has or would have.
 pub fn Leaf.count_before(self, key: [u8], lifted: Size = 0) -> Int {
-  runs = count_where(0, @firsts.size, run => {
-    Gauge.of(@stems.get(run), key, lifted).is_past(@slots[@firsts[run]])
-  })
+  var runs = 0, end = @firsts.size
+  while runs < end {
+    middle = (runs + end) >> 1
+    if Gauge.of(@stems.get(middle), key, lifted).is_past(@slots[@firsts[middle]]) {
+      runs = middle + 1
+    } else {
+      end = middle
+    }
+  }
 
   if runs == 0 { return 0 }
   gauge = Gauge.of(@stems.get(runs - 1), key, lifted)
-  count_where(Int(@firsts[runs - 1]) + 1, @run_end(runs - 1), at => gauge.is_past(@slots[at]))
-}
+  rest = Tail.starting(key, gauge.shared_end)
 
-// A binary search, for a test that's true from `first` up to some point. It returns that point.
-inline fn count_where(first: Int, end: Int, is_early: fn(Int) -> Bool) -> Int {
-  var low = first, high = end
-  while low < high {
-    middle = (low + high) >> 1
-    if is_early(middle) { low = middle + 1 } else { high = middle }
+  // The choice in each step is a coin toss, so it takes no branch, and both next slots are fetched.
+  var low: Int = @firsts[runs - 1], count = @run_end(runs - 1) - low
+  while count > 1 {
+    half = count >> 1
+    @slots.prefetch(low + (half >> 1))
+    @slots.prefetch(low + half + (half >> 1))
+    slot = @slots[low + half]
+    is_past = if gauge.head_end(slot) == gauge.shared_end {
+      Tail.unpack(slot.tail).is_before(rest)
+    } else {
+      gauge.is_past(slot)
+    }
+
+    low += half * Int(is_past)
+    count -= half
   }
 
-  low
+  low + 1
 }
 
 // A key that has been compared with a run's stem, so that it's quick to compare with each slot.
@@ -123,9 +135,11 @@ inline fn Gauge.of(stem: [u8], key: [u8], lifted: Size) -> Gauge {
   Gauge { key, stem_end: lifted + stem.size, shared_end, is_past_stem }
 }
 
+inline fn Gauge.head_end<V: Owned>(self, slot: Slot<V>) -> Int { @stem_end - slot.spare }
+
 // Whether the key sorts after a slot's.
 inline fn Gauge.is_past<V: Owned>(self, slot: Slot<V>) -> Bool {
-  head_end = @stem_end - slot.spare
+  head_end = @head_end(slot)
   if head_end > @shared_end { return @is_past_stem }
   Tail.unpack(slot.tail).is_before(Tail.starting(@key, head_end))
 }
@@ -179,16 +193,27 @@ pub fn Leaf.take_range(edit self, first: Int, end: Int) -> Box<Leaf<V>> {
   (first_run, end_run) = (@run_of(first), @run_of(end - 1) + 1)
   taken.stems = @stems.copy_range(first_run, end_run)
   taken.firsts = @firsts[first_run..end_run].map(at => u16(max(Int(at) - first, 0)))
-  taken.table = @table
-  taken.table.shift(end, capacity, end)
-  taken.table.shift(0, first, 0)
 
   @forget(first, end)
   after = @slots.split_off(end)
   taken.slots = @slots.split_off(first)
   @slots.append(after)
   @close_gap(first, end - first)
+  taken.rehash()
+  if @table.has_overflowed() { @rehash() }
   taken
+}
+
+// Removes the entries from position `at` on, and returns them.
+pub fn split_off<V: Owned>(edit leaf: Box<Leaf<V>>, at: Int) -> Box<Leaf<V>> {
+  if at == 0 { replace(edit leaf, Box.of(Leaf.new())) } else { leaf.take_range(at, leaf.count()) }
+}
+
+// Adds the entries of the next leaf. It's the smaller of the two that's moved and hashed again.
+pub fn append<V: Owned>(edit leaf: Box<Leaf<V>>, take next: Box<Leaf<V>>) {
+  if next.count() <= leaf.count() { return leaf.splice(leaf.count(), next) }
+  before = replace(edit leaf, next)
+  leaf.splice(0, before)
 }
 
 // Inserts all of another leaf's entries, which belong at one position.
@@ -197,7 +222,7 @@ pub fn Leaf.splice(edit self, at: Int, take more: Box<Leaf<V>>) {
   if count == 0 { return }
 
   @table.shift(at, at, at + count)
-  for n, slot in more.slots { @table.add(Tail.unpack(slot.tail).hash(), at + n) }
+  add_slots(edit @table, more.slots, at)
   run = @break_run(at)
   end_run = run + more.firsts.size
   @stems.splice(run, more.stems)
@@ -213,6 +238,15 @@ pub fn Leaf.splice(edit self, at: Int, take more: Box<Leaf<V>>) {
 // Replaces the first `size` bytes of every key with `prefix`. Both have to be whole folders.
 pub fn Leaf.replace_prefix(edit self, size: Size, prefix: [u8]) {
   @stems.replace_prefix(size, prefix)
+}
+
+fn Leaf.rehash(edit self) {
+  @table = Table.new()
+  add_slots(edit @table, @slots, 0)
+}
+
+simd fn add_slots<V: Owned>(edit table: Table, slots: [Slot<V>], first: Int) {
+  for at, slot in slots { table.add(Tail.unpack(slot.tail).hash(), first + at) }
 }
 
 // Takes some positions out of the table and the runs, before their slots are removed.

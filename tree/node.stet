@@ -195,7 +195,7 @@ fn Branch.merge(edit self, at: Int, range: Range, shape: Shape) {
       var other = next.into_leaf()
       @bounds.remove_range(at, at + 1)
       if leaf.count() + other.count() <= shape.leaves.most {
-        return leaf.splice(leaf.count(), other)
+        return leaves.append(edit leaf, other)
       }
 
       var new_bound = copy range.part(@bounds, at).low[..lift]

@@ -19,6 +19,7 @@ pub fn Tree.cut(edit self, prefix: [u8]) -> Tree<V> {
 // Adds all of another tree's keys, with `prefix` before each. No key here may start with it yet.
 pub fn Tree.graft(edit self, prefix: [u8], take scion: Tree<V>) {
   require prefix.ends_with("/"), scion.shape == @shape
+  require not @seek(prefix).has_neighbor
 
   if scion.root.count() == 0 { return }
   height = scion.root.height()
@@ -137,14 +138,17 @@ fn Branch.graft_children(
   range: Range,
   shape: Shape,
 ) {
-  (first, end) = @isolate(span, range, shape)
-  if @children[first..end].any(child => child.node.count_keys() > 0) {
-    panic("a graft's place has to be free")
+  var end = @divide(span.high, range, shape), first = end
+  if range.part(@bounds, end - 1).low.less(span.low) {
+    // That child has no keys in the span, so its range can just end sooner.
+    @bounds.insert(end - 1, span.low)
+  } else {
+    (first, end) = @isolate(span, range, shape)
+    @bounds.remove_range(first, end - 1)
   }
 
   count = scion.children.size
   scion.replace_prefix(0, span.low)
-  @bounds.remove_range(first, end - 1)
   @bounds.splice(first, scion.bounds)
   @children.replace_range(first, end, scion.children.take())
   @settle_seam(first + count, range, shape)
@@ -178,7 +182,7 @@ fn Branch.divide(edit self, bound: [u8], range: Range, shape: Shape) -> Int {
 // Removes the keys from `bound` on, and returns them as a node of the same height.
 fn Node.split_off(edit self, bound: [u8], range: Range, shape: Shape) -> Node<V> {
   match edit self {
-    :leaf(leaf) => :leaf(leaf.take_range(leaf.count_before(bound), leaf.count()))
+    :leaf(leaf) => :leaf(leaves.split_off(edit leaf, leaf.count_before(bound)))
     :branch(branch) => {
       at = branch.divide(bound, range, shape)
       var after = Box.of(branch.split_at(at))

@@ -47,6 +47,8 @@ pub inline fn Table.is_complete(self, hash: u64) -> Bool {
   ((@overflowed >> bucket_of(hash)) & 1) == 0
 }
 
+pub fn Table.has_overflowed(self) -> Bool { @overflowed != 0 }
+
 pub inline fn Table.add(edit self, hash: u64, position: Int) {
   require 0 <= position < capacity
 

@@ -69,8 +69,8 @@ pub inline fn Tail.equals(self, other: Tail) -> Bool {
 
 // Whether this tail's bytes sort before another's.
 pub inline fn Tail.is_before(self, other: Tail) -> Bool {
-  if @first != other.first { return @first < other.first }
-  if @second != other.second { @second < other.second } else { @third < other.third }
+  by_second = (@second < other.second) | ((@second == other.second) & (@third < other.third))
+  (@first < other.first) | ((@first == other.first) & by_second)
 }
 
 // Its high bits are the good ones.

@@ -13,14 +13,14 @@ part node, scan, surgery
 
 import cpu/simd512
 import ./bounds { Bounds }
-import ./leaf { Leaf }
+import ./leaf as leaves { Leaf, capacity }
 import ./window
 
 // How many entries a node may have. Half of a full node has to be full enough.
 pub data Fill { least: Size, most: Size } where 2 <= least and 2 * least <= most
 
 pub data Shape { leaves: Fill, branches: Fill }
-  where leaves.most <= leaf.capacity and branches.most <= 256
+  where leaves.most <= capacity and branches.most <= 256
 
 pub type Tree<V: Owned> { root: Node<V>, shape: Shape }
 
