@@ -49,6 +49,43 @@ pub fn Leaf.add_key(self, at: Int, edit out: List<u8>) {
   out.extend(tail.bytes_of(@slots[at].tail))
 }
 
+// Visits the entries from `first` up to `end`, putting each key together after what `key` holds. If
+// `no_slash_from` is given, it leaves out the keys that have a slash there or later.
+pub fn Leaf.scan<V: Owned, E>(
+  self,
+  first: Int,
+  end: Int,
+  no_slash_from: Size?,
+  edit key: List<u8>,
+  visit: fn([u8], V) fails E,
+) fails E {
+  if first == end { return }
+
+  start = key.size
+  for run in @run_of(first)..=@run_of(end - 1) {
+    stem = @stems.get(run)
+    longest_head = if no_slash_from is some(from) {
+      from + stem[from..].find_or_end('/')
+    } else {
+      stem.size
+    }
+
+    key.grow_to(start + stem.size + tail.packed_size, 0)
+    var written = 0  // How much of the stem is in `key`. A tail overwrites what's after its head.
+    for slot in @slots[max(@firsts[run], first)..min(@run_end(run), end)] {
+      head_size = stem.size - slot.spare
+      if head_size > longest_head { continue }
+      if written < head_size {
+        key[start + written..start + head_size].copy_from(stem[written..head_size])
+      }
+
+      written = head_size
+      key[start + head_size..start + head_size + tail.packed_size].copy_from(slot.tail)
+      visit(key[..start + head_size + tail.bytes_of(slot.tail).size], slot.value)
+    }
+  }
+}
+
 // Goes by the table, so it nearly always reads just the one slot that it's after. No branch here
 // is hard to predict from the key alone, so the processor can start on its caller's next search
 // while this one waits for memory. The key has to be padded.

@@ -36,12 +36,11 @@ fn Node.scan<V: Owned, E>(
 ) fails E {
   lifted_size = key.size
   match self {
-    :leaf(leaf) => for at in leaf.count_before(span.low)..leaf.count_before(span.high) {
-      key.truncate(lifted_size)
-      leaf.add_key(at, edit key)
-      if reach is :deep or not key[lifted_size + span.low.size..].has('/') {
-        visit(key, leaf.value_at(at))
-      }
+    :leaf(leaf) => {
+      is_whole = span.low.is_empty()
+      first = if is_whole { 0 } else { leaf.count_before(span.low) }
+      end = if is_whole { leaf.count() } else { leaf.count_before(span.high) }
+      leaf.scan(first, end, if reach is :shallow { span.low.size } else { none }, edit key, visit)
     }
     :branch(branch) => {
       for at in branch.bounds.count_through(span.low)..=branch.bounds.count_before(span.high) {

@@ -10,7 +10,8 @@ const most_bytes = 23
 pub type Tail { first: u64, second: u64, third: u64 }
 
 // A tail as it's stored. It needs no alignment, so a slot that holds one has no padding.
-pub type Packed = [u8; most_bytes + 1]
+pub type Packed = [u8; packed_size]
+pub const packed_size = most_bytes + 1
 
 pub inline fn Tail.of(key: [u8]) -> Tail { Tail.starting(key, key.size - size_of(key)) }
 
@@ -48,7 +49,7 @@ inline fn word_at(key: [u8], at: Int) -> u64 {
 }
 
 pub inline fn Tail.packed(self) -> Packed {
-  var bytes: Packed = [0; most_bytes + 1]
+  var bytes: Packed = [0; packed_size]
   bytes.store_be64(0, @first)
   bytes.store_be64(8, @second)
   bytes.store_be64(16, @third)
