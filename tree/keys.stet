@@ -13,10 +13,7 @@ pub fn Keys.count(self) -> Size { @starts.size - 1 }
 
 pub inline fn Keys.get(self, at: Int) -> [u8] { @bytes[@starts[at]..@starts[at + 1]] }
 
-pub inline fn Keys.prefetch(self) {
-  @starts.prefetch(0)
-  @starts.prefetch(8)
-}
+pub inline fn Keys.prefetch(self) { @starts.prefetch(0) }
 
 // Whether a key, without its last `spare` bytes, is the `size` bytes at `other[from]`, which
 // has to be padded.

@@ -6,7 +6,7 @@
 //
 // A search is given a whole key, and `lifted`, the number of its bytes that the leaf leaves out.
 
-part runs
+part lookup, runs
 
 import hint
 import cpu/simd512
@@ -21,6 +21,7 @@ pub type Leaf<V: Owned> {
   slots: List<Slot<V>>,
   stems: Keys,        // One for each run, in the same order.
   firsts: List<u16>,  // The position of each run's first slot.
+  salt: u64 = 0,      // Keeps `whole_hash` the same through changes of prefix.
 }
 
 // The key's head is all of its stem but the last `spare` bytes.
@@ -84,39 +85,6 @@ pub fn Leaf.scan<V: Owned, E>(
       visit(key[..start + head_size + tail.bytes_of(slot.tail).size], slot.value)
     }
   }
-}
-
-// Goes by the table, so it nearly always reads just the one slot that it's after. No branch here
-// is hard to predict from the key alone, so the processor can start on its caller's next search
-// while this one waits for memory. The key has to be padded.
-pub inline fn Leaf.find(self, key: [u8], lifted: Size) -> Int? {
-  sought = Tail.of(key)
-  @firsts.prefetch(0)
-  @stems.prefetch()
-  if @table.first(sought.hash()) is some(at) {
-    if @holds(at, sought, key, lifted) { return at }
-  } else if @table.is_complete(sought.hash()) {
-    return none
-  }
-
-  @find_slowly(key, lifted)
-}
-
-inline fn Leaf.holds(self, at: Int, sought: Tail, key: [u8], lifted: Size) -> Bool {
-  head_size = key.size - sought.size() - lifted
-  Tail.unpack(@slots[at].tail).equals(sought)
-    and @stems.is_cut_to(@run_of(at), @slots[at].spare, key, lifted, head_size)
-}
-
-// This is for a key that shares its tag with another, or may have been left out of the table.
-simd fn Leaf.find_slowly(self, key: [u8], lifted: Size) -> Int? {
-  hint.no_inline()
-  simd512.enable()
-  sought = Tail.of(key)
-  found = @table.find(sought.hash(), at => @holds(at, sought, key, lifted))
-  if found is not none or @table.is_complete(sought.hash()) { return found }
-  at = @count_before(key, lifted)
-  if at < @count() and @holds(at, sought, key, lifted) { at } else { none }
 }
 
 // Returns how many keys sort before `key`, which is the position that it has or would have.
@@ -194,9 +162,12 @@ pub fn Leaf.replace(edit self, at: Int, take value: V) -> V {
 
 pub fn Leaf.insert(edit self, at: Int, key: [u8], lifted: Size, take value: V) {
   added = Tail.of(key)
-  head = key[lifted..key.size - added.size()]
+  @insert_slot(at, key[lifted..key.size - added.size()], added, value)
   @table.shift(at, at, at + 1)
-  @table.add(added.hash(), at)
+  @enter(at, added)
+}
+
+fn Leaf.insert_slot(edit self, at: Int, head: [u8], added: Tail, take value: V) {
   @slots.reserve_exact(slot_step - @count() % slot_step)
   for near in max(at - 1, 0)..min(at + 1, @count()) {
     run = @run_of(near)
@@ -236,8 +207,10 @@ pub fn Leaf.take_range(edit self, first: Int, end: Int) -> Box<Leaf<V>> {
   taken.slots = @slots.split_off(first)
   @slots.append(after)
   @close_gap(first, end - first)
-  taken.rehash()
-  if @table.has_overflowed() { @rehash() }
+  taken.enter_all(0, taken.count())
+
+  // Otherwise the marks of old overflows would build up with each split.
+  if @table.has_overflowed() and 2 * taken.count() >= @count() { @rehash() }
   taken
 }
 
@@ -258,8 +231,6 @@ pub fn Leaf.splice(edit self, at: Int, take more: Box<Leaf<V>>) {
   count = more.count()
   if count == 0 { return }
 
-  @table.shift(at, at, at + count)
-  add_slots(edit @table, more.slots, at)
   run = @break_run(at)
   end_run = run + more.firsts.size
   @stems.splice(run, more.stems)
@@ -270,20 +241,17 @@ pub fn Leaf.splice(edit self, at: Int, take more: Box<Leaf<V>>) {
   @slots.replace_range(at, at, more.slots.take())
   @join_runs(end_run)
   @join_runs(run)
+  @table.shift(at, at, at + count)
+  @enter_all(at, at + count)
 }
 
 // Replaces the first `size` bytes of every key with `prefix`. Both have to be whole folders.
 pub fn Leaf.replace_prefix(edit self, size: Size, prefix: [u8]) {
+  if @table.has_overflowed() and @count() > 0 {
+    @salt = @salt +% hash_names(@stems.get(0)[..size]) -% hash_names(prefix)
+  }
+
   @stems.replace_prefix(size, prefix)
-}
-
-fn Leaf.rehash(edit self) {
-  @table = Table.new()
-  add_slots(edit @table, @slots, 0)
-}
-
-simd fn add_slots<V: Owned>(edit table: Table, slots: [Slot<V>], first: Int) {
-  for at, slot in slots { table.add(Tail.unpack(slot.tail).hash(), first + at) }
 }
 
 // Takes some positions out of the table and the runs, before their slots are removed.

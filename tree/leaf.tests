@@ -92,16 +92,23 @@ test "entries are taken out, given a prefix and put back" (seed: u32) {
   }
 }
 
+// The second set's heads have the same names in every order, so even their whole hashes collide.
 test "a full leaf finds every key, though they all have one name" {
+  are_anagrams = each(false, true)
   var leaf = Leaf<List<u8>>.new(), model = Model()
   for at in 0..capacity {
-    key = concat([at.zero_pad(3), "/index.html"])
+    digits = at.to_radix(2, 9)
+    folder = if are_anagrams { digits.replace("0", "a/").replace("1", "b/") } else { "{digits}/" }
+    key = concat([folder, "index.html"])
     leaf.insert(at, key, 0, key)
     model.push((key, key))
   }
 
   expect_holds(leaf, model)
   expect leaf.position("999/index.html") is none
+  leaf.replace_prefix(0, "one/two/")
+  leaf.replace_prefix(4, "3/")
+  expect_holds(leaf, model.map(((key, value)) => (concat(["3/two/", key]), value)))
 }
 
 test "keys with the same tag aren't taken for each other" {

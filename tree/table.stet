@@ -1,4 +1,4 @@
-// A leaf's hash table, which says what positions a tail might be at.
+// A leaf's hash table, which says what positions a key might be at.
 
 import masks
 import cpu/simd512
@@ -26,10 +26,16 @@ pub fn Table.new() -> Table {
   Table { cells: [0; bucket_count * bucket_size], overflowed: 0 }
 }
 
+// Returns a bit for each cell of a hash's bucket that has its tag.
+inline fn Table.matches(self, hash: u64) -> u16 {
+  (start, tag) = (bucket_of(hash) * bucket_size, tag_of(hash))
+  masks.bitmask_x16(at => (@cells[start + at] & ~position_mask) == tag)
+}
+
 // Returns a position that was added with this hash and passes a test. A few others may be tested.
 pub inline fn Table.find(self, hash: u64, is_wanted: fn(Int) -> Bool) -> Int? {
-  (start, tag) = (bucket_of(hash) * bucket_size, tag_of(hash))
-  var matches = masks.bitmask_x16(at => (@cells[start + at] & ~position_mask) == tag)
+  start = bucket_of(hash) * bucket_size
+  var matches = @matches(hash)
   while matches != 0 {
     position = Int(@cells[start + matches.trailing_zeros()] & position_mask)
     if is_wanted(position) { return position }
@@ -49,16 +55,20 @@ pub inline fn Table.is_complete(self, hash: u64) -> Bool {
 
 pub fn Table.has_overflowed(self) -> Bool { @overflowed != 0 }
 
-pub inline fn Table.add(edit self, hash: u64, position: Int) {
+// Returns false, and leaves the position out, if its bucket is full or has two with its tag. Each
+// of those would cost a search for it another wait for memory.
+pub inline fn Table.add(edit self, hash: u64, position: Int) -> Bool {
   require 0 <= position < capacity
 
   start = bucket_of(hash) * bucket_size
   empty = masks.bitmask_x16(at => @cells[start + at] == 0)
-  if empty == 0 {
+  if empty == 0 or @matches(hash).count_ones() >= 2 {
     @overflowed |= u64(1) << bucket_of(hash)
-  } else {
-    @cells[start + empty.trailing_zeros()] = tag_of(hash) | u16(position)
+    return false
   }
+
+  @cells[start + empty.trailing_zeros()] = tag_of(hash) | u16(position)
+  true
 }
 
 // Forgets the positions from `first` up to `end`, and moves the later ones to start at `new_end`.
