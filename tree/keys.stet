@@ -75,6 +75,11 @@ pub fn Keys.remove_range(edit self, first: Int, end: Int) {
   shift(edit @starts[first..], start - stop)
 }
 
+pub fn Keys.shrink_to_fit(edit self) {
+  @bytes.shrink_to_fit()
+  @starts.shrink_to_fit()
+}
+
 pub fn Keys.copy_range(self, first: Int, end: Int) -> Keys {
   start = @starts[first]
   Keys {

@@ -209,8 +209,12 @@ pub fn Leaf.take_range(edit self, first: Int, end: Int) -> Box<Leaf<V>> {
   @close_gap(first, end - first)
   taken.enter_all(0, taken.count())
 
-  // Otherwise the marks of old overflows would build up with each split.
-  if @table.has_overflowed() and 2 * taken.count() >= @count() { @rehash() }
+  // After a split, spare room is given back, and so are the marks of old overflows.
+  if 2 * taken.count() >= @count() {
+    @stems.shrink_to_fit()
+    if @table.has_overflowed() { @rehash() }
+  }
+
   taken
 }
 
