@@ -35,11 +35,29 @@ pub fn Tree.graft(edit self, prefix: [u8], take scion: Tree<V>) {
 // them, it starts with `prefix` itself, so a range that ends there can have all of that lifted.
 fn past(prefix: [u8]) -> List<u8> {
   // So a cut between the two takes the keys with that prefix, and no others.
-  tested claim every key: List<u8> {
+  claim every key: List<u8> {
     key.has(0xff) or key.starts_with(prefix) == (not key.less(prefix) and key.less(result))
   }
 
-  concat([prefix, after_every_key])
+  var bound = List<u8>()
+  bound.reserve_exact(prefix.size + 1)
+  bound.extend(prefix)
+  bound.push(0xff)
+  prove every key: List<u8> {
+    key.has(0xff) or key.starts_with(prefix) == (not key.less(prefix) and key.less(bound))
+  } by {
+    if not key.has(0xff) { range_has_prefix(key, prefix, bound) }
+  }
+
+  bound
+}
+
+// The two bounds differ only after the prefix, so the key's next byte decides the rest.
+proof fn range_has_prefix(key: [u8], prefix: [u8], bound: [u8]) {
+  require bound.size == prefix.size + 1, bound[..prefix.size] == prefix, bound[prefix.size] == 0xff
+  require key.size <= prefix.size or key[prefix.size] < 0xff
+
+  claim key.starts_with(prefix) == (not key.less(prefix) and key.less(bound))
 }
 
 fn Node.height(self) -> Size {
