@@ -171,10 +171,6 @@ fn Model.kind(self, names: Names) -> Kind? {
   if (try @entries.get(names)) is none { :folder } else { :file }
 }
 
-fn Model.has_room_for(self, names: Names) -> Bool {
-  not @entries.has(names) and @kind(copy names[..names.size - 1]) == :folder
-}
-
 fn Model.list(self, folder: Names, most_levels: Int = 1000) -> List<Text> {
   @entries.keys()
     .filter(names => names.starts_with(folder) and 0 < names.size - folder.size <= most_levels)
@@ -184,33 +180,58 @@ fn Model.list(self, folder: Names, most_levels: Int = 1000) -> List<Text> {
 
 type Action = make_folders | put(u8) | remove_file | remove_tree | rename(Names) | exchange(Names)
 
-// Returns whether the action is allowed.
-fn Model.apply(edit self, action: Action, names: Names) -> Bool {
+fn refuse(reason: Reason, names: Names) fails Refusal {
+  fail Refusal { reason, path: spelled(names) }
+}
+
+fn Model.require_kind(self, names: Names, wanted: Kind? = none) {
+  if @kind(names) is none { refuse(:missing, names) }
+  if wanted == :folder and @kind(names) == :file { refuse(:not_a_folder, names) }
+  if wanted == :file and @kind(names) == :folder { refuse(:not_a_file, names) }
+}
+
+fn parent_of(names: Names) -> Names { copy names[..max(names.size - 1, 0)] }
+
+// Returns the record that the action replaces or removes, if any.
+fn Model.apply(edit self, action: Action, names: Names) -> Int? {
+  before = if @entries.get(names) is some(record) { record } else { none }
   match action {
     :make_folders => {
       chain = List.filled_by(names.size + 1, size => copy names[..size])
-      if chain.any(folder => @kind(folder) == :file) { return false }
+      for folder in chain {
+        if @kind(folder) == :file { refuse(:not_a_folder, folder) }
+      }
+
       for folder in chain { @entries[folder] = none }
+      none
     }
     :put(record) => {
-      if not (@kind(names) == :file or @has_room_for(names)) { return false }
+      @require_kind(parent_of(names), :folder)
+      if @entries.has(names) { @require_kind(names, :file) }
       @entries[names] = Int(record)
+      before
     }
     :remove_file | :remove_tree => {
-      wanted: Kind = if action is :remove_file { :file } else { :folder }
-      if names.is_empty() or @kind(names) != wanted { return false }
+      @require_kind(names, if action is :remove_file { :file } else { :folder })
+      if names.is_empty() { refuse(:is_root, names) }
       @entries.retain((other, _) => not other.starts_with(names))
+      before
     }
     :rename(other) | :exchange(other) => {
-      if not @entries.has(names) { return false }
-      if other == names { return true }
-      is_allowed = if action is :rename(_) { @has_room_for(other) } else { @entries.has(other) }
-      if not is_allowed or other.starts_with(names) or names.starts_with(other) { return false }
+      @require_kind(names)
+      if other == names { return none }
+      if action is :exchange(_) { @require_kind(other) }
+      if other.starts_with(names) { refuse(:inside_itself, names) }
+      if action is :rename(_) {
+        @require_kind(parent_of(other), :folder)
+        if @entries.has(other) { refuse(:exists, other) }
+      }
+
+      if names.starts_with(other) { refuse(:inside_itself, other) }
       @entries = Map.of_pairs(@entries.map((key, record) => (traded(key, names, other), record)))
+      none
     }
   }
-
-  true
 }
 
 fn traded(key: Names, first: Names, second: Names) -> Names {
@@ -218,19 +239,32 @@ fn traded(key: Names, first: Names, second: Names) -> Names {
   if key.strip_prefix(second) is some(rest) { first + rest } else { key }
 }
 
-fn perform(edit index: PathIndex<Int>, action: Action, path: Str) {
+fn perform(edit index: PathIndex<Int>, action: Action, path: Str) -> Int? {
   match action {
     :make_folders => index.make_folders(path)
-    :put(record) => _ = index.put(path, record)
-    :remove_file => _ = index.remove_file(path)
+    :put(record) => return index.put(path, record)
+    :remove_file => return index.remove_file(path)
     :remove_tree => index.remove_tree(path)
     :rename(other) => index.rename(path, spelled(other))
     :exchange(other) => index.exchange(path, spelled(other))
   }
+
+  none
 }
 
-// "é" and "è" share their first byte, so a lift can end inside a character.
-const name_pool: Names = ["a", "a-", "a.b", "a0", "ab", "é", "è", "a name that is rather long"]
+// "é" and "è" share their first byte, so a bound can end inside a character. The last name is
+// longer than a window, and its tail starts inside a character.
+const name_pool: Names = [
+  "a",
+  "a-",
+  "a.b",
+  "a0",
+  "ab",
+  "é",
+  "è",
+  "a name that is rather long",
+  "é".repeat(35),
+]
 
 // Picks a path that exists or is near one that does, and often a short one, with much beneath it.
 fn Model.any_path(self, edit rng: random.Rng, most_new_names: Int) -> Names {
@@ -251,6 +285,27 @@ fn Model.any_step(self, edit rng: random.Rng) -> (Action, Names) {
   }
 }
 
+// Takes a step in both, and expects the same record or the same refusal.
+fn step_both(edit index: PathIndex<Int>, edit model: Model, action: Action, names: Names) {
+  record = model.apply(action, names) catch refusal {
+    expect perform(edit index, action, spelled(names)) fails refusal
+    return
+  }
+
+  expect perform(edit index, action, spelled(names)) == record
+}
+
+fn expect_agrees(index: PathIndex<Int>, model: Model, probe: Names) {
+  expect index.list("/") == model.list([]) and index.size == model.entries.size - 1
+  for key, record in model.entries { expect index.open(spelled(key)) == record }
+
+  expect index.kind(spelled(probe)) == model.kind(probe)
+  if model.kind(probe) == :folder {
+    expect index.list(spelled(probe)) == model.list(probe)
+    expect index.children(spelled(probe)) == model.list(probe, most_levels: 1)
+  }
+}
+
 test "it behaves like a plain file system" (seed: u32) {
   // Small nodes make a deep tree out of a few dozen paths.
   tiny = Fill { least: 2, most: 4 }
@@ -258,20 +313,35 @@ test "it behaves like a plain file system" (seed: u32) {
   var model = Model {}, rng = random.new(seed)
   for _ in 0..100 {
     (action, names) = model.any_step(edit rng)
-    if model.apply(action, names) {
-      perform(edit index, action, spelled(names))
-    } else {
-      expect perform(edit index, action, spelled(names)) fails Refusal { .. }
+    step_both(edit index, edit model, action, names)
+    expect_agrees(index, model, model.any_path(edit rng, 1))
+  }
+}
+
+test "it does so with nodes of their real size, and paths like a site's" {
+  set_time_limit(120s)
+  var index = PathIndex<Int>.new(), model = Model {}, rng = random.new(each(1, 2))
+  for site in ["shop.example.com", "blog.example.com", "docs.example.com"] {
+    for _ in 0..8 {
+      var folder: Names = ["srv", site]
+      for _ in 0..rng.between(1, 12) {
+        folder.push(rng.choice(["static", "js", "2027", "thumbnails"]) else "")
+      }
+
+      step_both(edit index, edit model, :make_folders, folder)
+      for n in 0..rng.between(1, 200) {
+        name: Text = if n == 0 { "index.html" } else { "main.{rng.below(1 << 32).hex(8)}.js" }
+        step_both(edit index, edit model, :put(u8(n)), folder + [name])
+      }
+    }
+  }
+
+  for _ in 0..6 {
+    for _ in 0..10 {
+      (action, names) = model.any_step(edit rng)
+      step_both(edit index, edit model, action, names)
     }
 
-    expect index.list("/") == model.list([]) and index.size == model.entries.size - 1
-    for key, record in model.entries { expect index.open(spelled(key)) == record }
-
-    probe = model.any_path(edit rng, 1)
-    expect index.kind(spelled(probe)) == model.kind(probe)
-    if model.kind(probe) == :folder {
-      expect index.list(spelled(probe)) == model.list(probe)
-      expect index.children(spelled(probe)) == model.list(probe, most_levels: 1)
-    }
+    expect_agrees(index, model, model.any_path(edit rng, 0))
   }
 }
