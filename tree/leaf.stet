@@ -13,6 +13,7 @@ import cpu/simd512
 import ./keys { Keys }
 import ./table { Table }
 import ./tail { Tail }
+import ./window
 
 pub const capacity = table.capacity
 

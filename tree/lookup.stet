@@ -10,6 +10,8 @@ part of leaf
 // is hard to predict from the key alone, so the processor can start on its caller's next search
 // while this one waits for memory. The key has to be padded.
 pub inline fn Leaf.find(self, key: [u8], lifted: Size) -> Int? {
+  require key.size >= window.width, lifted <= key.size, lifted == 0 or key[lifted - 1] == '/'
+
   sought = Tail.of(key)
   @firsts.prefetch(0)
   @stems.prefetch()
