@@ -1,6 +1,5 @@
 // A branch's bounds, in order. None may hold a NUL, and no key may start with 64 bytes of 0xff.
 
-import hint
 import cpu/simd512
 import ./keys { Keys }
 import ./window { Mirror }
@@ -60,7 +59,6 @@ inline fn narrow(block: [Mirror], start: Size, part: Size, sought: Mirror) -> Si
 
 // Compares whole bounds, when the first `most` of them might not be after `key`.
 fn Bounds.break_tie(self, key: [u8], most: Int) -> Int {
-  hint.no_inline()
   var low = 0, high = most, step = 1
   while low < high {
     // Ties seldom go back far, so this starts near the end.

@@ -1,6 +1,5 @@
 // Byte strings, packed end to end: a branch's bounds, or a leaf's stems.
 
-import hint
 import ./window { Mirror, Window }
 
 // Key number `at` is from `starts[at]` up to the next start. The bytes end with a window's worth of
@@ -28,15 +27,10 @@ pub inline fn Keys.is_cut_to(
   start = @starts[at]
   if @starts[at + 1] - spare - start != size { return false }
   if size > window.width {
-    return is_same(@bytes[start..start + size], other[from..from + size])
+    return @bytes[start..start + size] == other[from..from + size]
   }
 
   Window.of(other, from).count_same(@bytes, start) >= size
-}
-
-fn is_same(first: [u8], second: [u8]) -> Bool {
-  hint.no_inline()
-  first == second
 }
 
 pub inline fn Keys.mirror(self, at: Int) -> Mirror {

@@ -8,7 +8,6 @@
 
 part lookup, runs
 
-import hint
 import cpu/simd512
 import ./keys { Keys }
 import ./table { Table }

@@ -32,7 +32,6 @@ inline fn Leaf.holds(self, at: Int, sought: Tail, key: [u8], lifted: Size) -> Bo
 
 // This is for a key that shares its tag with another, or whose bucket has overflowed.
 simd fn Leaf.find_slowly(self, key: [u8], lifted: Size) -> Int? {
-  hint.no_inline()
   simd512.enable()
   sought = Tail.of(key)
   if @table.is_complete(sought.hash()) {
@@ -63,7 +62,6 @@ fn Leaf.rehash(edit self) {
 }
 
 fn Leaf.whole_hash(self, head: [u8], ending: Tail) -> u64 {
-  hint.no_inline()
   mix(ending.hash(), hash_names(head) +% @salt)
 }
 
