@@ -44,7 +44,7 @@ An open mostly waits for memory, so the nodes are laid out to need few reads.
 - A branch compares 64 bytes of the path at once, with three of its bounds at a time. It uses AVX-512 if it's there, and opens take about a fifth longer with just AVX2.
 - A leaf has a small hash table of its names, which leads to one slot with both the name and the record. Neighboring slots share one copy of their folder's path.
 
-test/day.stet plays an edge server's day on a million files, with paths of about 100 bytes and records of two Ints. These are its times on one core of a shared Xeon, where they vary by a quarter from run to run. The index then takes 55 MB once it's loaded, and about 62 MB by the day's end.
+slow/day.stet plays an edge server's day on a million files, with paths of about 100 bytes and records of two Ints: `stet build slow/day.stet -o tmp/day && tmp/day`. These are its times on one core of a shared Xeon, where they vary by a quarter from run to run. The index then takes 55 MB once it's loaded, and under 65 MB by the day's end.
 
 | | How many | Time for each |
 |-|-|-|
@@ -55,7 +55,7 @@ test/day.stet plays an edge server's day on a million files, with paths of about
 | Put or remove a file somewhere | 100,000 | 3 µs |
 | List or walk a folder of up to 1,000 paths, or get its children | 20,000 | 8 µs |
 
-Those are mostly on nodes that have left the cache. In test/million.stet, an open among 1,000 hot files takes 0.12 µs, a repeated rename 3 to 9 µs, and a walk 14 ns for each path. An open takes about twice as long where hundreds of neighboring files have the same name, or names that only differ after 64 bytes.
+Those are mostly on nodes that have left the cache. In test/million.stet, an open among 1,000 hot files takes 0.12 µs, a repeated rename 3 to 9 µs, and a walk 14 ns for each path. An open takes two or three times as long where hundreds of neighboring files have the same name, or names that only differ after 64 bytes. A development build runs the vector code a lane at a time, and is over ten times slower.
 
 ## What's proved
 - A rename or an exchange that would put a folder inside itself is refused.
