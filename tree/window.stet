@@ -1,6 +1,7 @@
 // Up to 64 bytes of a key, which are compared at once, in vector registers and with no branch.
 
 import masks
+import ./order { padded_to, shared_size }
 
 pub const width = 64
 
@@ -11,8 +12,25 @@ pub type Window { bytes: [u8; width] }
 // numbers that say which sorts first.
 pub type Mirror { bytes: [u8; width] }
 
+// What a window on a key holds.
+pub spec fn start_of(key: [u8]) -> [u8] { padded_to(key, width) }
+
+// A mirror's bytes, in the key's own order.
+pub spec fn Mirror.text(self) -> [u8] {
+  opaque
+
+  claim result.size == width
+  claim every at in 0..width { result[at] == @bytes[width - 1 - at] }
+
+  range_list(0, width).map(at => @bytes[width - 1 - at])
+}
+
 // Returns what `pad` needs: a copy of a short key, after enough slashes to fill a window.
 pub inline fn room_for(key: [u8]) -> [u8; width] {
+  claim if key.size < width {
+    result[width - key.size..] == key and result[width - key.size - 1] == '/'
+  }
+
   var room = [u8('/'); width]
   if key.size < width { room[width - key.size..].copy_from(key) }
   room
@@ -24,10 +42,14 @@ pub inline fn pad(key: [u8], room: [u8]) -> [u8] {
 }
 
 pub inline fn Window.of(padded: [u8], from: Size) -> Window {
+  claim from <= padded.size and result.bytes == start_of(padded[from..])
+
   Window { bytes: gather(padded, from, 0) }
 }
 
 pub inline fn Mirror.of(padded: [u8], from: Size) -> Mirror {
+  claim from <= padded.size and result.text() == start_of(padded[from..])
+
   Mirror { bytes: gather(padded, from, 63) }
 }
 
@@ -35,6 +57,13 @@ pub inline fn Mirror.of(padded: [u8], from: Size) -> Mirror {
 // past the key's end, so they're read from further back and then shifted.
 inline fn gather(padded: [u8], from: Size, flip: u8) -> [u8; width] {
   require padded.size >= width, from <= padded.size
+  claim if flip == 0 {
+    every at in 0..width { result[at] == (padded.get(from + at) else 0) }
+  }
+
+  claim if flip == 63 {
+    every at in 0..width { result[at] == (padded.get(from + 63 - at) else 0) }
+  }
 
   start = min(from, padded.size - width)
   var source = [u8(0); width], bytes = [u8(0); width]
@@ -50,6 +79,8 @@ inline fn gather(padded: [u8], from: Size, flip: u8) -> [u8; width] {
 
 // Returns the mirror of the `size` bytes at `stored[start]`, which has a whole window after it.
 pub inline fn Mirror.of_stored(stored: [u8], start: Int, size: Size) -> Mirror {
+  claim if start + size <= stored.size { result.text() == start_of(stored[start..start + size]) }
+
   (other, kept) = (stored[start..start + width], u8(min(size, width)))
   var source = [u8(0); width], bytes = [u8(0); width]
   for at in 0..width {
@@ -62,19 +93,50 @@ pub inline fn Mirror.of_stored(stored: [u8], start: Int, size: Size) -> Mirror {
 
 // Returns how many bytes at the start of this window are the same as those at `stored[start]`.
 pub inline fn Window.count_same(self, stored: [u8], start: Int) -> Size {
+  claim result <= width and stored[start..start + result] == @bytes[..result]
+  claim result == width or stored[start + result] != @bytes[result]
+
   other = stored[start..start + width]
   masks.bitmask_x64(at => @bytes[at] != other[at]).trailing_zeros()
 }
 
 // No key's mirror sorts as late as this.
-pub fn Mirror.last() -> Mirror { Mirror { bytes: [0xff; width] } }
+pub fn Mirror.last() -> Mirror {
+  claim result.text() == repeated_byte(0xff, width)
+
+  Mirror { bytes: [0xff; width] }
+}
 
 pub inline fn Mirror.is_before(self, other: Mirror) -> Bool {
-  masks.bitmask_x64(at => @bytes[at] < other.bytes[at])
-    > masks.bitmask_x64(at => @bytes[at] > other.bytes[at])
+  claim result == @text().less(other.text())
+
+  lower = masks.bitmask_x64(at => @bytes[at] < other.bytes[at])
+  higher = masks.bitmask_x64(at => @bytes[at] > other.bytes[at])
+  spec same = shared_size(@text(), other.text())
+  proof less_past(@text(), other.text(), same)
+  prove every at in width - same..width { @bytes[at] == other.bytes[at] } by {
+    prove @text()[width - 1 - at] == other.text()[width - 1 - at]
+  }
+
+  proof top_bit_decides(lower, higher, width - same)
+  lower > higher
+}
+
+// If two masks have no bits from `end` on, and differ just below that, that bit decides.
+proof fn top_bit_decides(a: u64, b: u64, end: Int) {
+  require 0 <= end <= 64, every k in end..64 { (a >> k) & 1 != 1 and (b >> k) & 1 != 1 }
+  claim if end == 0 { a == b }
+  claim if end > 0 and ((a >> (end - 1)) & 1 == 1) != ((b >> (end - 1)) & 1 == 1) {
+    (a > b) == ((a >> (end - 1)) & 1 == 1)
+  }
+
+  prove every k in 0..64 { k < end or ((a >> k) & 1 == 0 and (b >> k) & 1 == 0) }
+  prove end == 64 or (a >> end == 0 and b >> end == 0) by bits
 }
 
 // Whether they're the same and both full, so that only later bytes could tell their keys apart.
 pub inline fn Mirror.ties_with(self, other: Mirror) -> Bool {
+  claim result == (@text() == other.text() and not other.text().has(0))
+
   masks.bitmask_x64(at => (@bytes[at] != other.bytes[at]) | (other.bytes[at] == 0)) == 0
 }
