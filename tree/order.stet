@@ -35,3 +35,6 @@ pub proof fn padding_keeps_order(a: [u8], b: [u8], size: Int) {
   less_past(padded_to(a, size), padded_to(b, size), same)
   less_past(a, b, min(same, min(a.size, b.size)))
 }
+
+// Whether some bytes are whole names, each with its slash.
+pub spec fn is_folder(prefix: [u8]) -> Bool { prefix.size == 0 or prefix[prefix.size - 1] == '/' }

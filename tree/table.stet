@@ -22,21 +22,56 @@ inline fn bucket_of(hash: u64) -> Int { Int(hash >> 58) % bucket_count }
 
 inline fn tag_of(hash: u64) -> u16 { max(u16.wrap(hash >> 42) & ~position_mask, capacity) }
 
+// Whether a position is in a hash's bucket, with its tag.
+pub spec fn Table.has(self, hash: u64, position: Int) -> Bool {
+  opaque
+  start = bucket_of(hash) * bucket_size
+  any at in 0..bucket_size { is_cell(@cells[start + at], hash, position) }
+}
+
+spec fn is_cell(cell: u16, hash: u64, position: Int) -> Bool {
+  0 <= position < capacity and cell == tag_of(hash) + position
+}
+
+// Whether a search for a hash comes to a position, or else is told to look elsewhere.
+pub spec fn Table.answers_for(self, hash: u64, position: Int) -> Bool {
+  @has(hash, position) or not @is_complete(hash)
+}
+
 pub fn Table.new() -> Table {
   Table { cells: [0; bucket_count * bucket_size], overflowed: 0 }
 }
 
 // Returns a bit for each cell of a hash's bucket that has its tag.
 inline fn Table.matches(self, hash: u64) -> u16 {
+  claim every at in 0..bucket_size {
+    ((result >> at) & 1 == 1)
+      == (@cells[bucket_of(hash) * bucket_size + at] & ~position_mask == tag_of(hash))
+  }
+
   (start, tag) = (bucket_of(hash) * bucket_size, tag_of(hash))
   masks.bitmask_x16(at => (@cells[start + at] & ~position_mask) == tag)
 }
 
 // Returns a position that was added with this hash and passes a test. A few others may be tested.
 pub inline fn Table.find(self, hash: u64, is_wanted: fn(Int) -> Bool) -> Int? {
+  claim if result is some(position) { @has(hash, position) and is_wanted(position) }
+  claim if result is none {
+    every position in 0..capacity { not (@has(hash, position) and is_wanted(position)) }
+  }
+
   start = bucket_of(hash) * bucket_size
   var matches = @matches(hash)
   while matches != 0 {
+    invariant every at in 0..bucket_size {
+      is_tagged = @cells[start + at] & ~position_mask == tag_of(hash)
+      if (matches >> at) & 1 == 1 {
+        is_tagged
+      } else {
+        not (is_tagged and is_wanted(Int(@cells[start + at] & position_mask)))
+      }
+    }
+
     position = Int(@cells[start + matches.trailing_zeros()] & position_mask)
     if is_wanted(position) { return position }
     matches &= matches - 1
@@ -46,19 +81,34 @@ pub inline fn Table.find(self, hash: u64, is_wanted: fn(Int) -> Bool) -> Int? {
 }
 
 // Returns the first position that `find` would try.
-pub inline fn Table.first(self, hash: u64) -> Int? { @find(hash, _ => true) }
+pub inline fn Table.first(self, hash: u64) -> Int? {
+  claim if result is none {
+    every position in 0..capacity { not @has(hash, position) }
+  }
+
+  @find(hash, _ => true)
+}
 
 // Whether `find` tries every position that was added with this hash.
 pub inline fn Table.is_complete(self, hash: u64) -> Bool {
   ((@overflowed >> bucket_of(hash)) & 1) == 0
 }
 
-pub fn Table.has_overflowed(self) -> Bool { @overflowed != 0 }
+pub fn Table.has_overflowed(self) -> Bool {
+  claim result or every hash: u64 { @is_complete(hash) }
+
+  @overflowed != 0
+}
 
 // Returns false, and leaves the position out, if its bucket is full or has two with its tag. Each
 // of those would cost a search for it another wait for memory.
 pub inline fn Table.add(edit self, hash: u64, position: Int) -> Bool {
   require 0 <= position < capacity
+  claim if result { @has(hash, position) } else { not @is_complete(hash) }
+  claim every other: u64 { (old self).is_complete(other) or not @is_complete(other) }
+  claim every other: u64 {
+    every at in 0..capacity { not (old self).has(other, at) or @has(other, at) }
+  }
 
   start = bucket_of(hash) * bucket_size
   empty = masks.bitmask_x16(at => @cells[start + at] == 0)
@@ -73,6 +123,19 @@ pub inline fn Table.add(edit self, hash: u64, position: Int) -> Bool {
 
 // Forgets the positions from `first` up to `end`, and moves the later ones to start at `new_end`.
 pub simd fn Table.shift(edit self, first: Int, end: Int, new_end: Int) {
+  claim every hash: u64 { @is_complete(hash) == (old self).is_complete(hash) }
+  claim every hash: u64 {
+    every at in 0..capacity {
+      if (old self).has(hash, at) {
+        if at < first {
+          @has(hash, at)
+        } else if at >= end and 0 <= at + new_end - end < capacity {
+          @has(hash, at + new_end - end)
+        }
+      }
+    }
+  }
+
   simd512.enable()
   (low, high, distance) = (u16(first), u16(end), u16.wrap(new_end - end))
   for edit cell in @cells {
