@@ -57,7 +57,8 @@ fn expect_holds(leaf: Leaf<List<u8>>, model: [(List<u8>, List<u8>)]) {
   expect leaf.firsts.size == leaf.stems.count() and (model.is_empty() or leaf.firsts[0] == 0)
   for run, first in leaf.firsts { expect first < leaf.run_end(run) }
   for (key, _) in model {
-    expect leaf.table.find(Tail.of(key).hash(), at => at >= model.size) is none
+    var search = leaf.table.search(Tail.of(key).hash())
+    while leaf.table.next(edit search) is some(at) { expect at < model.size }
   }
 }
 

@@ -38,3 +38,6 @@ pub proof fn padding_keeps_order(a: [u8], b: [u8], size: Int) {
 
 // Whether some bytes are whole names, each with its slash.
 pub spec fn is_folder(prefix: [u8]) -> Bool { prefix.size == 0 or prefix[prefix.size - 1] == '/' }
+
+// All of a key up to its last slash.
+pub spec fn folder_of(key: [u8]) -> [u8] { key[..(key.find_last('/') else -1) + 1] }

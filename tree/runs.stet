@@ -4,8 +4,16 @@ part of leaf
 
 // Returns the run that a slot is in. How many steps it takes doesn't depend on which slot that is.
 inline fn Leaf.run_of(self, at: Int) -> Int {
+  claim if @has_runs() and 0 <= at < @count() { is_in_run(@firsts, result, at) }
+
   var low = 0, count = @firsts.size
   while count > 1 {
+    invariant if @has_runs() and 0 <= at < @count() {
+      0 <= low < low + count <= @firsts.size
+        and @firsts[low] <= at
+        and (low + count == @firsts.size or at < @firsts[low + count])
+    }
+
     half = count >> 1
     low = if @firsts[low + half] <= at { low + half } else { low }
     count -= half
@@ -26,6 +34,10 @@ fn Leaf.remove_runs(edit self, first: Int, end: Int) {
 
 // Makes a run start at position `at`, and returns it.
 fn Leaf.break_run(edit self, at: Int) -> Int {
+  proved require @has_runs() and 0 <= at <= @count()
+  claim @has_runs() and 0 <= result <= @firsts.size
+  claim if result == @firsts.size { at == @count() } else { @firsts[result] == at }
+
   if at == @count() { return @firsts.size }
   run = @run_of(at)
   if @firsts[run] == at { return run }
@@ -36,14 +48,19 @@ fn Leaf.break_run(edit self, at: Int) -> Int {
 
 // Joins a run to the one before it, if either of their stems would do for both.
 fn Leaf.join_runs(edit self, run: Int) {
-  if run == 0 or run == @firsts.size { return }
+  proved require @has_runs()
+  claim @has_runs() and @items() == (old self).items()
 
-  first = @firsts[run - 1]
-  if @move_run(run - 1, run) or @move_run(run, run - 1) { @firsts[run - 1] = first }
+  if run == 0 or run == @firsts.size { return }
+  _ = @move_run(run - 1, run) or @move_run(run, run - 1)
 }
 
 // Removes a run and has its slots use a neighbor's stem, if all their heads are in that too.
 fn Leaf.move_run(edit self, run: Int, neighbor: Int) -> Bool {
+  proved require @has_runs() and (neighbor == run - 1 or neighbor == run + 1)
+  claim @has_runs() and @items() == (old self).items()
+
+  spec was = self
   (stem, other) = (@stems.get(run), @stems.get(neighbor))
   if stem != other {
     (growth, unshared) = (other.size - stem.size, stem.size - stem.common_prefix(other).size)
@@ -55,10 +72,21 @@ fn Leaf.move_run(edit self, run: Int, neighbor: Int) -> Bool {
     for edit slot in slots { slot.spare = u8(slot.spare + growth) }
   }
 
-  @remove_runs(run, run + 1)
+  prove every at in 0..@count() {
+    if is_in_run(@firsts, run, at) {
+      spells(@slots[at].tail, @slots[at].spare, was.stems.key(neighbor), @keys[at])
+    } else {
+      @slots[at] == was.slots[at]
+    }
+  }
+
+  @stems.remove_range(run, run + 1)
+  @firsts.remove(max(run, neighbor))
   true
 }
 
 fn shift(edit positions: [u16], distance: Int) {
+  claim every i in 0..positions.size { positions[i] == (old positions)[i] + distance }
+
   for edit at in positions { at = u16(at + distance) }
 }

@@ -38,6 +38,13 @@ pub spec fn Table.answers_for(self, hash: u64, position: Int) -> Bool {
   @has(hash, position) or not @is_complete(hash)
 }
 
+// Whether this has all the positions and marks of overflow that an earlier table had.
+pub spec fn Table.extends(self, earlier: Table) -> Bool {
+  (every hash: u64 { earlier.is_complete(hash) or not @is_complete(hash) }) and every hash: u64 {
+    every at in 0..capacity { not earlier.has(hash, at) or @has(hash, at) }
+  }
+}
+
 pub fn Table.new() -> Table {
   Table { cells: [0; bucket_count * bucket_size], overflowed: 0 }
 }
@@ -53,43 +60,38 @@ inline fn Table.matches(self, hash: u64) -> u16 {
   masks.bitmask_x16(at => (@cells[start + at] & ~position_mask) == tag)
 }
 
-// Returns a position that was added with this hash and passes a test. A few others may be tested.
-pub inline fn Table.find(self, hash: u64, is_wanted: fn(Int) -> Bool) -> Int? {
-  claim if result is some(position) { @has(hash, position) and is_wanted(position) }
-  claim if result is none {
-    every position in 0..capacity { not (@has(hash, position) and is_wanted(position)) }
-  }
+// The cells of a bucket that a search has yet to try.
+pub type Search { start: Int, matches: u16 }
 
-  start = bucket_of(hash) * bucket_size
-  var matches = @matches(hash)
-  while matches != 0 {
-    invariant every at in 0..bucket_size {
-      is_tagged = @cells[start + at] & ~position_mask == tag_of(hash)
-      if (matches >> at) & 1 == 1 {
-        is_tagged
-      } else {
-        not (is_tagged and is_wanted(Int(@cells[start + at] & position_mask)))
-      }
+pub spec fn Table.is_ahead(self, search: Search, position: Int) -> Bool {
+  any at in 0..bucket_size {
+    (search.matches >> at) & 1 == 1
+      and @cells.get(search.start + at) is some(cell)
+      and cell & position_mask == position
+  }
+}
+
+// Starts a search for the positions that were added with this hash. It may yield a few others.
+pub inline fn Table.search(self, hash: u64) -> Search {
+  claim every position in 0..capacity { not @has(hash, position) or @is_ahead(result, position) }
+
+  Search { start: bucket_of(hash) * bucket_size, matches: @matches(hash) }
+}
+
+pub inline fn Table.next(self, edit search: Search) -> Int? {
+  claim every position in 0..capacity {
+    if @is_ahead(old search, position) {
+      result is some(found) and (found == position or @is_ahead(search, position))
     }
-
-    position = Int(@cells[start + matches.trailing_zeros()] & position_mask)
-    if is_wanted(position) { return position }
-    matches &= matches - 1
   }
 
-  none
+  if search.matches == 0 { return none }
+  cell = @cells[search.start + search.matches.trailing_zeros()]
+  search.matches &= search.matches - 1
+  Int(cell & position_mask)
 }
 
-// Returns the first position that `find` would try.
-pub inline fn Table.first(self, hash: u64) -> Int? {
-  claim if result is none {
-    every position in 0..capacity { not @has(hash, position) }
-  }
-
-  @find(hash, _ => true)
-}
-
-// Whether `find` tries every position that was added with this hash.
+// Whether a search yields every position that was added with this hash.
 pub inline fn Table.is_complete(self, hash: u64) -> Bool {
   ((@overflowed >> bucket_of(hash)) & 1) == 0
 }
@@ -105,10 +107,7 @@ pub fn Table.has_overflowed(self) -> Bool {
 pub inline fn Table.add(edit self, hash: u64, position: Int) -> Bool {
   require 0 <= position < capacity
   claim if result { @has(hash, position) } else { not @is_complete(hash) }
-  claim every other: u64 { (old self).is_complete(other) or not @is_complete(other) }
-  claim every other: u64 {
-    every at in 0..capacity { not (old self).has(other, at) or @has(other, at) }
-  }
+  claim @extends(old self)
 
   start = bucket_of(hash) * bucket_size
   empty = masks.bitmask_x16(at => @cells[start + at] == 0)

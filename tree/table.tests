@@ -1,10 +1,6 @@
 fn positions(table: Table, hash: u64) -> List<Int> {
-  var found = List<Int>()
-  _ = table.find(hash, position => {
-    found.push(position)
-    false
-  })
-
+  var found = List<Int>(), search = table.search(hash)
+  while table.next(edit search) is some(position) { found.push(position) }
   found.sorted()
 }
 
