@@ -4,7 +4,7 @@ part proofs/bounds
 
 import cpu/simd512
 import ./keys { Keys }
-import ./order
+import ./order { is_searchable }
 import ./window { Mirror }
 
 pub type Bounds {
@@ -33,8 +33,6 @@ pub spec fn Bounds.are_in_order(self) -> Bool {
   (every at in 0..@count() { not @key(at).has(0) })
     and (every at in 1..@count() { @key(at - 1).less(@key(at)) })
 }
-
-pub spec fn is_searchable(key: [u8]) -> Bool { key.size <= 1 or key[0] < 0xff }
 
 // Whether a key is in the range after the first `count` bounds, and before the rest.
 pub spec fn Bounds.lead_to(self, key: [u8], count: Int) -> Bool {

@@ -1,6 +1,6 @@
 // What claims say that a tree holds: a list of keys and values, in order. None of this is compiled.
 
-import ./order { is_folder }
+import ./order { Span, beneath, is_folder, is_storable, only, skip }
 
 pub spec data Item<V: Owned> { key: List<u8>, value: V }
 
@@ -47,4 +47,285 @@ pub spec fn share_a_folder<V: Owned>(items: [Item<V>], size: Int) -> Bool {
 // Whether `at` is the position that a key has among some items, or would have.
 pub spec fn is_position<V: Owned>(items: [Item<V>], key: [u8], at: Int) -> Bool {
   0 <= at <= items.size and every i in 0..items.size { items[i].key.less(key) == (i < at) }
+}
+
+// Whether the items are in order, and have keys in `span` that can be stored.
+pub spec fn lie_in<V: Owned>(items: [Item<V>], span: Span) -> Bool {
+  opaque
+  is_sorted(items) and every item in items { span.has(item.key) and is_storable(item.key) }
+}
+
+// The value that a key has, if any.
+pub spec fn lookup<V: Owned>(items: [Item<V>], key: [u8]) -> V? {
+  opaque
+
+  decreases items.size
+  claim if result is some(value) {
+    any item in items { item.key == key and item.value == value }
+  }
+
+  claim if result is none {
+    every item in items { item.key != key }
+  }
+
+  if items.size == 0 { return none }
+  if items[0].key == key { some(items[0].value) } else { lookup(items[1..], key) }
+}
+
+pub spec fn has_key_with<V: Owned>(items: [Item<V>], prefix: [u8]) -> Bool {
+  any item in items { item.key.starts_with(prefix) }
+}
+
+// The items whose keys sort before a bound.
+pub spec fn up_to<V: Owned>(items: [Item<V>], bound: [u8]) -> [Item<V>] {
+  opaque
+  items.filter(item => item.key.less(bound))
+}
+
+// The rest of them.
+pub spec fn on_from<V: Owned>(items: [Item<V>], bound: [u8]) -> [Item<V>] {
+  opaque
+  items.filter(item => not item.key.less(bound))
+}
+
+pub spec fn inside<V: Owned>(items: [Item<V>], span: Span) -> [Item<V>] {
+  up_to(on_from(items, span.low), span.high)
+}
+
+// The items, with `middle` in place of those in a span. Every change to a tree is one of these.
+pub spec fn spliced<V: Owned>(items: [Item<V>], span: Span, middle: [Item<V>]) -> [Item<V>] {
+  up_to(items, span.low) + middle + on_from(items, span.high)
+}
+
+pub spec fn rank<V: Owned>(items: [Item<V>], key: [u8]) -> Int {
+  opaque
+
+  decreases items.size
+  claim 0 <= result <= items.size
+  claim if is_sorted(items) { is_position(items, key, result) }
+
+  if items.size == 0 or items[items.size - 1].key.less(key) {
+    items.size
+  } else {
+    rank(items[..items.size - 1], key)
+  }
+}
+
+pub proof fn position_parts<V: Owned>(items: [Item<V>], key: [u8], at: Int) {
+  require is_position(items, key, at)
+  claim up_to(items, key) == items[..at] and on_from(items, key) == items[at..]
+
+  prove items == items[..at] + items[at..]
+  prove up_to(items[..at], key) == items[..at] and up_to(items[at..], key) == []
+  prove on_from(items[..at], key) == [] and on_from(items[at..], key) == items[at..]
+}
+
+pub proof fn positions_part<V: Owned>(items: [Item<V>], span: Span, first: Int, end: Int) {
+  require is_position(items, span.low, first), is_position(items, span.high, end)
+  require not span.high.less(span.low)
+  claim first <= end and inside(items, span) == items[first..end]
+  claim up_to(items, span.low) == items[..first] and on_from(items, span.high) == items[end..]
+
+  if end < first { prove items[end].key.less(span.low) }
+  position_parts(items, span.low, first)
+  position_parts(items, span.high, end)
+  position_parts(items[first..], span.high, end - first)
+}
+
+pub proof fn nothing_lies_anywhere<V: Owned>(items: [Item<V>], span: Span) {
+  require items.size == 0
+  claim lie_in(items, span)
+}
+
+pub proof fn joins_in_order<V: Owned>(a: [Item<V>], b: [Item<V>], span: Span, bound: [u8]) {
+  require lie_in(a, Span { low: span.low, high: bound }),
+    lie_in(b, Span { low: bound, high: span.high })
+  require not bound.less(span.low), not span.high.less(bound)
+  claim lie_in(a + b, span) and is_sorted(a + b)
+  claim is_position(a + b, bound, a.size)
+}
+
+pub proof fn parts_in_order<V: Owned>(items: [Item<V>], span: Span, bound: [u8], at: Int) {
+  require lie_in(items, span), is_position(items, bound, at)
+  claim lie_in(items[..at], Span { low: span.low, high: bound })
+  claim lie_in(items[at..], Span { low: bound, high: span.high })
+}
+
+pub proof fn prefix_keeps_items<V: Owned>(prefix: [u8], items: [Item<V>], span: Span) {
+  require lie_in(items, span), is_storable(prefix)
+  claim lie_in(prefixed(prefix, items), span.under(prefix))
+
+  moved = prefixed(prefix, items)
+  prove every j in 0..items.size {
+    every i in 0..j { moved[i].key.less(moved[j].key) }
+  } by {
+    order.prefix_keeps_order(prefix, items[i].key, items[j].key)
+  }
+
+  prove every i in 0..items.size {
+    span.under(prefix).has(moved[i].key) and is_storable(moved[i].key)
+  } by {
+    order.prefix_keeps_order(prefix, items[i].key, span.low)
+    order.prefix_keeps_order(prefix, items[i].key, span.high)
+  }
+}
+
+pub proof fn prefix_comes_off<V: Owned>(prefix: [u8], items: [Item<V>], span: Span) {
+  require lie_in(items, span), span.starts_with(prefix)
+  claim every item in items { item.key.starts_with(prefix) }
+  claim lie_in(stripped(prefix.size, items), span.without(prefix.size))
+  claim prefixed(prefix, stripped(prefix.size, items)) == items
+
+  rest = stripped(prefix.size, items)
+  prove every i in 0..items.size {
+    items[i].key == prefix + rest[i].key
+      and span.without(prefix.size).has(rest[i].key)
+      and is_storable(rest[i].key)
+  } by {
+    order.span_shares_prefix(span, prefix, items[i].key)
+  }
+
+  prove every j in 0..items.size {
+    every i in 0..j { rest[i].key.less(rest[j].key) }
+  } by {
+    order.prefix_keeps_order(prefix, rest[i].key, rest[j].key)
+  }
+}
+
+pub proof fn prefixes_add_up<V: Owned>(outer: [u8], inner: [u8], items: [Item<V>]) {
+  claim prefixed(outer, prefixed(inner, items)) == prefixed(outer + inner, items)
+  claim stripped(outer.size, prefixed(outer + inner, items)) == prefixed(inner, items)
+  claim prefixed([], items) == items and stripped(0, items) == items
+}
+
+pub proof fn prefix_spreads<V: Owned>(prefix: [u8], a: [Item<V>], b: [Item<V>]) {
+  claim prefixed(prefix, a + b) == prefixed(prefix, a) + prefixed(prefix, b)
+}
+
+pub proof fn splice_keeps_order<V: Owned>(
+  items: [Item<V>],
+  outer: Span,
+  span: Span,
+  middle: [Item<V>],
+) {
+  require lie_in(items, outer), lie_in(middle, span), outer.covers(span)
+  claim lie_in(spliced(items, span, middle), outer) and lie_in(inside(items, span), span)
+  claim spliced(items, span, middle).size == items.size + middle.size - inside(items, span).size
+
+  (first, end) = (rank(items, span.low), rank(items, span.high))
+  positions_part(items, span, first, end)
+  parts_in_order(items, outer, span.low, first)
+  parts_in_order(items, outer, span.high, end)
+  joins_in_order(items[..first], middle, Span { low: outer.low, high: span.high }, span.low)
+  joins_in_order(items[..first] + middle, items[end..], outer, span.high)
+  prove lie_in(items[first..end], span)
+}
+
+// Where a key is among items that have one node's in their middle.
+pub proof fn position_in_the_middle<V: Owned>(
+  a: [Item<V>],
+  prefix: [u8],
+  middle: [Item<V>],
+  b: [Item<V>],
+  key: [u8],
+  at: Int,
+) {
+  require is_position(middle, key, at)
+  require every item in a { item.key.less(prefix + key) }
+  require every item in b { not item.key.less(prefix + key) }
+  claim is_position(a + prefixed(prefix, middle) + b, prefix + key, a.size + at)
+
+  prove every i in 0..middle.size {
+    prefixed(prefix, middle)[i].key.less(prefix + key) == (i < at)
+  } by {
+    order.prefix_keeps_order(prefix, middle[i].key, key)
+  }
+}
+
+// A splice within one node's span is a splice of just its items.
+pub proof fn splice_in_the_middle<V: Owned>(
+  a: [Item<V>],
+  prefix: [u8],
+  items: [Item<V>],
+  b: [Item<V>],
+  span: Span,
+  middle: [Item<V>],
+) {
+  require is_sorted(items), not span.high.less(span.low)
+  require every item in a { item.key.less(prefix + span.low) }
+  require every item in b { not item.key.less(prefix + span.high) }
+  claim inside(a + prefixed(prefix, items) + b, span.under(prefix))
+    == prefixed(prefix, inside(items, span))
+  claim spliced(a + prefixed(prefix, items) + b, span.under(prefix), prefixed(prefix, middle))
+    == a + prefixed(prefix, spliced(items, span, middle)) + b
+
+  (first, end) = (rank(items, span.low), rank(items, span.high))
+  whole = a + prefixed(prefix, items) + b
+  order.prefix_keeps_order(prefix, span.high, span.low)
+  positions_part(items, span, first, end)
+  position_in_the_middle(a, prefix, items, b, span.low, first)
+  position_in_the_middle(a, prefix, items, b, span.high, end)
+  positions_part(whole, span.under(prefix), a.size + first, a.size + end)
+  prove whole[..a.size + first] == a + prefixed(prefix, items[..first])
+  prove whole[a.size + end..] == prefixed(prefix, items[end..]) + b
+  prove whole[a.size + first..a.size + end] == prefixed(prefix, items[first..end])
+  prefix_spreads(prefix, items[..first], middle)
+  prefix_spreads(prefix, items[..first] + middle, items[end..])
+}
+
+// A key's own span has its item, if it has one.
+pub proof fn key_is_at<V: Owned>(items: [Item<V>], key: [u8], at: Int) {
+  require is_sorted(items), is_position(items, key, at)
+  claim if at < items.size and items[at].key == key {
+    lookup(items, key) == some(items[at].value) and is_position(items, key + [0], at + 1)
+  } else {
+    lookup(items, key) is none and is_position(items, key + [0], at)
+  }
+
+  prove every item in items { item.key.less(key + [0]) == not key.less(item.key) } by {
+    order.only_has_its_key(key, item.key)
+  }
+}
+
+pub proof fn lookup_is_inside<V: Owned>(items: [Item<V>], key: [u8]) {
+  require is_sorted(items)
+  claim if lookup(items, key) is some(value) {
+    inside(items, only(key)) == [Item { key, value }]
+  } else {
+    inside(items, only(key)) == []
+  }
+
+  at = rank(items, key)
+  key_is_at(items, key, at)
+  order.only_has_its_key(key, key)
+  positions_part(items, only(key), at, if lookup(items, key) is none { at } else { at + 1 })
+}
+
+pub proof fn key_keeps_prefix<V: Owned>(
+  a: [Item<V>],
+  prefix: [u8],
+  items: [Item<V>],
+  b: [Item<V>],
+  start: [u8],
+) {
+  claim if has_key_with(items, start) {
+    has_key_with(a + prefixed(prefix, items) + b, prefix + start)
+  }
+
+  if items.find_where(item => item.key.starts_with(start)) is some(at) {
+    prove (a + prefixed(prefix, items) + b)[a.size + at].key.starts_with(prefix + start)
+  }
+}
+
+pub proof fn span_is_empty<V: Owned>(items: [Item<V>], span: Span) {
+  require is_sorted(items), inside(items, span) == [], not span.high.less(span.low)
+  claim up_to(items, span.high) == up_to(items, span.low)
+    and on_from(items, span.low) == on_from(items, span.high)
+  claim spliced(items, span, []) == items
+  claim every item in up_to(items, span.high) { item.key.less(span.low) }
+
+  (first, end) = (rank(items, span.low), rank(items, span.high))
+  positions_part(items, span, first, end)
+  position_parts(items, span.low, first)
+  position_parts(items, span.high, end)
 }

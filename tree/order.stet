@@ -41,3 +41,119 @@ pub spec fn is_folder(prefix: [u8]) -> Bool { prefix.size == 0 or prefix[prefix.
 
 // All of a key up to its last slash.
 pub spec fn folder_of(key: [u8]) -> [u8] { key[..(key.find_last('/') else -1) + 1] }
+
+// Whether a key may be stored, as any path may.
+pub spec fn is_storable(key: [u8]) -> Bool {
+  every at in 0..key.size { key[at] != 0 and key[at] != 0xff }
+}
+
+// Whether a key may be looked for. It can only have 0xff at its end.
+pub spec fn is_searchable(key: [u8]) -> Bool {
+  every at in 0..key.size - 1 { key[at] != 0xff }
+}
+
+pub spec fn is_bound(key: [u8]) -> Bool {
+  is_searchable(key) and every at in 0..key.size { key[at] != 0 }
+}
+
+// The keys from `low` up to, but not including, `high`.
+pub spec data Span { low: List<u8>, high: List<u8> }
+
+// The span of every key that can be stored.
+pub spec fn all_keys() -> Span { beneath([]) }
+
+// The span of the keys that start with a prefix.
+pub spec fn beneath(prefix: [u8]) -> Span { Span { low: prefix, high: prefix + [0xff] } }
+
+// The span of just one key.
+pub spec fn only(key: [u8]) -> Span { Span { low: key, high: key + [0] } }
+
+pub spec fn Span.has(self, key: [u8]) -> Bool { not key.less(@low) and key.less(@high) }
+
+// Whether another span is within this one.
+pub spec fn Span.covers(self, inner: Span) -> Bool {
+  not inner.low.less(@low) and not inner.high.less(inner.low) and not @high.less(inner.high)
+}
+
+// Whether a node could have this span.
+pub spec fn Span.is_proper(self) -> Bool { @low.less(@high) and is_bound(@low) and is_bound(@high) }
+
+pub spec fn Span.starts_with(self, prefix: [u8]) -> Bool {
+  @low.starts_with(prefix) and @high.starts_with(prefix)
+}
+
+pub spec fn Span.without(self, size: Int) -> Span {
+  Span { low: skip(@low, size), high: skip(@high, size) }
+}
+
+pub spec fn Span.under(self, prefix: [u8]) -> Span {
+  Span { low: prefix + @low, high: prefix + @high }
+}
+
+// What's left of a key after its first `size` bytes.
+pub spec fn skip(key: [u8], size: Int) -> [u8] { key[max(0, min(size, key.size))..] }
+
+pub proof fn prefix_keeps_order(prefix: [u8], a: [u8], b: [u8]) {
+  claim (prefix + a).less(prefix + b) == a.less(b)
+
+  less_past(prefix + a, prefix + b, prefix.size)
+}
+
+pub proof fn order_is_in_the_rest(prefix: [u8], a: [u8], b: [u8]) {
+  require a.starts_with(prefix), b.starts_with(prefix)
+  claim a.less(b) == skip(a, prefix.size).less(skip(b, prefix.size))
+
+  less_past(a, b, prefix.size)
+}
+
+// This is why a search can skip a lifted prefix without a look.
+pub proof fn span_shares_prefix(span: Span, prefix: [u8], key: [u8]) {
+  require span.starts_with(prefix), not key.less(span.low), not span.high.less(key)
+  claim key.starts_with(prefix) and key == prefix + skip(key, prefix.size)
+  claim key.less(span.high) == skip(key, prefix.size).less(skip(span.high, prefix.size))
+  claim span.low.less(key) == skip(span.low, prefix.size).less(skip(key, prefix.size))
+  claim not skip(key, prefix.size).less(skip(span.low, prefix.size))
+  claim not skip(span.high, prefix.size).less(skip(key, prefix.size))
+
+  same = shared_size(key, prefix)
+  less_past(key, span.low, same)
+  less_past(span.high, key, same)
+  prove same == prefix.size
+  less_past(key, span.high, same)
+  less_past(span.low, key, same)
+}
+
+// So a cut takes the keys with its prefix, and no others.
+pub proof fn beneath_has_prefix(prefix: [u8], key: [u8]) {
+  claim if beneath(prefix).has(key) { key.starts_with(prefix) }
+  claim if key.starts_with(prefix) and key.get(prefix.size) != 0xff { beneath(prefix).has(key) }
+  claim prefix.less(prefix + [0xff])
+
+  less_past(prefix, prefix + [0xff], prefix.size)
+  if beneath(prefix).has(key) { span_shares_prefix(beneath(prefix), prefix, key) }
+  if key.starts_with(prefix) {
+    less_past(key, prefix, prefix.size)
+    less_past(key, prefix + [0xff], prefix.size)
+  }
+}
+
+pub proof fn only_has_its_key(key: [u8], other: [u8]) {
+  claim other.less(key + [0]) == not key.less(other)
+  claim only(key).has(other) == (other == key)
+
+  same = shared_size(key, other)
+  less_past(key, other, same)
+  less_past(other, key + [0], same)
+  if same == key.size and other.size > same and other[same] == 0 {
+    less_past(other, key + [0], same + 1)
+  }
+}
+
+pub proof fn folder_adds_up(folder: [u8], key: [u8]) {
+  require is_folder(folder)
+  claim folder_of(folder + key) == folder + folder_of(key)
+
+  if key.find_last('/') is some(slash) { prove (folder + key)[folder.size + slash] == '/' }
+  if folder.size > 0 { prove (folder + key)[folder.size - 1] == '/' }
+  prove folder_of(folder + key).size == folder.size + folder_of(key).size
+}

@@ -16,12 +16,29 @@ pub fn Tree.scan<V: Owned, E>(self, prefix: [u8], reach: Reach, visit: fn([u8], 
 }
 
 // Visits every node, so it takes time in proportion to the tree's size.
-pub fn Tree.count_keys(self) -> Size { @root.count_keys() }
+pub fn Tree.count_keys(self) -> Size {
+  claim result == @items().size
+
+  @root.count_keys()
+}
 
 fn Node.count_keys(self) -> Size {
+  claim result == @items().size
+
   match self {
     :leaf(leaf) => leaf.count()
-    :branch(branch) => branch.children.sum(child => child.node.count_keys())
+    :branch(branch) => {
+      var count: Size = 0
+      proof items_join(branch.children[..0], [])
+      for at, child in branch.children {
+        invariant count == items_of(branch.children[..at]).size
+
+        proof items_around(branch.children, at)
+        count += child.node.count_keys()
+      }
+
+      count
+    }
   }
 }
 

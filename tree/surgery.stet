@@ -8,8 +8,12 @@ part of tree
 // Removes the keys that start with `prefix`, and returns them as a tree, without that prefix.
 pub fn Tree.cut(edit self, prefix: [u8]) -> Tree<V> {
   require prefix.ends_with("/")
+  proved require is_storable(prefix)
+  claim @items() == spliced((old self).items(), beneath(prefix), []) and @shape == old @shape
+  claim prefixed(prefix, result.items()) == inside((old self).items(), beneath(prefix))
 
   span = Range { low: prefix, high: past(prefix) }
+  proof all_keys_cover(prefix)
   var scion = Tree { root: @root.cut(span, everything(), @shape), shape: @shape }
   @settle_root()
   scion.settle_root()
@@ -19,11 +23,20 @@ pub fn Tree.cut(edit self, prefix: [u8]) -> Tree<V> {
 // Adds all of another tree's keys, with `prefix` before each. No key here may start with it yet.
 pub fn Tree.graft(edit self, prefix: [u8], take scion: Tree<V>) {
   require prefix.ends_with("/"), scion.shape == @shape
-  require not @seek(prefix).has_neighbor
+  proved require is_storable(prefix) and inside(@items(), beneath(prefix)) == []
+  claim @items() == spliced((old self).items(), beneath(prefix), prefixed(prefix, scion.items()))
 
+  proof all_keys_cover(prefix)
+  proof @is_in_order()
+  proof lists.span_is_empty(@items(), beneath(prefix))
   if scion.root.count() == 0 { return }
   height = scion.root.height()
-  while @root.height() < max(height, 1) { @add_level() }
+  while @root.height() < max(height, 1) {
+    invariant @root.fits(all_keys()) and @root.items() == (old self).items()
+
+    @add_level()
+  }
+
   levels = @root.height() - height
   :branch(root) = edit @root else panic("a level was just added")
   span = Range { low: prefix, high: past(prefix) }
@@ -34,30 +47,21 @@ pub fn Tree.graft(edit self, prefix: [u8], take scion: Tree<V>) {
 // Returns a bound that's after all the keys that start with `prefix`. Unlike the first key after
 // them, it starts with `prefix` itself, so a range that ends there can have all of that lifted.
 fn past(prefix: [u8]) -> List<u8> {
-  // So a cut between the two takes the keys with that prefix, and no others.
-  claim every key: List<u8> {
-    key.has(0xff) or key.starts_with(prefix) == (not key.less(prefix) and key.less(result))
-  }
+  claim result == beneath(prefix).high
 
   var bound = List<u8>()
   bound.reserve_exact(prefix.size + 1)
   bound.extend(prefix)
   bound.push(0xff)
-  prove every key: List<u8> {
-    key.has(0xff) or key.starts_with(prefix) == (not key.less(prefix) and key.less(bound))
-  } by {
-    if not key.has(0xff) { range_has_prefix(key, prefix, bound) }
-  }
-
   bound
 }
 
-// The two bounds differ only after the prefix, so the key's next byte decides the rest.
-proof fn range_has_prefix(key: [u8], prefix: [u8], bound: [u8]) {
-  require bound.size == prefix.size + 1, bound[..prefix.size] == prefix, bound[prefix.size] == 0xff
-  require key.size <= prefix.size or key[prefix.size] < 0xff
-
-  claim key.starts_with(prefix) == (not key.less(prefix) and key.less(bound))
+// Whether a span is that of a folder's contents, and is within a node's.
+spec fn is_cut(span: Span, outer: Span) -> Bool {
+  span.high == span.low + [0xff]
+    and is_folder(span.low)
+    and is_storable(span.low)
+    and outer.covers(span)
 }
 
 fn Node.height(self) -> Size {
@@ -66,18 +70,31 @@ fn Node.height(self) -> Size {
 
 // Returns the keys in `span`, without their prefix, in a node that may be underfull.
 fn Node.cut(edit self, span: Range, range: Range, shape: Shape) -> Node<V> {
+  proved require @fits(range.span()) and is_cut(span.span(), range.span())
+  claim @fits(range.span()) and @items() == spliced((old self).items(), span.span(), [])
+  claim result.fits(all_keys())
+    and prefixed(span.low, result.items()) == inside((old self).items(), span.span())
+
+  proof cut_is_proper(span.span(), range.span())
   match edit self {
     :leaf(leaf) => {
-      var scion = leaf.take_range(leaf.count_before(span.low), leaf.count_before(span.high))
-      scion.replace_prefix(span.low.size, "")
-      :leaf(scion)
+      (first, end) = (leaf.count_before(span.low), leaf.count_before(span.high))
+      proof lists.positions_part(leaf.items(), span.span(), first, end)
+      proof lists.splice_keeps_order(leaf.items(), range.span(), span.span(), [])
+      var scion: Node<V> = :leaf(leaf.take_range(first, end))
+      scion.replace_prefix(span.low.size, "", proof_only(span.span()))
+      scion
     }
     :branch(branch) => {
       // Nothing is split above the lowest node that holds more than the span.
       at = branch.child_around(span, range) else return branch.cut_children(span, range, shape)
       lift = branch.children[at].lift
       inner = range.part(branch.bounds, at).without(lift)
+      spec before = branch.value
+      proof cut_goes_down(before, range.span(), at, span.span(), [])
       scion = branch.children[at].node.cut(span.without(lift), inner, shape)
+      proof child_has_changed(before, branch.value, range.span(), at)
+      proof lists.prefixes_add_up(before.children[at].prefix, span.low[lift..], scion.items())
       branch.settle(at, range, shape)
       scion
     }
@@ -86,13 +103,26 @@ fn Node.cut(edit self, span: Range, range: Range, shape: Shape) -> Node<V> {
 
 // Returns the child whose range has all of `span` and more, if there is one.
 fn Branch.child_around(self, span: Range, range: Range) -> Int? {
+  proved require @fits(range.span()) and is_cut(span.span(), range.span())
+  claim if result is some(at) {
+    0 <= at < @children.size and @part(range.span(), at).covers(span.span())
+  }
+
+  proof bounds_are_in_order(self, range.span())
   at = @bounds.count_through(span.low)
   is_inside = not range.part(@bounds, at).high.less(span.high)
   if is_inside and @children[at].lift < span.low.size { at } else { none }
 }
 
 fn Branch.cut_children(edit self, span: Range, range: Range, shape: Shape) -> Node<V> {
+  proved require @fits(range.span()) and is_cut(span.span(), range.span())
+  claim @fits(range.span()) and @items() == spliced((old self).items(), span.span(), [])
+  claim result.fits(all_keys())
+    and prefixed(span.low, result.items()) == inside((old self).items(), span.span())
+
   (first, end) = @isolate(span, range, shape)
+  spec was = self
+  proof children_are_inside(was, range.span(), first, end, span.span())
   after = @children.split_off(end)
   var scion = Branch {
     bounds: @bounds.copy_range(first, end - 1),
@@ -100,17 +130,33 @@ fn Branch.cut_children(edit self, span: Range, range: Range, shape: Shape) -> No
   }
 
   @children.append(after)
+  prove scion.fits(span.span()) and scion.items() == items_of(was.children[first..end])
+  proof items_join(was.children[..first], was.children[end..])
 
   // A neighbor takes over the span. Its other end doesn't have the prefix, so no lift changes.
   if end <= @bounds.count() {
     @bounds.remove_range(first, end)
+    proof child_reaches_back(was.children[end], span.low, was.edge(range.span(), end + 1))
+    prove @children[first].fits(@part(range.span(), first))
+    prove every at in first + 1..@children.size {
+      @part(range.span(), at) == was.part(range.span(), at + end - first)
+    }
+
+    prove @fits(range.span())
   } else {
     @bounds.remove_range(first - 1, end - 1)
+    proof child_reaches_on(was.children[first - 1], was.edge(range.span(), first - 1), span.low)
+    prove @children[first - 1].fits(@part(range.span(), first - 1))
+    prove @fits(range.span())
   }
 
   @settle_seam(first, range, shape)
 
-  scion.replace_prefix(span.low.size, "")
+  proof cut_is_proper(span.span(), range.span())
+  proof edge_parts_items(scion, span.span(), 0)
+  proof lists.prefix_comes_off(span.low, scion.items(), span.span())
+  proof lists.prefixes_add_up([], [], stripped(span.low.size, scion.items()))
+  scion.replace_prefix(span.low.size, "", proof_only(span.span()))
   scion.settle_seam(scion.children.size, everything(), shape)
   scion.settle_seam(0, everything(), shape)
   :branch(Box.of(scion))
@@ -125,8 +171,18 @@ fn Branch.graft(
   range: Range,
   shape: Shape,
 ) {
+  proved require @fits(range.span()) and is_cut(span.span(), range.span())
+  proved require scion.fits(all_keys()) and inside(@items(), span.span()) == []
+  claim @fits(range.span())
+  claim @items() == spliced((old self).items(), span.span(), prefixed(span.low, scion.items()))
+
+  spec was = self
+  spec moved = scion.items()
   if levels > 0 and @child_around(span, range) is some(at) {
     edit child = @children[at]
+    spec added = prefixed(skip(span.low, child.lift), moved)
+    proof cut_goes_down(was, range.span(), at, span.span(), added)
+    proof lists.prefixes_add_up(child.prefix, skip(span.low, child.lift), moved)
     inner_span = span.without(child.lift)
     match edit child.node {
       :branch(branch) => {
@@ -134,17 +190,31 @@ fn Branch.graft(
 
         // allow(may-not-terminate): each call is one level further down the tree
         branch.graft(inner_span, scion, levels - 1, inner, shape)
+        proof child_has_changed(was, self, range.span(), at)
         return @settle(at, range, shape)
       }
       :leaf(leaf) => if leaf.count() + scion.count() <= shape.leaves.most {
-        var other = scion.into_leaf()
-        other.replace_prefix(0, inner_span.low)
-        return leaf.splice(leaf.count_before(inner_span.low), other)
+        spec inner = was.part(range.span(), at).without(was.children[at].lift)
+        proof cut_is_proper(inner_span.span(), inner)
+        scion.replace_prefix(0, inner_span.low, proof_only(all_keys()))
+        proof items_are_in_order(scion, inner_span.span())
+        proof lists.span_is_empty(leaf.items(), inner_span.span())
+        proof lists.splice_keeps_order(leaf.items(), inner, inner_span.span(), added)
+        gap = leaf.count_before(inner_span.low)
+        proof lists.position_parts(leaf.items(), inner_span.low, gap)
+        leaf.splice(gap, scion.into_leaf())
+        proof child_has_changed(was, self, range.span(), at)
+        return
       }
     }
   }
 
-  for _ in 0..levels { scion = :branch(Box.of(Branch.around(scion))) }
+  for _ in 0..levels {
+    invariant scion.fits(all_keys()) and scion.items() == moved
+
+    scion = :branch(Box.of(Branch.around(scion)))
+  }
+
   :branch(branch) = edit scion else panic("the scion is as tall as this branch")
   @graft_children(span, edit branch.value, range, shape)
 }
@@ -156,26 +226,97 @@ fn Branch.graft_children(
   range: Range,
   shape: Shape,
 ) {
-  var end = @divide(span.high, range, shape), first = end
-  if range.part(@bounds, end - 1).low.less(span.low) {
-    // That child has no keys in the span, so its range can just end sooner.
-    @bounds.insert(end - 1, span.low)
-  } else {
-    (first, end) = @isolate(span, range, shape)
-    @bounds.remove_range(first, end - 1)
-  }
+  proved require @fits(range.span()) and is_cut(span.span(), range.span())
+  proved require scion.fits(all_keys()) and inside(@items(), span.span()) == []
+  claim @fits(range.span())
+  claim @items()
+    == spliced((old self).items(), span.span(), prefixed(span.low, (old scion).items()))
 
+  proof cut_is_proper(span.span(), range.span())
+  proof lists.prefixes_add_up([], [], scion.items())
+  (first, end) = @make_room(span, range, shape)
   count = scion.children.size
-  scion.replace_prefix(0, span.low)
+  scion.replace_prefix(0, span.low, proof_only(all_keys()))
+  spec (was, added) = (self, scion)
   @bounds.splice(first, scion.bounds)
   @children.replace_range(first, end, scion.children.take())
+  proof gap_is_filled(was, added, self, range.span(), span.span(), first, end)
   @settle_seam(first + count, range, shape)
   @settle_seam(first, range, shape)
+}
+
+// Gives a span with no keys a range of its own. Returns the children that are to give way to it.
+fn Branch.make_room(edit self, span: Range, range: Range, shape: Shape) -> (Int, Int) {
+  proved require @fits(range.span()) and is_cut(span.span(), range.span())
+  proved require inside(@items(), span.span()) == []
+  claim @has_gap(range.span(), span.span(), result.0, result.1)
+  claim items_of(@children[..result.0]) == up_to((old self).items(), span.low)
+  claim items_of(@children[result.1..]) == on_from((old self).items(), span.high)
+
+  proof cut_is_proper(span.span(), range.span())
+  gap = @divide(span.high, range, shape)
+  spec divided = self
+  proof edge_parts_items(self, range.span(), gap)
+  proof lists.span_is_empty(@items(), span.span())
+  proof items_around(@children, gap - 1)
+  if @can_end_before(gap - 1, span, range) {
+    @bounds.insert(gap - 1, span.low)
+    prove every at in gap..@children.size {
+      @part(range.span(), at + 1) == divided.part(range.span(), at)
+    }
+
+    return (gap, gap)
+  }
+
+  (first, end) = @isolate(span, range, shape)
+  spec isolated = self
+  proof children_are_inside(self, range.span(), first, end, span.span())
+  @bounds.remove_range(first, end - 1)
+  prove every at in end..@children.size {
+    @part(range.span(), at - end + first + 1) == isolated.part(range.span(), at)
+  }
+
+  (first, end)
+}
+
+// Whether `gap` has one range to itself, in place of the children from `first` up to `end`.
+spec fn Branch.has_gap(self, span: Span, gap: Span, first: Int, end: Int) -> Bool {
+  0 <= first <= end <= @children.size
+    and @bounds.count() == @children.size - (end - first)
+    and @part(span, first) == gap
+    and (every at in 0..first { @children[at].fits(@part(span, at)) })
+    and every at in end..@children.size { @children[at].fits(@part(span, at - end + first + 1)) }
+}
+
+// Whether a child whose range ends with `span` could end before it. It has no keys there, so that
+// depends on its bounds.
+fn Branch.can_end_before(self, at: Int, span: Range, range: Range) -> Bool {
+  proved require @fits(range.span()) and is_cut(span.span(), span.span())
+  proved require 0 <= at < @children.size and @edge(range.span(), at + 1) == span.high
+  proved require every item in @children[at].items() { item.key.less(span.low) }
+  claim if result {
+    @children[at].fits(Span { low: @edge(range.span(), at), high: span.low })
+  }
+
+  (child, part) = (@children[at], range.part(@bounds, at))
+  if not part.low.less(span.low) { return false }
+  proof child_may_end_sooner(child, part.low, span.low)
+  :branch(branch) = child.node else return true
+
+  last = branch.children.size - 1
+  proof items_around(branch.children, last)
+  branch.can_end_before(last, span.without(child.lift), part.without(child.lift))
 }
 
 // Splits children so that none is partly in `span`, and returns the positions of those that are in
 // it. The pieces may be underfull or empty.
 fn Branch.isolate(edit self, span: Range, range: Range, shape: Shape) -> (Int, Int) {
+  proved require @fits(range.span()) and is_cut(span.span(), range.span())
+  claim @fits(range.span()) and @items() == (old self).items()
+  claim 0 <= result.0 < result.1 <= @children.size
+  claim @edge(range.span(), result.0) == span.low and @edge(range.span(), result.1) == span.high
+
+  proof cut_is_proper(span.span(), range.span())
   end = @divide(span.high, range, shape)
   kept = @children.size - end
   first = @divide(span.low, range, shape)
@@ -184,26 +325,61 @@ fn Branch.isolate(edit self, span: Range, range: Range, shape: Shape) -> (Int, I
 
 // Splits the child that `bound` falls in, and returns the position of the first child after it.
 fn Branch.divide(edit self, bound: [u8], range: Range, shape: Shape) -> Int {
+  spec was = old self
+
+  proved require @fits(range.span()) and is_bound(bound)
+  proved require not bound.less(range.low) and not range.high.less(bound)
+  claim @fits(range.span()) and @items() == was.items()
+  claim 0 <= result <= @children.size and @edge(range.span(), result) == bound
+
+  // The edges after the bound stay as far from the end as they were.
+  claim every edge in 0..=was.children.size {
+    moved = edge + @children.size - was.children.size
+    if bound.less(was.edge(range.span(), edge)) {
+      result < moved and @edge(range.span(), moved) == was.edge(range.span(), edge)
+    }
+  }
+
+  proof bounds_are_in_order(self, range.span())
+  prove every j in 0..=was.children.size {
+    every i in 0..j { was.edge(range.span(), i).less(was.edge(range.span(), j)) }
+  } by {
+    edges_rise(was, range.span(), i, j)
+  }
+
   if bound == range.high { return @children.size }
   at = @bounds.count_through(bound)
   part = range.part(@bounds, at)
   if bound == part.low { return at }
 
   lift = @children[at].lift
+  prove @children[at].can_lift(part.span())
+  proof order.span_shares_prefix(part.span(), @children[at].prefix, bound)
 
   // allow(may-not-terminate): each call is one level further down the tree
   after = @children[at].node.split_off(bound[lift..], part.without(lift), shape)
+  proof child_has_changed(was, self, range.span(), at)
+  proof lists.prefix_spreads(@children[at].prefix, @children[at].node.items(), after.items())
   @add_after(at, bound, after, range)
   at + 1
 }
 
 // Removes the keys from `bound` on, and returns them as a node of the same height.
 fn Node.split_off(edit self, bound: [u8], range: Range, shape: Shape) -> Node<V> {
+  proved require @fits(range.span()) and is_bound(bound)
+  proved require range.low.less(bound) and bound.less(range.high)
+  claim are_halves(self, result, range.span(), bound)
+    and @items() + result.items() == (old self).items()
+
   match edit self {
-    :leaf(leaf) => :leaf(leaves.split_off(edit leaf, leaf.count_before(bound)))
+    :leaf(leaf) => {
+      at = leaf.count_before(bound)
+      proof lists.parts_in_order(leaf.items(), range.span(), bound, at)
+      :leaf(leaves.split_off(edit leaf, at))
+    }
     :branch(branch) => {
       at = branch.divide(bound, range, shape)
-      var after = Box.of(branch.split_at(at))
+      var after = Box.of(branch.split_at(at, proof_only(range.span())))
       branch.settle(at - 1, Range { ..range, high: bound }, shape)
       after.settle(0, Range { ..range, low: bound }, shape)
       :branch(after)
