@@ -6,7 +6,11 @@
 
 pub module
 
-import ./paths
+part proofs/pathindex
+
+import ./paths { encloses, is_spelled, lies_within, moved, traded }
+import ./tree/items { Item, has_key_with, has_nothing_with, lookup, sets }
+import ./tree/order { Key, folder_of, is_storable }
 import ./tree/tree { Fill, Shape, Spot, Tree }
 
 // T is what's kept for each file, such as its contents or where they're stored. Nothing here asks
@@ -14,6 +18,34 @@ import ./tree/tree { Fill, Shape, Spot, Tree }
 pub type PathIndex<T: Owned> {
   tree: Tree<Entry<T>>,
   pub readonly size: Size,  // The number of files and folders, not counting the root.
+}
+  claim @size == @tree.items().size
+  claim is_sound(@tree.items())
+
+// Whether everything that's stored has a valid path, and is in folders that exist.
+spec fn is_sound<T: Owned>(items: [Item<Entry<T>>]) -> Bool {
+  opaque
+  every path: Key {
+    if lookup(items, path.bytes) is not none {
+      is_spelled(path.bytes) and every folder: Key {
+        if encloses(folder.bytes, path.bytes) { lookup(items, folder.bytes) is some(:folder) }
+      }
+    }
+  }
+}
+
+// What's at a path. The claims on `open` and `kind` tie those calls to this, and each change says
+// what it does to it.
+pub spec fn PathIndex.entry(self, path: [u8]) -> Entry<T>? { entry_in(@tree.items(), path) }
+
+spec fn entry_in<T: Owned>(items: [Item<Entry<T>>], path: [u8]) -> Entry<T>? {
+  if path == paths.root { :folder } else { lookup(items, path) }
+}
+
+pub spec fn PathIndex.kind_of(self, path: [u8]) -> Kind? { @entry(path)?.kind() }
+
+pub spec fn PathIndex.record_of(self, path: [u8]) -> T? {
+  if @entry(path) is some(:file(record)) { some(record) } else { none }
 }
 
 pub type Entry<T: Owned> = folder | file(T)
@@ -42,15 +74,22 @@ const shape = Shape {
   branches: Fill { least: 16, most: 128 },
 }
 
-pub fn PathIndex.new() -> PathIndex<T> { PathIndex { tree: Tree.new(shape), size: 0 } }
+pub fn PathIndex.new() -> PathIndex<T> {
+  claim result.size == 0
+
+  PathIndex { tree: Tree.new(shape), size: 0 }
+}
 
 // Returns a file's record. It's none for a folder, and for a path that isn't valid.
 pub fn PathIndex.open(self, path: Str) -> read T? {
   from self
 
+  claim result == @record_of(path)
   claim Tree.get.calls.size == 1
   claim never allocates
 
+  proof paths.text_can_be_sought(path)
+  proof stored_path_has_a_place(@tree.items(), path)
   match try @tree.get(path) {
     :file(record) => record
     :folder => none
@@ -59,6 +98,9 @@ pub fn PathIndex.open(self, path: Str) -> read T? {
 
 // Says what's at a path, if anything is.
 pub fn PathIndex.kind(self, path: Str) -> Kind? {
+  claim result == @kind_of(path)
+
+  proof paths.text_can_be_sought(path)
   if path == paths.root { :folder } else { (try @tree.get(path)).kind() }
 }
 
@@ -94,65 +136,128 @@ pub fn PathIndex.children(self, folder: Str) -> List<Text> fails Refusal {
 
 // Makes a folder, and any that are missing above it. It's fine if the folder is already there.
 pub fn PathIndex.make_folders(edit self, path: Str) fails Refusal {
-  claim if fails { identical(self, old self) }
+  spec is_blocked = any above: Key {
+    lies_within(path, above.bytes) and (old self).entry(above.bytes) is some(:file(_))
+  }
 
+  claim succeeds == (paths.is_valid(path) and not is_blocked)
+  claim if fails { identical(self, old self) }
+  claim if succeeds {
+    every other: Text {
+      @entry(other) == if lies_within(path, other) { :folder } else { (old self).entry(other) }
+    }
+  }
+
+  spec was = @tree.items()
+  proof stored_path_has_a_place(was, path)
   if @kind(path) == :folder { return }
 
   check_spelling(path)
   var missing = List<Str>(), nearest = path
   while @kind(nearest) is none {
+    invariant nearest == paths.root or (is_spelled(nearest) and lies_within(path, nearest))
+    invariant nearest == (missing.last().map(last => paths.parent_of(last)) else path)
+    invariant missing.size == 0 or missing[0] == path
+    invariant every at in 0..missing.size {
+      is_spelled(missing[at])
+        and lookup(was, missing[at]) is none
+        and (at == 0 or missing[at] == paths.parent_of(missing[at - 1]))
+    }
+
+    proof paths.parent_is_nearest(nearest)
     missing.push(nearest)
     nearest = paths.parent(nearest)
   }
 
   @check_kind(nearest, :folder)
-  for folder in reverse missing { _ = @tree.put(folder, :folder) }
+  proof stored_path_has_a_place(was, nearest)
+  for at, folder in reverse missing {
+    spec made = if at == missing.size { nearest } else { missing[at] }
+
+    invariant is_sound(@tree.items()) and @tree.items().size == @size + missing.size - at
+    invariant has_folders_to(was, @tree.items(), made)
+
+    spec before = @tree.items()
+    proof valid_path_can_be_stored(folder)
+    _ = @tree.put(folder, :folder)
+    proof folder_is_made(was, before, @tree.items(), folder)
+  }
+
   @size += missing.size
 }
 
 // Stores a file in a folder that exists. If it replaces a file, it returns that file's record.
 pub fn PathIndex.put(edit self, path: Str, take record: T) -> ignorable T? fails Refusal {
-  spec has_folder = (old self).kind(paths.parent(path)) == :folder
+  spec has_folder = (old self).kind_of(paths.parent_of(path)) == :folder
 
-  tested claim succeeds
-    == (paths.is_valid(path) and has_folder and (old self).kind(path) != :folder)
+  claim succeeds == (paths.is_valid(path) and has_folder and (old self).kind_of(path) != :folder)
   claim if fails { identical(self, old self) }
+  claim if succeeds {
+    result == (old self).record_of(path) and @record_of(path) == some(record)
+  }
 
-  spot = @tree.seek(path)
-  if not is_in_a_folder(path, spot) {
+  claim every other: Text { other == path or @entry(other) == (old self).entry(other) }
+
+  spot = @seek(path)
+  if not @is_in_a_folder(path, spot) {
     check_spelling(path)
     @check_kind(paths.parent(path), :folder)
   }
 
   if @kind_at(path, spot) == :folder { fail Refusal { reason: :not_a_file, path } }
 
-  if take @tree.put_at(spot, path, :file(record)) is some(:file(replaced)) { return replaced }
+  spec (was, entry) = (@tree.items(), Entry<T>.file(record))
+  proof parent_gives_a_place(was, path)
+  proof valid_path_can_be_stored(path)
+  before = @tree.put_at(spot, path, :file(record))
+  proof one_change_is_sound(was, @tree.items(), path, some(entry))
+  if take before is some(:file(replaced)) { return replaced }
   @size += 1
   none
 }
 
 // Removes a file, and returns its record.
 pub fn PathIndex.remove_file(edit self, path: Str) -> ignorable T fails Refusal {
-  tested claim succeeds == ((old self).kind(path) == :file)
+  claim succeeds == ((old self).kind_of(path) == :file)
   claim if fails { identical(self, old self) }
+  claim if succeeds {
+    (old self).record_of(path) == some(result) and @entry(path) is none
+  }
 
-  spot = @tree.seek(path)
+  claim every other: Text { other == path or @entry(other) == (old self).entry(other) }
+
+  spot = @seek(path)
   if @kind_at(path, spot) != :file { @check_kind(path, :file) }
+
+  spec was = @tree.items()
+  proof stored_path_has_a_place(was, path)
   :file(record) = take @tree.remove_at(spot, path) else panic("the file was just found")
+  proof one_change_is_sound(was, @tree.items(), path, none)
   @size -= 1
   record
 }
 
 // Removes a folder and everything beneath it.
 pub fn PathIndex.remove_tree(edit self, folder: Str) fails Refusal {
-  claim succeeds == ((old self).kind(folder) == :folder and folder != "/")
+  claim succeeds == ((old self).kind_of(folder) == :folder and folder != "/")
   claim if fails { identical(self, old self) }
+  claim if succeeds {
+    every path: Text {
+      @entry(path) == if lies_within(path, folder) { none } else { (old self).entry(path) }
+    }
+  }
 
   @check_kind(folder, :folder)
   if folder == paths.root { fail Refusal { reason: :is_root, path: folder } }
 
+  spec was = @tree.items()
+  proof stored_path_has_a_place(was, folder)
+  proof valid_path_can_be_stored(folder)
+  proof prefix_means_enclosed(folder)
   _ = @tree.remove(folder)
-  @size -= 1 + @tree.cut(paths.contents_prefix(folder)).count_keys()
+  removed = 1 + @tree.cut(paths.contents_prefix(folder)).count_keys()
+  proof removal_is_sound(was, @tree.items(), folder)
+  @size -= removed
 }
 
 // Moves a file, or a folder with everything beneath it, in a time that doesn't depend on how much
@@ -161,23 +266,51 @@ pub fn PathIndex.remove_tree(edit self, folder: Str) fails Refusal {
 pub fn PathIndex.rename(edit self, from: Str, to: Str) fails Refusal {
   claim if paths.lies_beneath(to, from) { fails }
   claim if fails or from == to { identical(self, old self) }
-  tested claim succeeds == (old self).can_rename(from, to)
+  claim succeeds == (old self).can_rename(from, to)
+  claim @size == old @size
+  claim if succeeds and from != to {
+    every path: Text {
+      @entry(path)
+        == if lies_within(path, to) {
+          (old self).entry(moved(path, to, from))
+        } else if lies_within(path, from) {
+          none
+        } else {
+          (old self).entry(path)
+        }
+    }
+  }
 
-  (source, target) = (@tree.seek(from), @tree.seek(to))
+  // No file is lost, since a rename replaces nothing.
+  claim if succeeds and from != to {
+    every path: Text {
+      if lies_within(path, to) { (old self).entry(path) is none }
+    }
+  }
+
+  spec was = @tree.items()
+  proof stored_path_has_a_place(was, from)
+  (source, target) = (@seek(from), @seek(to))
   if not source.is_found { _ = @existing_kind(from) }
-  is_placed = is_in_a_folder(to, target)
+  is_placed = @is_in_a_folder(to, target)
   if not is_placed { check_spelling(to) }
   if from == to { return }
   check_not_inside(from, to)
   if not is_placed { @check_kind(paths.parent(to), :folder) }
   if @kind_at(to, target) is not none { fail Refusal { reason: :exists, path: to } }
 
-  @attach(to, @detach(from, source))
+  proof parent_gives_a_place(was, to)
+  proof move_can_start(was, from, to)
+  detached = detach(edit @tree, from, source)
+  spec (part, rest) = (detached, @tree.items())
+  attach(edit @tree, to, detached)
+  proof move_is_a_trade(was, rest, @tree.items(), from, to, part.entry, part.items())
+  proof trade_is_sound(was, @tree.items(), from, to)
 }
 
 spec fn PathIndex.can_rename(self, from: Str, to: Str) -> Bool {
-  is_free = @kind(to) is none and @kind(paths.parent(to)) == :folder
-  @kind(from) is not none
+  is_free = @kind_of(to) is none and @kind_of(paths.parent_of(to)) == :folder
+  @kind_of(from) is not none
     and paths.is_valid(to)
     and (from == to or (is_free and not paths.lies_beneath(to, from)))
 }
@@ -186,10 +319,16 @@ spec fn PathIndex.can_rename(self, from: Str, to: Str) -> Bool {
 // costs as much as two renames.
 pub fn PathIndex.exchange(edit self, first: Str, second: Str) fails Refusal {
   spec are_nested = paths.lies_beneath(first, second) or paths.lies_beneath(second, first)
-  spec both_exist = (old self).kind(first) is not none and (old self).kind(second) is not none
+  spec both_exist = (old self).kind_of(first) is not none and (old self).kind_of(second) is not none
 
   claim succeeds == (both_exist and not are_nested)
   claim if fails or first == second { identical(self, old self) }
+  claim @size == old @size
+  claim if succeeds and first != second {
+    every path: Text {
+      @entry(path) == (old self).entry(traded(path, first, second))
+    }
+  }
 
   _ = @existing_kind(first)
   _ = @existing_kind(second)
@@ -197,35 +336,105 @@ pub fn PathIndex.exchange(edit self, first: Str, second: Str) fails Refusal {
   check_not_inside(first, second)
   check_not_inside(second, first)
 
-  from_first = @detach(first, @tree.seek(first))
-  @attach(first, @detach(second, @tree.seek(second)))
-  @attach(second, from_first)
+  spec was = @tree.items()
+  proof stored_path_has_a_place(was, first)
+  proof stored_path_has_a_place(was, second)
+  proof move_can_start(was, first, second)
+  proof move_can_start(was, second, first)
+  trade(edit @tree, first, second)
+  proof trade_is_sound(was, @tree.items(), first, second)
+}
+
+fn trade<T: Owned>(edit tree: Tree<Entry<T>>, first: Str, second: Str) {
+  proved require can_detach(tree.items(), first) and can_detach(tree.items(), second)
+  proved require not lies_within(first, second) and not lies_within(second, first)
+  claim is_traded((old tree).items(), tree.items(), first, second)
+  claim tree.items().size == (old tree).items().size
+
+  proof valid_path_can_be_stored(first)
+  proof valid_path_can_be_stored(second)
+  proof prefix_means_enclosed(second)
+  prove every key: Key {
+    not (lies_within(key.bytes, first) and lies_within(key.bytes, second))
+  } by {
+    paths_are_apart(key.bytes, first, second)
+  }
+
+  from_first = detach(edit tree, first, tree.seek(first))
+  from_second = detach(edit tree, second, tree.seek(second))
+  attach(edit tree, first, from_second)
+  attach(edit tree, second, from_first)
+  prove every key: Key {
+    lookup(tree.items(), key.bytes) == lookup((old tree).items(), traded(key.bytes, first, second))
+  } by {
+    paths_are_apart(key.bytes, first, second)
+    paths_are_apart(key.bytes, second, first)
+  }
 }
 
 // A folder's own key isn't next to those beneath it, since "/a.txt" sorts between "/a" and "/a/b".
 // So the two are moved separately.
 type Detached<T: Owned> { entry: Entry<T>, contents: Tree<Entry<T>>? }
 
-fn PathIndex.detach(edit self, path: Str, spot: Spot) -> Detached<T> {
-  entry = @tree.remove_at(spot, path)
-  contents = if entry is :folder { @tree.cut(paths.contents_prefix(path)) } else { none }
+spec fn Detached.items(self) -> [Item<Entry<T>>] {
+  if @contents is some(tree) { tree.items() } else { [] }
+}
+
+fn detach<T: Owned>(edit tree: Tree<Entry<T>>, path: Str, spot: Spot) -> Detached<T> {
+  proved require tree.has_spot(spot) and spot.key == path and can_detach(tree.items(), path)
+  claim is_joined((old tree).items(), path, result.entry, result.items(), tree.items())
+
+  proof valid_path_can_be_stored(path)
+  proof prefix_means_enclosed(path)
+  entry = tree.remove_at(spot, path)
+  contents = if entry is :folder { tree.cut(paths.contents_prefix(path)) } else { none }
   Detached { entry, contents }
 }
 
-fn PathIndex.attach(edit self, path: Str, take detached: Detached<T>) {
+fn attach<T: Owned>(edit tree: Tree<Entry<T>>, path: Str, take detached: Detached<T>) {
+  proved require is_spelled(path) and is_vacant(tree.items(), path)
+  claim is_joined(tree.items(), path, detached.entry, detached.items(), (old tree).items())
+
+  proof valid_path_can_be_stored(path)
+  proof prefix_means_enclosed(path)
   Detached { entry, contents } = take detached
-  if take contents is some(scion) { @tree.graft(paths.contents_prefix(path), scion) }
-  _ = @tree.put(path, entry)
+  if take contents is some(scion) { tree.graft(paths.contents_prefix(path), scion) }
+  _ = tree.put(path, entry)
+}
+
+inline fn PathIndex.seek(self, path: Str) -> Spot {
+  claim @has_spot(path, result) and not path.bytes.has(0xff)
+
+  proof paths.text_can_be_sought(path)
+  @tree.seek(path)
+}
+
+spec fn PathIndex.has_spot(self, path: [u8], spot: Spot) -> Bool {
+  @tree.has_spot(spot)
+    and spot.key == path
+    and spot.is_found == (lookup(@tree.items(), path) is not none)
+    and if spot.has_neighbor { has_key_with(@tree.items(), folder_of(path)) }
 }
 
 // A quick test that a path is valid and its parent is a folder, which may miss a folder's first
 // entry. Every stored path is valid and in a folder, so a neighbor vouches for all but the last
 // name.
-fn is_in_a_folder(path: Str, spot: Spot) -> Bool {
-  spot.has_neighbor and paths.ends_in_a_name(path)
+fn PathIndex.is_in_a_folder(self, path: Str, spot: Spot) -> Bool {
+  proved require @has_spot(path, spot)
+  claim if result {
+    is_spelled(path) and @entry(paths.parent_of(path)) is some(:folder)
+  }
+
+  if not (spot.has_neighbor and paths.ends_in_a_name(path)) { return false }
+  proof neighbor_gives_a_place(@tree.items(), path)
+  proof parent_gives_a_place(@tree.items(), path)
+  true
 }
 
 fn PathIndex.kind_at(self, path: Str, spot: Spot) -> Kind? {
+  proved require @has_spot(path, spot)
+  claim result == @kind_of(path)
+
   if path == paths.root { :folder } else { (try @tree.value_at(spot)).kind() }
 }
 

@@ -228,13 +228,14 @@ fn Model.apply(edit self, action: Action, names: Names) -> Int? {
       }
 
       if names.starts_with(other) { refuse(:inside_itself, other) }
-      @entries = Map.of_pairs(@entries.map((key, record) => (traded(key, names, other), record)))
+      @entries =
+        Map.of_pairs(@entries.map((key, record) => (traded_names(key, names, other), record)))
       none
     }
   }
 }
 
-fn traded(key: Names, first: Names, second: Names) -> Names {
+fn traded_names(key: Names, first: Names, second: Names) -> Names {
   if key.strip_prefix(first) is some(rest) { return second + rest }
   if key.strip_prefix(second) is some(rest) { first + rest } else { key }
 }

@@ -1,6 +1,6 @@
 // What claims say that a tree holds: a list of keys and values, in order. None of this is compiled.
 
-import ./order { Span, beneath, is_folder, is_storable, only, skip }
+import ./order { Key, Span, beneath, is_folder, is_storable, only, skip }
 
 pub spec data Item<V: Owned> { key: List<u8>, value: V }
 
@@ -328,4 +328,155 @@ pub proof fn span_is_empty<V: Owned>(items: [Item<V>], span: Span) {
   positions_part(items, span, first, end)
   position_parts(items, span.low, first)
   position_parts(items, span.high, end)
+}
+
+proof fn lookup_joins<V: Owned>(a: [Item<V>], b: [Item<V>], key: [u8]) {
+  decreases a.size
+  claim lookup(a + b, key) == if lookup(a, key) is none { lookup(b, key) } else { lookup(a, key) }
+
+  if a.size > 0 {
+    lookup_joins(a[1..], b, key)
+    prove (a + b)[1..] == a[1..] + b
+  }
+}
+
+pub proof fn lookup_in_prefixed<V: Owned>(prefix: [u8], items: [Item<V>], key: [u8]) {
+  decreases items.size
+  claim lookup(prefixed(prefix, items), key)
+    == if key.starts_with(prefix) { lookup(items, skip(key, prefix.size)) } else { none }
+
+  if items.size > 0 {
+    lookup_in_prefixed(prefix, items[1..], key)
+    prove prefixed(prefix, items)[1..] == prefixed(prefix, items[1..])
+    prove (prefix + items[0].key == key)
+      == (key.starts_with(prefix) and items[0].key == skip(key, prefix.size))
+  }
+}
+
+pub proof fn lookup_in_spliced<V: Owned>(
+  items: [Item<V>],
+  span: Span,
+  middle: [Item<V>],
+  key: [u8],
+) {
+  require is_sorted(items), lie_in(middle, span), not span.high.less(span.low)
+  claim lookup(spliced(items, span, middle), key)
+    == if span.has(key) { lookup(middle, key) } else { lookup(items, key) }
+  claim lookup(inside(items, span), key) == if span.has(key) { lookup(items, key) } else { none }
+
+  (first, end) = (rank(items, span.low), rank(items, span.high))
+  positions_part(items, span, first, end)
+  prove items == items[..first] + items[first..end] + items[end..]
+  lookup_joins(items[..first], middle, key)
+  lookup_joins(items[..first] + middle, items[end..], key)
+  lookup_joins(items[..first], items[first..end], key)
+  lookup_joins(items[..first] + items[first..end], items[end..], key)
+}
+
+// Whether `after` is `before` with a new value for one key, or with none.
+pub spec fn sets<V: Owned>(before: [Item<V>], after: [Item<V>], key: [u8], value: V?) -> Bool {
+  after.size == before.size + Int(value is not none) - Int(lookup(before, key) is not none)
+    and every other: Key {
+      lookup(after, other.bytes)
+        == if other.bytes == key { value } else { lookup(before, other.bytes) }
+    }
+}
+
+pub spec fn items_for<V: Owned>(key: [u8], value: V?) -> [Item<V>] {
+  if value is some(stored) { [Item { key, value: stored }] } else { [] }
+}
+
+pub proof fn splice_sets_a_key<V: Owned>(items: [Item<V>], key: [u8], value: V?) {
+  require lie_in(items, order.all_keys()), not key.has(0xff), value is none or is_storable(key)
+  claim sets(items, spliced(items, only(key), items_for(key, value)), key, value)
+
+  middle = items_for(key, value)
+  order.only_has_its_key(key, key)
+  order.only_has_its_key(key, [0xff])
+  order.beneath_has_prefix([], key)
+  lookup_is_inside(items, key)
+  splice_keeps_order(items, order.all_keys(), only(key), middle)
+  prove every other: Key {
+    lookup(spliced(items, only(key), middle), other.bytes)
+      == if other.bytes == key { value } else { lookup(items, other.bytes) }
+  } by {
+    order.only_has_its_key(key, other.bytes)
+    lookup_in_spliced(items, only(key), middle, other.bytes)
+  }
+}
+
+// Whether `whole` has what `rest` has, and what `part` has with `prefix` before each key.
+pub spec fn divides<V: Owned>(
+  whole: [Item<V>],
+  prefix: [u8],
+  part: [Item<V>],
+  rest: [Item<V>],
+) -> Bool {
+  whole.size == part.size + rest.size and every key: Key {
+    if key.bytes.starts_with(prefix) {
+      lookup(whole, key.bytes) == lookup(part, skip(key.bytes, prefix.size))
+        and lookup(rest, key.bytes) is none
+    } else {
+      lookup(whole, key.bytes) == lookup(rest, key.bytes)
+    }
+  }
+}
+
+pub proof fn cut_divides<V: Owned>(items: [Item<V>], prefix: [u8], part: [Item<V>]) {
+  require lie_in(items, order.all_keys()), order.all_keys().covers(beneath(prefix))
+  require prefixed(prefix, part) == inside(items, beneath(prefix))
+  claim divides(items, prefix, part, spliced(items, beneath(prefix), []))
+
+  rest = spliced(items, beneath(prefix), [])
+  splice_keeps_order(items, order.all_keys(), beneath(prefix), [])
+  prove every key: Key {
+    lookup(rest, key.bytes)
+        == (if key.bytes.starts_with(prefix) { none } else { lookup(items, key.bytes) })
+      and if key.bytes.starts_with(prefix) {
+        lookup(items, key.bytes) == lookup(part, skip(key.bytes, prefix.size))
+      }
+  } by {
+    prove lookup(items, key.bytes) is none or is_storable(key.bytes)
+    order.beneath_has_prefix(prefix, key.bytes)
+    lookup_in_spliced(items, beneath(prefix), [], key.bytes)
+    lookup_in_prefixed(prefix, part, key.bytes)
+  }
+}
+
+pub spec fn has_nothing_with<V: Owned>(items: [Item<V>], prefix: [u8]) -> Bool {
+  every key: Key {
+    not key.bytes.starts_with(prefix) or lookup(items, key.bytes) is none
+  }
+}
+
+pub proof fn graft_divides<V: Owned>(items: [Item<V>], prefix: [u8], part: [Item<V>]) {
+  require lie_in(items, order.all_keys()),
+    order.all_keys().covers(beneath(prefix)),
+    is_storable(prefix)
+  require lie_in(part, order.all_keys()), has_nothing_with(items, prefix)
+  claim inside(items, beneath(prefix)) == []
+  claim divides(spliced(items, beneath(prefix), prefixed(prefix, part)), prefix, part, items)
+
+  added = prefixed(prefix, part)
+  whole = spliced(items, beneath(prefix), added)
+  prefix_keeps_items(prefix, part, order.all_keys())
+  prove lie_in(added, beneath(prefix))
+  splice_keeps_order(items, order.all_keys(), beneath(prefix), added)
+  if inside(items, beneath(prefix)).first() is some(item) {
+    lookup_in_spliced(items, beneath(prefix), added, item.key)
+    order.beneath_has_prefix(prefix, item.key)
+  }
+
+  prove every key: Key {
+    lookup(whole, key.bytes)
+      == if key.bytes.starts_with(prefix) {
+        lookup(part, skip(key.bytes, prefix.size))
+      } else {
+        lookup(items, key.bytes)
+      }
+  } by {
+    order.beneath_has_prefix(prefix, key.bytes)
+    lookup_in_spliced(items, beneath(prefix), added, key.bytes)
+    lookup_in_prefixed(prefix, part, key.bytes)
+  }
 }

@@ -1,5 +1,8 @@
 // Words for claims about keys, and facts about how they sort. None of this is compiled.
 
+// Lets a claim speak of every key, however long.
+pub spec data Key { bytes: List<u8> }
+
 // The first `size` bytes of a key, with zeros for any that it lacks.
 pub spec fn padded_to(key: [u8], size: Int) -> [u8] {
   opaque

@@ -9,25 +9,28 @@ part of tree
 pub fn Tree.cut(edit self, prefix: [u8]) -> Tree<V> {
   require prefix.ends_with("/")
   proved require is_storable(prefix)
-  claim @items() == spliced((old self).items(), beneath(prefix), []) and @shape == old @shape
-  claim prefixed(prefix, result.items()) == inside((old self).items(), beneath(prefix))
+  claim divides((old self).items(), prefix, result.items(), @items())
 
+  proof @is_in_order()
   span = Range { low: prefix, high: past(prefix) }
   proof all_keys_cover(prefix)
   var scion = Tree { root: @root.cut(span, everything(), @shape), shape: @shape }
   @settle_root()
   scion.settle_root()
+  proof lists.cut_divides((old self).items(), prefix, scion.items())
   scion
 }
 
 // Adds all of another tree's keys, with `prefix` before each. No key here may start with it yet.
 pub fn Tree.graft(edit self, prefix: [u8], take scion: Tree<V>) {
   require prefix.ends_with("/"), scion.shape == @shape
-  proved require is_storable(prefix) and inside(@items(), beneath(prefix)) == []
-  claim @items() == spliced((old self).items(), beneath(prefix), prefixed(prefix, scion.items()))
+  proved require is_storable(prefix) and has_nothing_with(@items(), prefix)
+  claim divides(@items(), prefix, scion.items(), (old self).items())
 
   proof all_keys_cover(prefix)
   proof @is_in_order()
+  proof scion.is_in_order()
+  proof lists.graft_divides(@items(), prefix, scion.items())
   proof lists.span_is_empty(@items(), beneath(prefix))
   if scion.root.count() == 0 { return }
   height = scion.root.height()

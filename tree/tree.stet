@@ -14,8 +14,8 @@ part node, rules, scan, surgery, proofs/node, proofs/surgery
 import cpu/simd512
 import ./bounds { Bounds }
 import ./items as lists {
-  Item, has_key_with, inside, is_position, is_sorted, lie_in, lookup, on_from, prefixed, spliced,
-  stripped, up_to,
+  divides, has_nothing_with, sets, Item, has_key_with, inside, is_position, is_sorted, lie_in,
+  lookup, on_from, prefixed, spliced, stripped, up_to,
 }
 import ./leaf as leaves { Leaf, capacity }
 import ./order {
@@ -191,8 +191,10 @@ pub fn Tree.value_at(self, spot: Spot) -> read V? {
 pub fn Tree.put_at(edit self, spot: Spot, key: [u8], take value: V) -> V? {
   proved require @has_spot(spot) and spot.key == key and is_storable(key)
   claim result == lookup((old self).items(), key)
-  claim @items() == spliced((old self).items(), only(key), [Item { key, value }])
+  claim sets((old self).items(), @items(), key, some(value))
 
+  proof @is_in_order()
+  proof lists.splice_sets_a_key(@items(), key, some(value))
   if spot.is_found or spot.leaf_count < @shape.leaves.most {
     return @root.put(spot, 0, key, value, proof_only(start_of(key)))
   }
@@ -205,7 +207,7 @@ pub fn Tree.put_at(edit self, spot: Spot, key: [u8], take value: V) -> V? {
 pub fn Tree.put(edit self, key: [u8], take value: V) -> V? {
   proved require is_storable(key)
   claim result == lookup((old self).items(), key)
-  claim @items() == spliced((old self).items(), only(key), [Item { key, value }])
+  claim sets((old self).items(), @items(), key, some(value))
 
   @put_at(@seek(key), key, value)
 }
@@ -215,8 +217,10 @@ pub fn Tree.remove_at(edit self, spot: Spot, key: [u8]) -> V {
   require spot.is_found
   proved require @has_spot(spot) and spot.key == key and not key.has(0xff)
   claim lookup((old self).items(), key) == some(result)
-  claim @items() == spliced((old self).items(), only(key), [])
+  claim sets((old self).items(), @items(), key, none)
 
+  proof @is_in_order()
+  proof lists.splice_sets_a_key(@items(), key, none)
   value = @root.remove(spot, 0, proof_only(start_of(key)))
   if spot.leaf_count <= @shape.leaves.least { @mend(key) }
   value
@@ -225,11 +229,7 @@ pub fn Tree.remove_at(edit self, spot: Spot, key: [u8]) -> V {
 pub fn Tree.remove(edit self, key: [u8]) -> V? {
   proved require not key.has(0xff)
   claim result == lookup((old self).items(), key)
-  claim if result is none {
-    @items() == (old self).items()
-  } else {
-    @items() == spliced((old self).items(), only(key), [])
-  }
+  claim sets((old self).items(), @items(), key, none)
 
   spot = @seek(key)
   if spot.is_found { @remove_at(spot, key) } else { none }
