@@ -9,9 +9,10 @@ pub module
 part proofs/pathindex
 
 import ./paths { encloses, is_spelled, lies_within, moved, traded }
-import ./tree/items { Item, has_key_with, has_nothing_with, lookup, sets }
-import ./tree/order { Key, folder_of, is_storable }
-import ./tree/tree { Fill, Shape, Spot, Tree }
+import ./tree/items { Item, has_key_with, has_nothing_with, lie_in, lookup, sets }
+import ./tree/listing as listings { Listing, path_of }
+import ./tree/order { Key, all_keys, folder_of, is_storable }
+import ./tree/tree { Fill, Reach, Shape, Spot, Tree }
 
 // T is what's kept for each file, such as its contents or where they're stored. Nothing here asks
 // for `T: Copy`, so no record can be copied.
@@ -113,25 +114,78 @@ pub fn Entry.kind(self) -> Kind {
 
 // Returns every path beneath a folder, at any depth, in byte order.
 pub fn PathIndex.list(self, folder: Str) -> List<Text> fails Refusal {
-  var found = List<Text>()
-  @walk(folder, (path, _) => found.push(path))
-  found
+  claim succeeds == (@kind_of(folder) == :folder)
+  claim if succeeds { is_rising(result) }
+  claim if succeeds {
+    every path: Text {
+      result.has(path) == (@entry(path) is not none and paths.lies_beneath(path, folder))
+    }
+  }
+
+  @collect(folder, :deep)
 }
 
 // Visits the paths that `list` would return, without collecting them. It stops if `visit` fails.
 pub fn PathIndex.walk<T: Owned, E>(self, folder: Str, visit: fn(Str, Entry<T>) fails E)
     fails E | Refusal {
-  @check_kind(folder, :folder)
-  @tree.scan(paths.contents_prefix(folder), :deep, (key, entry) => visit(path_of(key), entry))
+  var listing = Listing<Entry<T>>.new(keeps_paths: false)
+  @tree.scan(@prefix_of(folder), :deep, edit listing, (key, entry) => visit(path_of(key), entry))
 }
 
 // Returns the paths that are directly in a folder, in byte order. It skips over what's deeper, so
 // its time depends on how many it returns.
 pub fn PathIndex.children(self, folder: Str) -> List<Text> fails Refusal {
-  @check_kind(folder, :folder)
-  var found = List<Text>()
-  @tree.scan(paths.contents_prefix(folder), :shallow, (key, _) => found.push(path_of(key)))
+  claim succeeds == (@kind_of(folder) == :folder)
+  claim if succeeds { is_rising(result) }
+  claim if succeeds {
+    every path: Text {
+      result.has(path)
+        == (@entry(path) is not none and path != "/" and paths.parent_of(path) == folder)
+    }
+  }
+
+  @collect(folder, :shallow)
+}
+
+// Whether some paths are in byte order, with none of them twice.
+pub spec fn is_rising(found: [Text]) -> Bool {
+  every j in 0..found.size {
+    every i in 0..j { found[i].bytes.less(found[j]) }
+  }
+}
+
+fn PathIndex.collect(self, folder: Str, reach: Reach) -> List<Text> fails Refusal {
+  claim succeeds == (@kind_of(folder) == :folder)
+  claim if succeeds { is_rising(result) }
+  claim if succeeds {
+    every path: Text {
+      result.has(path) == (@entry(path) is not none and is_in_reach(path, folder, reach))
+    }
+  }
+
+  prefix = @prefix_of(folder)
+  var listing = Listing<Entry<T>>.new(keeps_paths: true)
+  @tree.scan(prefix, reach, edit listing, (_, _) => {})
+  found = listing.into_paths()
+  proof @tree.is_in_order()
+  proof listing_is_exact(@tree.items(), folder, prefix, reach, found)
   found
+}
+
+// Returns what the paths in a folder start with, if the folder exists.
+fn PathIndex.prefix_of(self, folder: Str) -> Text fails Refusal {
+  claim succeeds == (@kind_of(folder) == :folder)
+  claim if succeeds {
+    is_storable(result) and result == if folder == "/" { "/" } else { folder + "/" }
+  }
+
+  @check_kind(folder, :folder)
+  proof stored_path_has_a_place(@tree.items(), folder)
+  proof {
+    if folder != "/" { valid_path_can_be_stored(folder) }
+  }
+
+  paths.contents_prefix(folder)
 }
 
 // Makes a folder, and any that are missing above it. It's fine if the folder is already there.
@@ -440,10 +494,6 @@ fn PathIndex.kind_at(self, path: Str, spot: Spot) -> Kind? {
 
 fn check_not_inside(from: Str, to: Str) fails Refusal {
   if paths.is_beneath(to, from) { fail Refusal { reason: :inside_itself, path: from } }
-}
-
-fn path_of(key: [u8]) -> Str {
-  key.utf8() else panic("every key was put together from text")
 }
 
 fn check_spelling(path: Str) fails Refusal {

@@ -292,3 +292,57 @@ proof fn folder_is_made<T: Owned>(
   paths.parent_is_nearest(path)
   one_change_is_sound(before, after, path, :folder)
 }
+
+spec fn is_in_reach(path: [u8], folder: [u8], reach: Reach) -> Bool {
+  if reach is :deep {
+    paths.lies_beneath(path, folder)
+  } else {
+    path != paths.root and paths.parent_of(path) == folder
+  }
+}
+
+proof fn prefix_gives_reach(path: [u8], folder: [u8], prefix: [u8], reach: Reach) {
+  require is_spelled(path),
+    folder.size > 0,
+    prefix == if folder == "/" { "/" } else { folder + "/" }
+  claim tree.is_wanted(path, prefix, reach) == is_in_reach(path, folder, reach)
+
+  paths.parent_is_nearest(path)
+  paths.root_is_not_spelled()
+  slash = path.find_last('/') else 0
+  prove path.starts_with(prefix) == paths.lies_beneath(path, folder)
+  paths.spelling_parts(path, slash)
+  if path.starts_with(prefix) {
+    prove path[prefix.size - 1] == '/'
+    if slash >= prefix.size { prove path[prefix.size..][slash - prefix.size] == '/' }
+    prove path[prefix.size..].has('/') == (slash >= prefix.size)
+  }
+}
+
+proof fn listing_is_exact<T: Owned>(
+  items: [Item<Entry<T>>],
+  folder: [u8],
+  prefix: [u8],
+  reach: Reach,
+  found: [Text],
+) {
+  require is_sound(items), lie_in(items, all_keys()), entry_in(items, folder) is some(:folder)
+  require prefix == if folder == "/" { "/" } else { folder + "/" }
+  require listings.are_keys_of(found, tree.wanted(items, prefix, reach))
+  claim is_rising(found)
+  claim every path: Text {
+    found.has(path) == (entry_in(items, path) is not none and is_in_reach(path, folder, reach))
+  }
+
+  seen = tree.wanted(items, prefix, reach)
+  stored_path_has_a_place(items, folder)
+  tree.wanted_are_exact(items, prefix, reach)
+  prove every path: Text {
+    found.has(path) == (entry_in(items, path) is not none and is_in_reach(path, folder, reach))
+  } by {
+    stored_path_has_a_place(items, path)
+    if lookup(items, path) is not none { prefix_gives_reach(path, folder, prefix, reach) }
+    if found.find(path) is some(at) { prove seen[at].key == path }
+    if seen.find_where(item => item.key == path) is some(at) { prove found[at] == path }
+  }
+}

@@ -11,6 +11,7 @@ part lookup, runs, proofs/leaf
 import cpu/simd512
 import ./items { Item, is_position, is_sorted, prefixed, share_a_folder, stripped }
 import ./keys { Keys }
+import ./listing { Listing }
 import ./order { folder_of, is_folder }
 import ./table { Table }
 import ./tail { Tail, head_of, head_size, tail_of }
@@ -87,12 +88,28 @@ pub fn Leaf.scan<V: Owned, E>(
   end: Int,
   no_slash_from: Size?,
   edit key: List<u8>,
+  edit listing: Listing<V>,
   visit: fn([u8], V) fails E,
 ) fails E {
+  proved require @is_valid() and 0 <= first <= end <= @count()
+  claim if succeeds { key.starts_with(old key) }
+  claim if succeeds {
+    listing.seen
+      == old listing.seen + prefixed(old key, reached(@items()[first..end], no_slash_from))
+  }
+
+  spec (lifted, seen) = (key, listing.seen)
+  prove reached(@items()[first..first], no_slash_from) == []
   if first == end { return }
 
   start = key.size
-  for run in @run_of(first)..=@run_of(end - 1) {
+  var next = first
+  for run in @run_of(first)..@run_of(end - 1) + 1 {
+    invariant first <= next <= end
+      and (if next < end { is_in_run(@firsts, run, next) } else { run > @run_of(end - 1) })
+    invariant key.starts_with(lifted)
+    invariant listing.seen == seen + prefixed(lifted, reached(@items()[first..next], no_slash_from))
+
     stem = @stems.get(run)
     longest_head = if no_slash_from is some(from) {
       from + stem[from..].find_or_end('/')
@@ -102,8 +119,17 @@ pub fn Leaf.scan<V: Owned, E>(
 
     key.grow_to(start + stem.size + tail.packed_size, 0)
     var written = 0  // How much of the stem is in `key`. A tail overwrites what's after its head.
-    for slot in @slots[max(@firsts[run], first)..min(@run_end(run), end)] {
+    stop = min(@run_end(run), end)
+    for at in next..stop {
+      invariant 0 <= written <= stem.size and key.size >= start + stem.size + tail.packed_size
+      invariant key[..start] == lifted and key[start..start + written] == stem[..written]
+      invariant listing.seen == seen + prefixed(lifted, reached(@items()[first..at], no_slash_from))
+
+      slot = @slots[at]
       size = stem.size - slot.spare
+      proof slot_gives_tail(slot.tail, slot.spare, stem, @keys[at])
+      proof head_shows_slash(@keys[at], stem, no_slash_from, longest_head)
+      proof one_more_is_reached(lifted, @items(), first, at, no_slash_from)
       if size > longest_head { continue }
       if written < size {
         key[start + written..start + size].copy_from(stem[written..size])
@@ -111,9 +137,24 @@ pub fn Leaf.scan<V: Owned, E>(
 
       written = size
       key[start + size..start + size + tail.packed_size].copy_from(slot.tail)
-      visit(key[..start + size + tail.bytes_of(slot.tail).size], slot.value)
+      whole = key[..start + size + tail.bytes_of(slot.tail).size]
+      prove whole == lifted + head_of(@keys[at]) + tail_of(@keys[at])
+      prove whole == lifted + @keys[at]
+      listing.add(whole, slot.value, visit)
     }
+
+    next = stop
   }
+}
+
+// The items that a scan doesn't leave out.
+pub spec fn reached<V: Owned>(items: [Item<V>], no_slash_from: Int?) -> [Item<V>] {
+  opaque
+  items.filter(item => not has_slash(item.key, no_slash_from))
+}
+
+spec fn has_slash(key: [u8], start: Int?) -> Bool {
+  start is some(from) and order.skip(key, from).has('/')
 }
 
 // Returns how many keys sort before `key`, which is the position that it has or would have.

@@ -9,7 +9,7 @@
 //
 // The keys that are stored hold neither a NUL nor the byte 0xff, as no path does.
 
-part node, rules, scan, surgery, proofs/node, proofs/surgery
+part node, rules, scan, surgery, proofs/node, proofs/scan, proofs/surgery
 
 import cpu/simd512
 import ./bounds { Bounds }
@@ -18,6 +18,7 @@ import ./items as lists {
   lookup, on_from, prefixed, spliced, stripped, up_to,
 }
 import ./leaf as leaves { Leaf, capacity }
+import ./listing { Listing }
 import ./order {
   Span, all_keys, beneath, folder_of, is_bound, is_folder, is_searchable, is_storable, only, skip,
 }

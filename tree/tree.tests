@@ -136,8 +136,8 @@ test "a scan visits the keys with its prefix, or just the shallow ones" (seed: u
   for _ in 0..10 {
     prefix = any_prefix(edit rng, 2)
     for reach in Reach.all {
-      var seen = List<Entry>()
-      tree.scan(prefix, reach, (key, value) => seen.push((copy key, value)))
+      var seen = List<Entry>(), listing = Listing<Int>.new(keeps_paths: false)
+      tree.scan(prefix, reach, edit listing, (key, value) => seen.push((copy key, value)))
       expect seen == entries.filter(((key, _)) => {
         key.strip_prefix(prefix) is some(rest) and (reach is :deep or not rest.has('/'))
       })

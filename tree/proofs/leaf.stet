@@ -159,3 +159,41 @@ proof fn lift_is_in_the_head(key: [u8], lifted: Int) {
 
   tail.folder_goes_to_the_head(key[..lifted], key[lifted..])
 }
+
+// A tail has no slash, so the stem tells whether a key has one.
+proof fn head_shows_slash(key: [u8], stem: [u8], start: Int?, longest_head: Int) {
+  require stem.starts_with(head_of(key))
+  require if start is some(from) {
+    0 <= from <= stem.size and longest_head == from + stem[from..].find_or_end('/')
+  } else {
+    longest_head == stem.size
+  }
+
+  claim has_slash(key, start) == (head_size(key) > longest_head)
+
+  prove every at in 0..head_size(key) { key[at] == stem[at] }
+
+  if start is some(from) {
+    if head_size(key) > longest_head { prove order.skip(key, from)[longest_head - from] == '/' }
+  }
+}
+
+proof fn one_more_is_reached<V: Owned>(
+  prefix: [u8],
+  all: [Item<V>],
+  first: Int,
+  at: Int,
+  start: Int?,
+) {
+  require 0 <= first <= at < all.size
+
+  spec added = Item { key: prefix + all[at].key, value: all[at].value }
+
+  claim prefixed(prefix, reached(all[first..at + 1], start))
+    == prefixed(prefix, reached(all[first..at], start))
+      + if has_slash(all[at].key, start) { [] } else { [added] }
+
+  prove all[first..at + 1] == all[first..at] + [all[at]]
+  prove reached(all[first..at + 1], start)
+    == reached(all[first..at], start) + reached([all[at]], start)
+}
