@@ -9,10 +9,10 @@ pub module
 part proofs/pathindex
 
 import ./paths { encloses, is_spelled, lies_within, moved, traded }
-import ./tree/items { Item, has_key_with, has_nothing_with, lie_in, lookup, sets }
-import ./tree/listing as listings { Listing, path_of }
-import ./tree/order { Key, all_keys, folder_of, is_storable }
-import ./tree/tree { Fill, Reach, Shape, Spot, Tree }
+import ./proofs/items { Item, has_key_with, has_nothing_with, lie_in, lookup, sets }
+import ./listing as listings { Listing, path_of }
+import ./proofs/order { Key, all_keys, folder_of, is_storable }
+import ./tree { Fill, Reach, Shape, Spot, Tree }
 
 // T is what's kept for each file, such as its contents or where they're stored. Nothing here asks
 // for `T: Copy`, so no record can be copied.

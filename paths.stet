@@ -4,7 +4,7 @@ must not panic
 
 part proofs/paths
 
-import ./tree/order { Key }
+import ./proofs/order { Key }
 
 pub const root = "/"
 

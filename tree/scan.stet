@@ -5,18 +5,18 @@ part of tree
 // Whether a scan takes in what's in the folders beneath its own.
 pub type Reach = shallow | deep
 
-pub spec fn is_wanted(key: [u8], prefix: [u8], reach: Reach) -> Bool {
+internal spec fn is_wanted(key: [u8], prefix: [u8], reach: Reach) -> Bool {
   key.starts_with(prefix) and (reach is :deep or not skip(key, prefix.size).has('/'))
 }
 
-pub spec fn wanted<V: Owned>(items: [Item<V>], prefix: [u8], reach: Reach) -> [Item<V>] {
+internal spec fn wanted<V: Owned>(items: [Item<V>], prefix: [u8], reach: Reach) -> [Item<V>] {
   opaque
   items.filter(item => is_wanted(item.key, prefix, reach))
 }
 
 // Visits the keys that start with `prefix`, in order. A shallow scan leaves out those that have
 // another slash after it.
-pub fn Tree.scan<V: Owned, E>(
+internal fn Tree.scan<V: Owned, E>(
   self,
   prefix: [u8],
   reach: Reach,
@@ -38,7 +38,7 @@ pub fn Tree.scan<V: Owned, E>(
 }
 
 // Visits every node, so it takes time in proportion to the tree's size.
-pub fn Tree.count_keys(self) -> Size {
+internal fn Tree.count_keys(self) -> Size {
   claim result == @items().size
 
   @root.count_keys()

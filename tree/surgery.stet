@@ -6,7 +6,7 @@
 part of tree
 
 // Removes the keys that start with `prefix`, and returns them as a tree, without that prefix.
-pub fn Tree.cut(edit self, prefix: [u8]) -> Tree<V> {
+internal fn Tree.cut(edit self, prefix: [u8]) -> Tree<V> {
   require prefix.ends_with("/")
   proved require is_storable(prefix)
   claim divides((old self).items(), prefix, result.items(), @items())
@@ -22,7 +22,7 @@ pub fn Tree.cut(edit self, prefix: [u8]) -> Tree<V> {
 }
 
 // Adds all of another tree's keys, with `prefix` before each. No key here may start with it yet.
-pub fn Tree.graft(edit self, prefix: [u8], take scion: Tree<V>) {
+internal fn Tree.graft(edit self, prefix: [u8], take scion: Tree<V>) {
   require prefix.ends_with("/"), scion.shape == @shape
   proved require is_storable(prefix) and has_nothing_with(@items(), prefix)
   claim divides(@items(), prefix, scion.items(), (old self).items())

@@ -3,7 +3,7 @@
 part proofs/tail
 
 import masks
-import ./order { is_folder, padded_to }
+import ../proofs/order { is_folder, padded_to }
 
 // A key's tail is its last name, or the end of that if it's longer than this. It never has a slash,
 // so it stays the same whatever is lifted or renamed above it. The rest of the key is its *head*.

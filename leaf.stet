@@ -6,15 +6,15 @@
 //
 // A search is given a whole key, and `lifted`, the number of its bytes that the leaf leaves out.
 
-part lookup, runs, proofs/leaf
+part leaf/lookup, leaf/runs, proofs/leaf
 
 import cpu/simd512
-import ./items { Item, is_position, is_sorted, prefixed, share_a_folder, stripped }
+import ./proofs/items { Item, is_position, is_sorted, prefixed, share_a_folder, stripped }
 import ./keys { Keys }
 import ./listing { Listing }
-import ./order { folder_of, is_folder }
-import ./table { Table }
-import ./tail { Tail, head_of, head_size, tail_of }
+import ./proofs/order { folder_of, is_folder }
+import ./leaf/table { Table }
+import ./leaf/tail { Tail, head_of, head_size, tail_of }
 import ./window
 
 pub const capacity = table.capacity
@@ -28,7 +28,7 @@ pub type Leaf<V: Owned> {
   keys: ProofOnly<List<List<u8>>> = proof_only([]),  // The key that each slot stands for.
 }
 
-pub spec fn Leaf.items(self) -> [Item<V>] {
+internal spec fn Leaf.items(self) -> [Item<V>] {
   opaque
 
   claim result.size == @slots.size
@@ -40,7 +40,7 @@ pub spec fn Leaf.items(self) -> [Item<V>] {
 }
 
 // Whether the stems and the slots spell out the keys, and the table accounts for each of them.
-pub spec fn Leaf.is_valid(self) -> Bool {
+internal spec fn Leaf.is_valid(self) -> Bool {
   opaque
   @count() <= capacity and @has_runs() and table_holds(@table, @salt, @keys)
 }
@@ -53,15 +53,15 @@ const most_spare = 255
 // The slots grow by this many at a time, since doubling would leave a quarter of them unused.
 const slot_step = 16
 
-pub fn Leaf.new() -> Leaf<V> {
+internal fn Leaf.new() -> Leaf<V> {
   claim result.is_valid() and result.count() == 0
 
   Leaf { table: Table.new(), slots: [], stems: Keys.new(), firsts: [] }
 }
 
-pub fn Leaf.count(self) -> Size { @slots.size }
+internal fn Leaf.count(self) -> Size { @slots.size }
 
-pub fn Leaf.value_at(self, at: Int) -> read V { @slots[at].value }
+internal fn Leaf.value_at(self, at: Int) -> read V { @slots[at].value }
 
 fn Leaf.head(self, at: Int) -> [u8] {
   proved require @has_runs()
@@ -71,7 +71,7 @@ fn Leaf.head(self, at: Int) -> [u8] {
   stem[..stem.size - @slots[at].spare]
 }
 
-pub fn Leaf.add_key(self, at: Int, edit out: List<u8>) {
+internal fn Leaf.add_key(self, at: Int, edit out: List<u8>) {
   proved require @is_valid()
   claim 0 <= at < @count() and out == old out + @items()[at].key
 
@@ -82,7 +82,7 @@ pub fn Leaf.add_key(self, at: Int, edit out: List<u8>) {
 
 // Visits the entries from `first` up to `end`, putting each key together after what `key` holds. If
 // `no_slash_from` is given, it leaves out the keys that have a slash there or later.
-pub fn Leaf.scan<V: Owned, E>(
+internal fn Leaf.scan<V: Owned, E>(
   self,
   first: Int,
   end: Int,
@@ -148,7 +148,7 @@ pub fn Leaf.scan<V: Owned, E>(
 }
 
 // The items that a scan doesn't leave out.
-pub spec fn reached<V: Owned>(items: [Item<V>], no_slash_from: Int?) -> [Item<V>] {
+internal spec fn reached<V: Owned>(items: [Item<V>], no_slash_from: Int?) -> [Item<V>] {
   opaque
   items.filter(item => not has_slash(item.key, no_slash_from))
 }
@@ -158,7 +158,7 @@ spec fn has_slash(key: [u8], start: Int?) -> Bool {
 }
 
 // Returns how many keys sort before `key`, which is the position that it has or would have.
-pub fn Leaf.count_before(self, key: [u8], lifted: Size = 0) -> Int {
+internal fn Leaf.count_before(self, key: [u8], lifted: Size = 0) -> Int {
   proved require @is_valid() and is_sorted(@items()) and lifted <= key.size
   claim is_position(@items(), key[lifted..], result)
 
@@ -261,7 +261,7 @@ inline fn Gauge.is_past<V: Owned>(self, slot: Slot<V>, stored: ProofOnly<List<u8
 }
 
 // Whether a key next to position `at` starts with all of `key` up to its last slash.
-pub fn Leaf.has_neighbor(self, at: Int, key: [u8]) -> Bool {
+internal fn Leaf.has_neighbor(self, at: Int, key: [u8]) -> Bool {
   proved require @is_valid()
   claim if result {
     any item in @items() { item.key.starts_with(folder_of(key)) }
@@ -276,7 +276,7 @@ pub fn Leaf.has_neighbor(self, at: Int, key: [u8]) -> Bool {
     or (at < @count() and @head(at).starts_with(folder))
 }
 
-pub fn Leaf.replace(edit self, at: Int, take value: V) -> V {
+internal fn Leaf.replace(edit self, at: Int, take value: V) -> V {
   spec was = (old self).items()
 
   proved require @is_valid()
@@ -286,7 +286,7 @@ pub fn Leaf.replace(edit self, at: Int, take value: V) -> V {
   replace(edit @slots[at].value, value)
 }
 
-pub fn Leaf.insert(edit self, at: Int, key: [u8], lifted: Size, take value: V) {
+internal fn Leaf.insert(edit self, at: Int, key: [u8], lifted: Size, take value: V) {
   spec was = (old self).items()
 
   require @count() < capacity
@@ -334,7 +334,7 @@ fn Leaf.insert_slot(edit self, at: Int, key: [u8], added: Tail, take value: V) {
   @join_runs(run)
 }
 
-pub fn Leaf.remove(edit self, at: Int) -> V {
+internal fn Leaf.remove(edit self, at: Int) -> V {
   spec was = (old self).items()
 
   proved require @is_valid() and 0 <= at < @count()
@@ -348,7 +348,7 @@ pub fn Leaf.remove(edit self, at: Int) -> V {
 }
 
 // Removes the entries from `first` up to `end`, and returns them.
-pub fn Leaf.take_range(edit self, first: Int, end: Int) -> Box<Leaf<V>> {
+internal fn Leaf.take_range(edit self, first: Int, end: Int) -> Box<Leaf<V>> {
   spec was = (old self).items()
 
   proved require @is_valid() and 0 <= first <= end <= @count()
@@ -382,7 +382,7 @@ pub fn Leaf.take_range(edit self, first: Int, end: Int) -> Box<Leaf<V>> {
 }
 
 // Removes the entries from position `at` on, and returns them.
-pub fn split_off<V: Owned>(edit leaf: Box<Leaf<V>>, at: Int) -> Box<Leaf<V>> {
+internal fn split_off<V: Owned>(edit leaf: Box<Leaf<V>>, at: Int) -> Box<Leaf<V>> {
   spec was = (old leaf).items()
 
   proved require leaf.is_valid() and 0 <= at <= leaf.count()
@@ -393,7 +393,7 @@ pub fn split_off<V: Owned>(edit leaf: Box<Leaf<V>>, at: Int) -> Box<Leaf<V>> {
 }
 
 // Adds the entries of the next leaf. It's the smaller of the two that's moved and hashed again.
-pub fn append<V: Owned>(edit leaf: Box<Leaf<V>>, take next: Box<Leaf<V>>) {
+internal fn append<V: Owned>(edit leaf: Box<Leaf<V>>, take next: Box<Leaf<V>>) {
   proved require leaf.is_valid() and next.is_valid()
   claim leaf.is_valid() and leaf.items() == (old leaf).items() + next.items()
 
@@ -403,7 +403,7 @@ pub fn append<V: Owned>(edit leaf: Box<Leaf<V>>, take next: Box<Leaf<V>>) {
 }
 
 // Inserts all of another leaf's entries, which belong at one position.
-pub fn Leaf.splice(edit self, at: Int, take more: Box<Leaf<V>>) {
+internal fn Leaf.splice(edit self, at: Int, take more: Box<Leaf<V>>) {
   spec was = (old self).items()
 
   require @count() + more.count() <= capacity
@@ -431,7 +431,7 @@ pub fn Leaf.splice(edit self, at: Int, take more: Box<Leaf<V>>) {
 }
 
 // Replaces the first `size` bytes of every key with `prefix`. Both have to be whole folders.
-pub fn Leaf.replace_prefix(edit self, size: Size, prefix: [u8]) {
+internal fn Leaf.replace_prefix(edit self, size: Size, prefix: [u8]) {
   proved require @is_valid() and share_a_folder(@items(), size) and is_folder(prefix)
   claim @is_valid() and @items() == prefixed(prefix, stripped(size, (old self).items()))
 
@@ -503,7 +503,7 @@ fn Leaf.close_gap(edit self, at: Int, count: Int) {
 
 // Returns the best position to split at, among those with at least `margin` keys on each side.
 // That's where two runs share least, if any meet there.
-pub fn Leaf.widest_gap(self, margin: Size) -> Int {
+internal fn Leaf.widest_gap(self, margin: Size) -> Int {
   proved require @is_valid()
   claim 0 <= result <= @count()
 
@@ -524,7 +524,7 @@ fn Leaf.shared_size(self, at: Int) -> Size {
 }
 
 // Evens out this leaf and the next, and adds the new bound between them to `out`.
-pub fn Leaf.share_with(edit self, edit next: Leaf<V>, edit out: List<u8>) {
+internal fn Leaf.share_with(edit self, edit next: Leaf<V>, edit out: List<u8>) {
   spec both = (old self).items() + (old next).items()
 
   proved require @is_valid() and next.is_valid() and is_sorted(@items() + next.items())
@@ -543,7 +543,7 @@ pub fn Leaf.share_with(edit self, edit next: Leaf<V>, edit out: List<u8>) {
 }
 
 // Adds the bound for a split just before position `at`.
-pub fn Leaf.add_bound(self, at: Int, edit out: List<u8>) {
+internal fn Leaf.add_bound(self, at: Int, edit out: List<u8>) {
   proved require @is_valid() and is_sorted(@items())
   claim adds_a_bound(old out, out, @items(), at)
 
@@ -551,7 +551,12 @@ pub fn Leaf.add_bound(self, at: Int, edit out: List<u8>) {
 }
 
 // Whether `after` is `before` and then a bound that parts the items at a position.
-pub spec fn adds_a_bound<V: Owned>(before: [u8], after: [u8], items: [Item<V>], at: Int) -> Bool {
+internal spec fn adds_a_bound<V: Owned>(
+  before: [u8],
+  after: [u8],
+  items: [Item<V>],
+  at: Int,
+) -> Bool {
   after.starts_with(before)
     and 0 < at < items.size
     and items[at - 1].key.less(after[before.size..])

@@ -9,7 +9,7 @@ part of leaf
 // Goes by the table, so it nearly always reads just the one slot that it's after. No branch here
 // is hard to predict from the key alone, so the processor can start on its caller's next search
 // while this one waits for memory. The key has to be padded.
-pub inline fn Leaf.find(self, key: [u8], lifted: Size) -> Int? {
+internal inline fn Leaf.find(self, key: [u8], lifted: Size) -> Int? {
   require key.size >= window.width, lifted <= key.size, lifted == 0 or key[lifted - 1] == '/'
   proved require @is_valid() and is_sorted(@items())
   claim @is_answer(key[lifted..], result)
@@ -30,7 +30,7 @@ pub inline fn Leaf.find(self, key: [u8], lifted: Size) -> Int? {
 }
 
 // Whether `found` is the position of a key, or is none and the leaf doesn't have it.
-pub spec fn Leaf.is_answer(self, key: [u8], found: Int?) -> Bool {
+internal spec fn Leaf.is_answer(self, key: [u8], found: Int?) -> Bool {
   if found is some(at) {
     0 <= at < @items().size and @items()[at].key == key
   } else {

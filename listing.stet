@@ -1,7 +1,7 @@
 // What a scan has visited. A proof can't follow a closure into the scan's recursion, so a list of
 // paths is collected here, and not by a closure.
 
-import ./items { Item }
+import ./proofs/items { Item }
 
 pub type Listing<V: Owned> {
   pub readonly keeps_paths: Bool,

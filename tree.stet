@@ -7,19 +7,22 @@
 //
 // Between calls, all leaves are at the same depth, and every node but the root is within its Fill.
 //
-// The keys that are stored hold neither a NUL nor the byte 0xff, as no path does.
+// Its functions are `internal`, as are those of Leaf and Bounds. If one with a `proved require`
+// were `pub`, every program that used the package would have to prove the tree again for its own
+// records.
 
-part node, rules, scan, surgery, proofs/node, proofs/scan, proofs/surgery
+part tree/node, tree/rules, tree/scan, tree/surgery
+part proofs/node, proofs/scan, proofs/surgery
 
 import cpu/simd512
 import ./bounds { Bounds }
-import ./items as lists {
+import ./proofs/items as lists {
   divides, has_nothing_with, sets, Item, has_key_with, inside, is_position, is_sorted, lie_in,
   lookup, on_from, prefixed, spliced, stripped, up_to,
 }
 import ./leaf as leaves { Leaf, capacity }
 import ./listing { Listing }
-import ./order {
+import ./proofs/order {
   Span, all_keys, beneath, folder_of, is_bound, is_folder, is_searchable, is_storable, only, skip,
 }
 import ./window
@@ -34,22 +37,22 @@ pub type Tree<V: Owned> { root: Node<V>, shape: Shape }
   claim @root.fits(all_keys())
 
 // All the keys and their values. The claims on a tree's methods are in terms of this list.
-pub spec fn Tree.items(self) -> [Item<V>] { @root.items() }
+internal spec fn Tree.items(self) -> [Item<V>] { @root.items() }
 
-pub proof fn Tree.is_in_order(self) {
+internal proof fn Tree.is_in_order(self) {
   claim lie_in(@items(), all_keys())
 
   items_are_in_order(@root, all_keys())
 }
 
-pub fn Tree.new(shape: Shape) -> Tree<V> {
+internal fn Tree.new(shape: Shape) -> Tree<V> {
   claim result.items() == []
 
   Tree { root: Node.empty(), shape }
 }
 
 // Reads one node at each level, and never goes back.
-pub simd fn Tree.get(self, key: [u8]) -> read V? {
+internal simd fn Tree.get(self, key: [u8]) -> read V? {
   from self
 
   proved require not key.has(0xff)
@@ -97,13 +100,15 @@ pub type Spot {
 }
 
 // Whether a spot is still good.
-pub spec fn Tree.has_spot(self, spot: Spot) -> Bool { @root.leads_to(spot, 0, start_of(spot.key)) }
+internal spec fn Tree.has_spot(self, spot: Spot) -> Bool {
+  @root.leads_to(spot, 0, start_of(spot.key))
+}
 
 // A branch has at least two children, so no tree that fits in memory is this tall.
 const most_levels = 64
 
 // Finds a key's spot, in one descent.
-pub simd fn Tree.seek(self, key: [u8]) -> Spot {
+internal simd fn Tree.seek(self, key: [u8]) -> Spot {
   proved require not key.has(0xff)
   claim result.key == key and @has_spot(result)
   claim result.is_found == (lookup(@items(), key) is not none)
@@ -159,7 +164,7 @@ pub simd fn Tree.seek(self, key: [u8]) -> Spot {
   }
 }
 
-pub fn Tree.value_at(self, spot: Spot) -> read V? {
+internal fn Tree.value_at(self, spot: Spot) -> read V? {
   from self
 
   proved require @has_spot(spot)
@@ -189,7 +194,7 @@ pub fn Tree.value_at(self, spot: Spot) -> read V? {
 }
 
 // Stores a value at its key's spot. Returns the value that the key had before, if any.
-pub fn Tree.put_at(edit self, spot: Spot, key: [u8], take value: V) -> V? {
+internal fn Tree.put_at(edit self, spot: Spot, key: [u8], take value: V) -> V? {
   proved require @has_spot(spot) and spot.key == key and is_storable(key)
   claim result == lookup((old self).items(), key)
   claim sets((old self).items(), @items(), key, some(value))
@@ -205,7 +210,7 @@ pub fn Tree.put_at(edit self, spot: Spot, key: [u8], take value: V) -> V? {
   @root.put(@seek(key), 0, key, value, proof_only(start_of(key)))
 }
 
-pub fn Tree.put(edit self, key: [u8], take value: V) -> V? {
+internal fn Tree.put(edit self, key: [u8], take value: V) -> V? {
   proved require is_storable(key)
   claim result == lookup((old self).items(), key)
   claim sets((old self).items(), @items(), key, some(value))
@@ -214,7 +219,7 @@ pub fn Tree.put(edit self, key: [u8], take value: V) -> V? {
 }
 
 // Removes the key that was found at a spot, and returns its value.
-pub fn Tree.remove_at(edit self, spot: Spot, key: [u8]) -> V {
+internal fn Tree.remove_at(edit self, spot: Spot, key: [u8]) -> V {
   require spot.is_found
   proved require @has_spot(spot) and spot.key == key and not key.has(0xff)
   claim lookup((old self).items(), key) == some(result)
@@ -227,7 +232,7 @@ pub fn Tree.remove_at(edit self, spot: Spot, key: [u8]) -> V {
   value
 }
 
-pub fn Tree.remove(edit self, key: [u8]) -> V? {
+internal fn Tree.remove(edit self, key: [u8]) -> V? {
   proved require not key.has(0xff)
   claim result == lookup((old self).items(), key)
   claim sets((old self).items(), @items(), key, none)

@@ -1,7 +1,7 @@
 // Up to 64 bytes of a key, which are compared at once, in vector registers and with no branch.
 
 import masks
-import ./order { padded_to, shared_size }
+import ./proofs/order { padded_to, shared_size }
 
 pub const width = 64
 

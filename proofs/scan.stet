@@ -180,7 +180,7 @@ proof fn scan_goes_down<V: Owned>(child: Child<V>, span: Span, prefix: [u8], rea
 }
 
 // What a scan visits is in order, and is just the wanted keys, with their own values.
-pub proof fn wanted_are_exact<V: Owned>(items: [Item<V>], prefix: [u8], reach: Reach) {
+internal proof fn wanted_are_exact<V: Owned>(items: [Item<V>], prefix: [u8], reach: Reach) {
   require is_sorted(items)
   decreases items.size
 

@@ -4,7 +4,7 @@ part proofs/bounds
 
 import cpu/simd512
 import ./keys { Keys }
-import ./order { is_searchable }
+import ./proofs/order { is_searchable }
 import ./window { Mirror }
 
 pub type Bounds {
@@ -26,16 +26,16 @@ spec fn mirrors_match(mirrors: [Mirror], keys: Keys) -> Bool {
   }
 }
 
-pub spec fn Bounds.key(self, at: Int) -> [u8] { @keys.key(at) }
+internal spec fn Bounds.key(self, at: Int) -> [u8] { @keys.key(at) }
 
 // What a search needs of the bounds, and of its key.
-pub spec fn Bounds.are_in_order(self) -> Bool {
+internal spec fn Bounds.are_in_order(self) -> Bool {
   (every at in 0..@count() { not @key(at).has(0) })
     and (every at in 1..@count() { @key(at - 1).less(@key(at)) })
 }
 
 // Whether a key is in the range after the first `count` bounds, and before the rest.
-pub spec fn Bounds.lead_to(self, key: [u8], count: Int) -> Bool {
+internal spec fn Bounds.lead_to(self, key: [u8], count: Int) -> Bool {
   0 <= count <= @count()
     and (count == 0 or not key.less(@key(count - 1)))
     and (count == @count() or key.less(@key(count)))
@@ -45,22 +45,22 @@ pub spec fn Bounds.lead_to(self, key: [u8], count: Int) -> Bool {
 const small_block = 15
 const large_block = 63
 
-pub fn Bounds.new() -> Bounds {
+internal fn Bounds.new() -> Bounds {
   claim result.count() == 0
 
   Bounds { mirrors: List.filled(small_block, Mirror.last()), keys: Keys.new() }
 }
 
-pub fn Bounds.count(self) -> Size { @keys.count() }
+internal fn Bounds.count(self) -> Size { @keys.count() }
 
-pub inline fn Bounds.get(self, at: Int) -> [u8] {
+internal inline fn Bounds.get(self, at: Int) -> [u8] {
   claim 0 <= at < @count() and result == @key(at)
 
   @keys.get(at)
 }
 
 // Returns how many bounds don't sort after `key[from..]`. The key has to be padded.
-pub inline fn Bounds.search(self, key: [u8], from: Size) -> Int {
+internal inline fn Bounds.search(self, key: [u8], from: Size) -> Int {
   proved require from <= key.size and @are_in_order() and is_searchable(key[from..])
   claim @lead_to(key[from..], result)
 
@@ -142,7 +142,7 @@ fn Bounds.break_tie(self, key: [u8], most: Int) -> Int {
 }
 
 // The same as `search`, for a caller that isn't `simd` itself.
-pub simd fn Bounds.count_through(self, key: [u8]) -> Int {
+internal simd fn Bounds.count_through(self, key: [u8]) -> Int {
   proved require @are_in_order() and is_searchable(key)
   claim @lead_to(key, result)
 
@@ -153,7 +153,7 @@ pub simd fn Bounds.count_through(self, key: [u8]) -> Int {
 }
 
 // Returns how many bounds sort before `key`.
-pub fn Bounds.count_before(self, key: [u8]) -> Int {
+internal fn Bounds.count_before(self, key: [u8]) -> Int {
   proved require @are_in_order() and is_searchable(key)
   claim 0 <= result <= @count() and (result == 0 or @key(result - 1).less(key))
   claim result == @count() or not @key(result).less(key)
@@ -162,7 +162,7 @@ pub fn Bounds.count_before(self, key: [u8]) -> Int {
   if count > 0 and @get(count - 1) == key { count - 1 } else { count }
 }
 
-pub fn Bounds.insert(edit self, at: Int, bound: [u8]) {
+internal fn Bounds.insert(edit self, at: Int, bound: [u8]) {
   claim @count() == (old self).count() + 1 and 0 <= at < @count() and @key(at) == bound
   claim every i in 0..at { @key(i) == (old self).key(i) }
   claim every i in at + 1..@count() { @key(i) == (old self).key(i - 1) }
@@ -173,7 +173,7 @@ pub fn Bounds.insert(edit self, at: Int, bound: [u8]) {
   pad(edit @mirrors, @keys)
 }
 
-pub fn Bounds.splice(edit self, at: Int, more: Bounds) {
+internal fn Bounds.splice(edit self, at: Int, more: Bounds) {
   spec end = at + more.count()
 
   claim 0 <= at and end <= @count() and @count() == (old self).count() + more.count()
@@ -186,7 +186,7 @@ pub fn Bounds.splice(edit self, at: Int, more: Bounds) {
   pad(edit @mirrors, @keys)
 }
 
-pub fn Bounds.remove_range(edit self, first: Int, end: Int) {
+internal fn Bounds.remove_range(edit self, first: Int, end: Int) {
   claim 0 <= first <= end <= (old self).count() and @count() == (old self).count() - (end - first)
   claim every i in 0..first { @key(i) == (old self).key(i) }
   claim every i in first..@count() { @key(i) == (old self).key(i + end - first) }
@@ -196,7 +196,7 @@ pub fn Bounds.remove_range(edit self, first: Int, end: Int) {
   pad(edit @mirrors, @keys)
 }
 
-pub fn Bounds.copy_range(self, first: Int, end: Int) -> Bounds {
+internal fn Bounds.copy_range(self, first: Int, end: Int) -> Bounds {
   claim 0 <= first <= end <= @count() and result.count() == end - first
   claim every i in 0..end - first { result.key(i) == @key(first + i) }
 
@@ -220,7 +220,7 @@ fn padded_count(count: Size) -> Size {
 }
 
 // Replaces the first `size` bytes of every bound with `prefix`.
-pub fn Bounds.replace_prefix(edit self, size: Size, prefix: [u8]) {
+internal fn Bounds.replace_prefix(edit self, size: Size, prefix: [u8]) {
   claim @count() == (old self).count()
   claim every i in 0..@count() {
     size <= (old self).key(i).size and @key(i) == prefix + (old self).key(i)[size..]
