@@ -10,6 +10,8 @@ part proofs/pathindex
 
 import ./paths { encloses, is_spelled, lies_within, moved, traded }
 import ./proofs/items { Item, has_key_with, has_nothing_with, lie_in, lookup, sets }
+import ./bounds { Bounds }
+import ./leaf { Leaf }
 import ./listing as listings { Listing, path_of }
 import ./proofs/order { Key, all_keys, folder_of, is_storable }
 import ./tree { Fill, Reach, Shape, Spot, Tree }
@@ -86,7 +88,10 @@ pub fn PathIndex.open(self, path: Str) -> read T? {
   from self
 
   claim result == @record_of(path)
+
+  // It takes one descent, which searches a branch at each level and then one leaf.
   claim Tree.get.calls.size == 1
+  claim Bounds.search.calls.size <= @tree.branch_levels() and Leaf.find.calls.size == 1
   claim never allocates
 
   proof paths.text_can_be_sought(path)

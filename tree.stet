@@ -39,6 +39,9 @@ pub type Tree<V: Owned> { root: Node<V>, shape: Shape }
 // All the keys and their values. The claims on a tree's methods are in terms of this list.
 internal spec fn Tree.items(self) -> [Item<V>] { @root.items() }
 
+// The most branches that are above any leaf.
+internal spec fn Tree.branch_levels(self) -> Int { @root.branch_levels() }
+
 internal proof fn Tree.is_in_order(self) {
   claim lie_in(@items(), all_keys())
 
@@ -57,6 +60,7 @@ internal simd fn Tree.get(self, key: [u8]) -> read V? {
 
   proved require not key.has(0xff)
   claim result == lookup(@items(), key)
+  claim Bounds.search.calls.size <= @branch_levels() and Leaf.find.calls.size == 1
 
   simd512.enable()
   room = window.room_for(key)
@@ -69,6 +73,8 @@ internal simd fn Tree.get(self, key: [u8]) -> read V? {
       and place.key == key
       and lifted == padded.size - key.size + place.lifted
     invariant lookup(@items(), key) == lookup(node.items(), place.rest())
+    invariant Bounds.search.calls.size + node.branch_levels() <= @branch_levels()
+    invariant Leaf.find.calls.size == 0
 
     prove padded[lifted..] == place.rest()
     proof node_can_be_searched(node, place.span)

@@ -20,6 +20,25 @@ spec fn Branch.items(self) -> [Item<V>] { items_of(@children) }
 
 spec fn Child.items(self) -> [Item<V>] { prefixed(@prefix, @node.items()) }
 
+spec fn Node.branch_levels(self) -> Int {
+  claim result >= 0
+  claim if self is :branch(branch) {
+    every child in branch.children { child.node.branch_levels() < result }
+  }
+
+  :branch(branch) = self else return 0
+  below = branch.children.map(child => child.node.branch_levels())
+  prove every at in 0..below.size { branch.children[at].node.branch_levels() == below[at] }
+  1 + greatest(below)
+}
+
+spec fn greatest(numbers: [Int]) -> Int {
+  claim result >= 0 and every number in numbers { number <= result }
+
+  last = numbers.last() else return 0
+  max(greatest(numbers[..numbers.size - 1]), last)
+}
+
 // Whether all that's under a node is in order, for a node that has this span. Its balance isn't
 // part of this, since no answer depends on that.
 spec fn Node.fits(self, span: Span) -> Bool {
