@@ -346,3 +346,45 @@ test "it does so with nodes of their real size, and paths like a site's" {
     expect_agrees(index, model, model.any_path(edit rng, 0))
   }
 }
+
+fn lowest_branches(index: PathIndex<Int>) -> Int { tree.level_sizes(index.tree).reversed()[1] }
+
+// A branch of the real size only splits once it has 129 leaves, so this takes 60,000 files.
+test "it does so while branches of their real size split and merge" {
+  set_time_limit(300s)
+  var index = PathIndex<Int>.new(), model = Model {}, rng = random.new(1), docs = List<Names>()
+  for site in ["blog", "docs", "shop"] {
+    for folder in 0..40 {
+      names: Names = [site, "{folder % 5}", "{folder}"]
+      step_both(edit index, edit model, :make_folders, names)
+      for n in 0..500 {
+        file = names + [if n == 0 { "index.html" } else { "{n.zero_pad(3)}.js" }]
+        step_both(edit index, edit model, :put(u8.wrap(n)), file)
+        if site == "docs" and folder % 5 > 0 { docs.push(file) }
+      }
+    }
+  }
+
+  expect lowest_branches(index) >= 3
+
+  // These cut through branches, and graft a piece that is a whole branch.
+  step_both(edit index, edit model, :rename(["shop", "2", "blog"]), ["blog"])
+  step_both(edit index, edit model, :exchange(["shop", "4"]), ["shop", "2"])
+  expect model.kind(["shop", "4", "blog"]) == :folder
+  expect_agrees(index, model, ["shop", "4"])
+
+  // One site goes a file at a time, so that a branch runs down until it has to merge.
+  before = lowest_branches(index)
+  for file in docs { step_both(edit index, edit model, :remove_file, file) }
+  expect 2 <= lowest_branches(index) < before
+
+  // What's left after this fits under one branch.
+  step_both(edit index, edit model, :remove_tree, ["shop", "4"])
+  expect lowest_branches(index) == 1
+  for _ in 0..20 {
+    (action, names) = model.any_step(edit rng)
+    step_both(edit index, edit model, action, names)
+  }
+
+  expect_agrees(index, model, model.any_path(edit rng, 0))
+}
