@@ -79,6 +79,7 @@ const shape = Shape {
 
 pub fn PathIndex.new() -> PathIndex<T> {
   claim result.size == 0
+  claim every path: Text { path == "/" or result.entry(path) is none }
 
   PathIndex { tree: Tree.new(shape), size: 0 }
 }
@@ -127,6 +128,8 @@ pub fn PathIndex.list(self, folder: Str) -> List<Text> fails Refusal {
     }
   }
 
+  claim if succeeds and folder == "/" { result.size == @size }
+
   @collect(folder, :deep)
 }
 
@@ -168,11 +171,14 @@ fn PathIndex.collect(self, folder: Str, reach: Reach) -> List<Text> fails Refusa
     }
   }
 
+  claim if succeeds and folder == "/" and reach is :deep { result.size == @size }
+
   prefix = @prefix_of(folder)
   var listing = Listing<Entry<T>>.new(keeps_paths: true)
   @tree.scan(prefix, reach, edit listing, (_, _) => {})
   found = listing.into_paths()
   proof @tree.is_in_order()
+  proof root_has_everything(@tree.items())
   proof listing_is_exact(@tree.items(), folder, prefix, reach, found)
   found
 }

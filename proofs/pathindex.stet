@@ -346,3 +346,12 @@ proof fn listing_is_exact<T: Owned>(
     if seen.find_where(item => item.key == path) is some(at) { prove found[at] == path }
   }
 }
+
+proof fn root_has_everything<T: Owned>(items: [Item<Entry<T>>]) {
+  require is_sound(items)
+  claim tree.wanted(items, "/", :deep) == items
+
+  prove every item in items { tree.is_wanted(item.key, "/", :deep) } by {
+    stored_path_has_a_place(items, item.key)
+  }
+}
