@@ -137,12 +137,7 @@ pub fn Keys.replace_prefix(edit self, size: Size, prefix: [u8]) {
   var bytes = List<u8>(), old_start = 0
   bytes.reserve_exact(@bytes.size + @count() * (prefix.size - size))
   for at in 1..@starts.size {
-    invariant @starts.size == was.starts.size and @starts[0] == 0
     invariant old_start == was.starts[at - 1] and bytes.size == @starts[at - 1]
-    invariant every i in at..@starts.size { @starts[i] == was.starts[i] }
-    invariant every j in 0..at {
-      every i in 0..=j { @starts[i] <= @starts[j] }
-    }
 
     invariant every i in 0..at - 1 {
       size <= was.key(i).size and bytes[@starts[i]..@starts[i + 1]] == prefix + was.key(i)[size..]

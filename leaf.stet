@@ -76,7 +76,6 @@ internal fn Leaf.add_key(self, at: Int, edit out: List<u8>) {
   claim 0 <= at < @count() and out == old out + @items()[at].key
 
   out.extend(@head(at))
-  proof slot_gives_tail(@slots[at].tail, @slots[at].spare, @stems.key(@run_of(at)), @keys[at])
   out.extend(tail.bytes_of(@slots[at].tail))
 }
 
@@ -139,7 +138,6 @@ internal fn Leaf.scan<V: Owned, E>(
       key[start + size..start + size + tail.packed_size].copy_from(slot.tail)
       whole = key[..start + size + tail.bytes_of(slot.tail).size]
       prove whole == lifted + head_of(@keys[at]) + tail_of(@keys[at])
-      prove whole == lifted + @keys[at]
       listing.add(whole, slot.value, visit)
     }
 
@@ -253,7 +251,6 @@ inline fn Gauge.is_past<V: Owned>(self, slot: Slot<V>, stored: ProofOnly<List<u8
   proved require @is_valid() and spells(slot.tail, slot.spare, @stem, stored)
   claim result == stored.less(@key[@lifted()..])
 
-  proof slot_gives_tail(slot.tail, slot.spare, @stem, stored)
   proof head_or_tail_decides(stored, @stem, @key[@lifted()..], @shared_end - @lifted())
   head_end = @head_end(slot)
   if head_end > @shared_end { return @is_past_stem }
@@ -265,10 +262,6 @@ internal fn Leaf.has_neighbor(self, at: Int, key: [u8]) -> Bool {
   proved require @is_valid()
   claim if result {
     any item in @items() { item.key.starts_with(folder_of(key)) }
-  }
-
-  prove every i in max(at - 1, 0)..min(at + 1, @count()) {
-    @items()[i].key.starts_with(head_of(@keys[i]))
   }
 
   folder = if key.find_last('/') is some(slash) { key[..=slash] } else { key[..0] }
@@ -295,10 +288,8 @@ internal fn Leaf.insert(edit self, at: Int, key: [u8], lifted: Size, take value:
   claim @is_valid() and @items() == was[..at] + [Item { key: key[lifted..], value }] + was[at..]
 
   added = Tail.of(key)
-  proof lift_is_in_the_head(key, lifted)
   @insert_slot(at, key[lifted..], added, value)
   @table.shift(at, at, at + 1)
-  prove every i in 0..@count() { i == at or is_entered(@table, @salt, @keys[i], i) }
   @enter(at, added)
 }
 
@@ -329,7 +320,6 @@ fn Leaf.insert_slot(edit self, at: Int, key: [u8], added: Tail, take value: V) {
   shift(edit @firsts[run + 1..], 1)
   @keys = proof_only(@keys[..at] + [key] + @keys[at..])
   @slots.insert(at, Slot { tail: packed, spare: 0, value })
-  prove @items() == was[..at] + [Item { key, value: @slots[at].value }] + was[at..]
   @join_runs(run + 1)
   @join_runs(run)
 }
@@ -342,7 +332,6 @@ internal fn Leaf.remove(edit self, at: Int) -> V {
 
   @forget(at, at + 1)
   Slot { value, .. } = take @slots.remove(at)
-  prove @items() == was[..at] + was[at + 1..]
   @close_gap(at, 1)
   value
 }
@@ -368,7 +357,6 @@ internal fn Leaf.take_range(edit self, first: Int, end: Int) -> Box<Leaf<V>> {
   after = @slots.split_off(end)
   taken.slots = @slots.split_off(first)
   @slots.append(after)
-  prove @items() == was[..first] + was[end..] and taken.items() == was[first..end]
   @close_gap(first, end - first)
   taken.enter_all(0, taken.count())
 
@@ -410,7 +398,6 @@ internal fn Leaf.splice(edit self, at: Int, take more: Box<Leaf<V>>) {
   proved require @is_valid() and more.is_valid() and 0 <= at <= @count()
   claim @is_valid() and @items() == was[..at] + more.items() + was[at..]
 
-  spec added = more.items()
   count = more.count()
   if count == 0 { return }
 
@@ -423,7 +410,6 @@ internal fn Leaf.splice(edit self, at: Int, take more: Box<Leaf<V>>) {
   @slots.reserve_exact(count)
   @slots.replace_range(at, at, more.slots.take())
   @keys = proof_only(@keys[..at] + more.keys + @keys[at..])
-  prove @items() == was[..at] + added + was[at..]
   @join_runs(end_run)
   @join_runs(run)
   @table.shift(at, at, at + count)
@@ -437,9 +423,6 @@ internal fn Leaf.replace_prefix(edit self, size: Size, prefix: [u8]) {
 
   spec was = self
   spec folder = if @count() > 0 { @items()[0].key[..size] } else { [] }
-  prove every at in 0..@count() { @keys[at].starts_with(folder) } by {
-    prove @items()[at].key == @keys[at]
-  }
 
   if @table.has_overflowed() and @count() > 0 {
     proof spelling_survives(
@@ -538,7 +521,6 @@ internal fn Leaf.share_with(edit self, edit next: Leaf<V>, edit out: List<u8>) {
     @splice(@count(), next.take_range(0, half - @count()))
   }
 
-  prove @items() == both[..half] and next.items() == both[half..]
   add_bound_between(self, half - 1, next, 0, edit out)
 }
 
@@ -583,11 +565,7 @@ fn add_bound_between<V: Owned>(
   end = out.size
   left.add_key(last, edit out)
   spec (lower, upper) = (left.items()[last].key, right.items()[first].key)
-  prove out[start..end] == upper and out[end..] == lower
   shared = out[start..end].common_prefix(out[end..]).size
   proof less_past(lower, upper, shared)
   out.truncate(start + shared + 1)
-  proof {
-    if lower.less(upper) { less_past(lower, out[start..], shared) }
-  }
 }

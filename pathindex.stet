@@ -191,7 +191,6 @@ fn PathIndex.prefix_of(self, folder: Str) -> Text fails Refusal {
   }
 
   @check_kind(folder, :folder)
-  proof stored_path_has_a_place(@tree.items(), folder)
   proof {
     if folder != "/" { valid_path_can_be_stored(folder) }
   }
@@ -214,7 +213,6 @@ pub fn PathIndex.make_folders(edit self, path: Str) fails Refusal {
   }
 
   spec was = @tree.items()
-  proof stored_path_has_a_place(was, path)
   if @kind(path) == :folder { return }
 
   check_spelling(path)
@@ -235,7 +233,6 @@ pub fn PathIndex.make_folders(edit self, path: Str) fails Refusal {
   }
 
   @check_kind(nearest, :folder)
-  proof stored_path_has_a_place(was, nearest)
   for at, folder in reverse missing {
     spec made = if at == missing.size { nearest } else { missing[at] }
 
@@ -295,7 +292,6 @@ pub fn PathIndex.remove_file(edit self, path: Str) -> ignorable T fails Refusal 
   if @kind_at(path, spot) != :file { @check_kind(path, :file) }
 
   spec was = @tree.items()
-  proof stored_path_has_a_place(was, path)
   :file(record) = take @tree.remove_at(spot, path) else panic("the file was just found")
   proof one_change_is_sound(was, @tree.items(), path, none)
   @size -= 1
@@ -316,9 +312,7 @@ pub fn PathIndex.remove_tree(edit self, folder: Str) fails Refusal {
   if folder == paths.root { fail Refusal { reason: :is_root, path: folder } }
 
   spec was = @tree.items()
-  proof stored_path_has_a_place(was, folder)
   proof valid_path_can_be_stored(folder)
-  proof prefix_means_enclosed(folder)
   _ = @tree.remove(folder)
   removed = 1 + @tree.cut(paths.contents_prefix(folder)).count_keys()
   proof removal_is_sound(was, @tree.items(), folder)
@@ -402,10 +396,6 @@ pub fn PathIndex.exchange(edit self, first: Str, second: Str) fails Refusal {
   check_not_inside(second, first)
 
   spec was = @tree.items()
-  proof stored_path_has_a_place(was, first)
-  proof stored_path_has_a_place(was, second)
-  proof move_can_start(was, first, second)
-  proof move_can_start(was, second, first)
   trade(edit @tree, first, second)
   proof trade_is_sound(was, @tree.items(), first, second)
 }
@@ -418,11 +408,8 @@ fn trade<T: Owned>(edit tree: Tree<Entry<T>>, first: Str, second: Str) {
 
   proof valid_path_can_be_stored(first)
   proof valid_path_can_be_stored(second)
-  proof prefix_means_enclosed(second)
   prove every key: Key {
     not (lies_within(key.bytes, first) and lies_within(key.bytes, second))
-  } by {
-    paths_are_apart(key.bytes, first, second)
   }
 
   from_first = detach(edit tree, first, tree.seek(first))
@@ -433,7 +420,6 @@ fn trade<T: Owned>(edit tree: Tree<Entry<T>>, first: Str, second: Str) {
     lookup(tree.items(), key.bytes) == lookup((old tree).items(), traded(key.bytes, first, second))
   } by {
     paths_are_apart(key.bytes, first, second)
-    paths_are_apart(key.bytes, second, first)
   }
 }
 
@@ -450,7 +436,6 @@ fn detach<T: Owned>(edit tree: Tree<Entry<T>>, path: Str, spot: Spot) -> Detache
   claim is_joined((old tree).items(), path, result.entry, result.items(), tree.items())
 
   proof valid_path_can_be_stored(path)
-  proof prefix_means_enclosed(path)
   entry = tree.remove_at(spot, path)
   contents = if entry is :folder { tree.cut(paths.contents_prefix(path)) } else { none }
   Detached { entry, contents }
@@ -461,7 +446,6 @@ fn attach<T: Owned>(edit tree: Tree<Entry<T>>, path: Str, take detached: Detache
   claim is_joined(tree.items(), path, detached.entry, detached.items(), (old tree).items())
 
   proof valid_path_can_be_stored(path)
-  proof prefix_means_enclosed(path)
   Detached { entry, contents } = take detached
   if take contents is some(scion) { tree.graft(paths.contents_prefix(path), scion) }
   _ = tree.put(path, entry)
@@ -492,7 +476,6 @@ fn PathIndex.is_in_a_folder(self, path: Str, spot: Spot) -> Bool {
 
   if not (spot.has_neighbor and paths.ends_in_a_name(path)) { return false }
   proof neighbor_gives_a_place(@tree.items(), path)
-  proof parent_gives_a_place(@tree.items(), path)
   true
 }
 

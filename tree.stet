@@ -126,10 +126,8 @@ internal simd fn Tree.seek(self, key: [u8]) -> Spot {
   start = padded.size - key.size
   var node: read Node<V> = @root, lifted = start, route = [u8(0); most_levels], level = 0
   spec var place = start_of(key)
-  proof order.beneath_has_prefix([], key)
   loop {
     invariant node.is_at(place) and place.key == key and lifted == start + place.lifted
-    invariant 0 <= level <= most_levels
     invariant every spot: Spot {
       if (every i in 0..level { spot.route[i] == route[i] }) and node.leads_to(spot, level, place) {
         @root.leads_to(spot, 0, start_of(key))
@@ -152,7 +150,6 @@ internal simd fn Tree.seek(self, key: [u8]) -> Spot {
           key: proof_only(key),
         }
 
-        prove spot.describes(node.items(), place)
         prove node.leads_to(spot, level, place)
         proof spot_is_right(@root, spot, 0, start_of(key))
         return spot
@@ -268,8 +265,6 @@ fn Tree.settle_root(edit self) {
   }
 
   while edit @root is :branch(branch) and branch.children.size == 1 {
-    invariant @root.fits(all_keys()) and @root.items() == (old self).items()
-
     proof only_child_will_do(branch.value)
     Child { node, .. } = take branch.children.remove(0)
     @root = node

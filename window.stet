@@ -113,10 +113,6 @@ pub inline fn Mirror.is_before(self, other: Mirror) -> Bool {
   lower = masks.bitmask_x64(at => @bytes[at] < other.bytes[at])
   higher = masks.bitmask_x64(at => @bytes[at] > other.bytes[at])
   spec same = shared_size(@text(), other.text())
-  proof less_past(@text(), other.text(), same)
-  prove every at in width - same..width { @bytes[at] == other.bytes[at] } by {
-    prove @text()[width - 1 - at] == other.text()[width - 1 - at]
-  }
 
   proof top_bit_decides(lower, higher, width - same)
   lower > higher
@@ -130,7 +126,6 @@ proof fn top_bit_decides(a: u64, b: u64, end: Int) {
     (a > b) == ((a >> (end - 1)) & 1 == 1)
   }
 
-  prove every k in 0..64 { k < end or ((a >> k) & 1 == 0 and (b >> k) & 1 == 0) }
   prove end == 64 or (a >> end == 0 and b >> end == 0) by bits
 }
 

@@ -44,12 +44,8 @@ inline fn Leaf.holds(self, at: Int, sought: Tail, key: [u8], lifted: Size) -> Bo
 
   proof {
     if @has_runs() and is_sought(sought, key, lifted) and 0 <= at < @count() {
-      lift_is_in_the_head(key, lifted)
       run = @run_of(at)
       slot_gives_tail(@slots[at].tail, @slots[at].spare, @stems.key(run), @keys[at])
-      tail.words_keep_order(tail_of(@keys[at]), tail_of(key))
-      prove @keys[at] == head_of(@keys[at]) + tail_of(@keys[at])
-      prove key[lifted..] == head_of(key[lifted..]) + tail_of(key)
     }
   }
 
@@ -147,12 +143,7 @@ fn hash_names(head: [u8]) -> u64 {
   claim result == names_hash(head)
 
   var sum: u64 = 0
-  for name in head.split('/') {
-    invariant (sum + _rest.remaining().sum(other => Int(name_hash(other, 0, 0)))) % (1 << 64)
-      == names_hash(head)
-
-    sum +%= hash_name(name)
-  }
+  for name in head.split('/') { sum +%= hash_name(name) }
 
   sum
 }

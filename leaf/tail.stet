@@ -67,7 +67,6 @@ pub spec fn Tail.spells(self, packed: [u8]) -> Bool {
 pub inline fn Tail.of(key: [u8]) -> Tail {
   claim result == words_of(tail_of(key)) and result.size() == tail_of(key).size
 
-  proof words_have_size(tail_of(key))
   Tail.starting(key, key.size - size_of(key))
 }
 

@@ -13,8 +13,6 @@ proof fn bounds_are_sorted(bounds: Bounds, i: Int, j: Int) {
 proof fn nothing_is_after_the_last(text: [u8]) {
   require text.size == window.width
   claim not Mirror.last().text().less(text)
-
-  less_past(Mirror.last().text(), text, order.shared_size(Mirror.last().text(), text))
 }
 
 proof fn mirrors_are_in_order(bounds: Bounds) {

@@ -116,8 +116,6 @@ pub proof fn position_parts<V: Owned>(items: [Item<V>], key: [u8], at: Int) {
   claim up_to(items, key) == items[..at] and on_from(items, key) == items[at..]
 
   prove items == items[..at] + items[at..]
-  prove up_to(items[..at], key) == items[..at] and up_to(items[at..], key) == []
-  prove on_from(items[..at], key) == [] and on_from(items[at..], key) == items[at..]
 }
 
 pub proof fn positions_part<V: Owned>(items: [Item<V>], span: Span, first: Int, end: Int) {
@@ -126,9 +124,6 @@ pub proof fn positions_part<V: Owned>(items: [Item<V>], span: Span, first: Int, 
   claim first <= end and inside(items, span) == items[first..end]
   claim up_to(items, span.low) == items[..first] and on_from(items, span.high) == items[end..]
 
-  if end < first { prove items[end].key.less(span.low) }
-  position_parts(items, span.low, first)
-  position_parts(items, span.high, end)
   position_parts(items[first..], span.high, end - first)
 }
 
@@ -154,20 +149,6 @@ pub proof fn parts_in_order<V: Owned>(items: [Item<V>], span: Span, bound: [u8],
 pub proof fn prefix_keeps_items<V: Owned>(prefix: [u8], items: [Item<V>], span: Span) {
   require lie_in(items, span), is_storable(prefix)
   claim lie_in(prefixed(prefix, items), span.under(prefix))
-
-  moved = prefixed(prefix, items)
-  prove every j in 0..items.size {
-    every i in 0..j { moved[i].key.less(moved[j].key) }
-  } by {
-    order.prefix_keeps_order(prefix, items[i].key, items[j].key)
-  }
-
-  prove every i in 0..items.size {
-    span.under(prefix).has(moved[i].key) and is_storable(moved[i].key)
-  } by {
-    order.prefix_keeps_order(prefix, items[i].key, span.low)
-    order.prefix_keeps_order(prefix, items[i].key, span.high)
-  }
 }
 
 pub proof fn prefix_comes_off<V: Owned>(prefix: [u8], items: [Item<V>], span: Span) {
@@ -183,12 +164,6 @@ pub proof fn prefix_comes_off<V: Owned>(prefix: [u8], items: [Item<V>], span: Sp
       and is_storable(rest[i].key)
   } by {
     order.span_shares_prefix(span, prefix, items[i].key)
-  }
-
-  prove every j in 0..items.size {
-    every i in 0..j { rest[i].key.less(rest[j].key) }
-  } by {
-    order.prefix_keeps_order(prefix, rest[i].key, rest[j].key)
   }
 }
 
@@ -214,11 +189,7 @@ pub proof fn splice_keeps_order<V: Owned>(
 
   (first, end) = (rank(items, span.low), rank(items, span.high))
   positions_part(items, span, first, end)
-  parts_in_order(items, outer, span.low, first)
-  parts_in_order(items, outer, span.high, end)
-  joins_in_order(items[..first], middle, Span { low: outer.low, high: span.high }, span.low)
   joins_in_order(items[..first] + middle, items[end..], outer, span.high)
-  prove lie_in(items[first..end], span)
 }
 
 // Where a key is among items that have one node's in their middle.
@@ -234,12 +205,6 @@ pub proof fn position_in_the_middle<V: Owned>(
   require every item in a { item.key.less(prefix + key) }
   require every item in b { not item.key.less(prefix + key) }
   claim is_position(a + prefixed(prefix, middle) + b, prefix + key, a.size + at)
-
-  prove every i in 0..middle.size {
-    prefixed(prefix, middle)[i].key.less(prefix + key) == (i < at)
-  } by {
-    order.prefix_keeps_order(prefix, middle[i].key, key)
-  }
 }
 
 // A splice within one node's span is a splice of just its items.
@@ -263,14 +228,7 @@ pub proof fn splice_in_the_middle<V: Owned>(
   whole = a + prefixed(prefix, items) + b
   order.prefix_keeps_order(prefix, span.high, span.low)
   positions_part(items, span, first, end)
-  position_in_the_middle(a, prefix, items, b, span.low, first)
-  position_in_the_middle(a, prefix, items, b, span.high, end)
   positions_part(whole, span.under(prefix), a.size + first, a.size + end)
-  prove whole[..a.size + first] == a + prefixed(prefix, items[..first])
-  prove whole[a.size + end..] == prefixed(prefix, items[end..]) + b
-  prove whole[a.size + first..a.size + end] == prefixed(prefix, items[first..end])
-  prefix_spreads(prefix, items[..first], middle)
-  prefix_spreads(prefix, items[..first] + middle, items[end..])
 }
 
 // A key's own span has its item, if it has one.
@@ -297,7 +255,6 @@ pub proof fn lookup_is_inside<V: Owned>(items: [Item<V>], key: [u8]) {
 
   at = rank(items, key)
   key_is_at(items, key, at)
-  order.only_has_its_key(key, key)
   positions_part(items, only(key), at, if lookup(items, key) is none { at } else { at + 1 })
 }
 
@@ -311,10 +268,6 @@ pub proof fn key_keeps_prefix<V: Owned>(
   claim if has_key_with(items, start) {
     has_key_with(a + prefixed(prefix, items) + b, prefix + start)
   }
-
-  if items.find_where(item => item.key.starts_with(start)) is some(at) {
-    prove (a + prefixed(prefix, items) + b)[a.size + at].key.starts_with(prefix + start)
-  }
 }
 
 pub proof fn span_is_empty<V: Owned>(items: [Item<V>], span: Span) {
@@ -326,18 +279,13 @@ pub proof fn span_is_empty<V: Owned>(items: [Item<V>], span: Span) {
 
   (first, end) = (rank(items, span.low), rank(items, span.high))
   positions_part(items, span, first, end)
-  position_parts(items, span.low, first)
-  position_parts(items, span.high, end)
 }
 
 proof fn lookup_joins<V: Owned>(a: [Item<V>], b: [Item<V>], key: [u8]) {
   decreases a.size
   claim lookup(a + b, key) == if lookup(a, key) is none { lookup(b, key) } else { lookup(a, key) }
 
-  if a.size > 0 {
-    lookup_joins(a[1..], b, key)
-    prove (a + b)[1..] == a[1..] + b
-  }
+  if a.size > 0 { lookup_joins(a[1..], b, key) }
 }
 
 pub proof fn lookup_in_prefixed<V: Owned>(prefix: [u8], items: [Item<V>], key: [u8]) {
@@ -345,12 +293,7 @@ pub proof fn lookup_in_prefixed<V: Owned>(prefix: [u8], items: [Item<V>], key: [
   claim lookup(prefixed(prefix, items), key)
     == if key.starts_with(prefix) { lookup(items, skip(key, prefix.size)) } else { none }
 
-  if items.size > 0 {
-    lookup_in_prefixed(prefix, items[1..], key)
-    prove prefixed(prefix, items)[1..] == prefixed(prefix, items[1..])
-    prove (prefix + items[0].key == key)
-      == (key.starts_with(prefix) and items[0].key == skip(key, prefix.size))
-  }
+  if items.size > 0 { lookup_in_prefixed(prefix, items[1..], key) }
 }
 
 pub proof fn lookup_in_spliced<V: Owned>(
@@ -391,16 +334,12 @@ pub proof fn splice_sets_a_key<V: Owned>(items: [Item<V>], key: [u8], value: V?)
   claim sets(items, spliced(items, only(key), items_for(key, value)), key, value)
 
   middle = items_for(key, value)
-  order.only_has_its_key(key, key)
-  order.only_has_its_key(key, [0xff])
-  order.beneath_has_prefix([], key)
   lookup_is_inside(items, key)
   splice_keeps_order(items, order.all_keys(), only(key), middle)
   prove every other: Key {
     lookup(spliced(items, only(key), middle), other.bytes)
       == if other.bytes == key { value } else { lookup(items, other.bytes) }
   } by {
-    order.only_has_its_key(key, other.bytes)
     lookup_in_spliced(items, only(key), middle, other.bytes)
   }
 }
@@ -436,7 +375,6 @@ pub proof fn cut_divides<V: Owned>(items: [Item<V>], prefix: [u8], part: [Item<V
         lookup(items, key.bytes) == lookup(part, skip(key.bytes, prefix.size))
       }
   } by {
-    prove lookup(items, key.bytes) is none or is_storable(key.bytes)
     order.beneath_has_prefix(prefix, key.bytes)
     lookup_in_spliced(items, beneath(prefix), [], key.bytes)
     lookup_in_prefixed(prefix, part, key.bytes)
@@ -459,8 +397,6 @@ pub proof fn graft_divides<V: Owned>(items: [Item<V>], prefix: [u8], part: [Item
 
   added = prefixed(prefix, part)
   whole = spliced(items, beneath(prefix), added)
-  prefix_keeps_items(prefix, part, order.all_keys())
-  prove lie_in(added, beneath(prefix))
   splice_keeps_order(items, order.all_keys(), beneath(prefix), added)
   if inside(items, beneath(prefix)).first() is some(item) {
     lookup_in_spliced(items, beneath(prefix), added, item.key)
@@ -475,7 +411,6 @@ pub proof fn graft_divides<V: Owned>(items: [Item<V>], prefix: [u8], part: [Item
         lookup(items, key.bytes)
       }
   } by {
-    order.beneath_has_prefix(prefix, key.bytes)
     lookup_in_spliced(items, beneath(prefix), added, key.bytes)
     lookup_in_prefixed(prefix, part, key.bytes)
   }

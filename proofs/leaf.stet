@@ -81,7 +81,6 @@ proof fn folder_adds_to_hash(folder: [u8], head: [u8]) {
   if folder.size > 0 {
     names = folder[..folder.size - 1]
     prove folder == names + ['/'] + [] and folder + head == names + ['/'] + head
-    parts_join(names, '/', head)
     parts_join(names, '/', [])
   }
 }
@@ -94,7 +93,6 @@ proof fn hashes_survive(key: [u8], before: [u8], after: [u8], salt: u64) {
     == key_hash(key, salt)
 
   rest = key[before.size..]
-  prove key == before + rest
   tail.folder_goes_to_the_head(before, rest)
   tail.folder_goes_to_the_head(after, rest)
   folder_adds_to_hash(before, head_of(rest))
@@ -115,11 +113,6 @@ proof fn spelling_survives(
     spells(packed, spare, stem, key)
   claim stem.starts_with(before)
   claim spells(packed, spare, after + stem[before.size..], after + key[before.size..])
-
-  rest = key[before.size..]
-  prove key == before + rest
-  tail.folder_goes_to_the_head(before, rest)
-  tail.folder_goes_to_the_head(after, rest)
 }
 
 // What the bytes in a slot say about its key.
@@ -154,10 +147,6 @@ proof fn lift_is_in_the_head(key: [u8], lifted: Int) {
   require 0 <= lifted <= key.size, lifted == 0 or key[lifted - 1] == '/'
   claim tail_of(key) == tail_of(key[lifted..])
   claim head_size(key) == lifted + head_size(key[lifted..])
-
-  prove key == key[..lifted] + key[lifted..]
-
-  tail.folder_goes_to_the_head(key[..lifted], key[lifted..])
 }
 
 // A tail has no slash, so the stem tells whether a key has one.
@@ -170,12 +159,6 @@ proof fn head_shows_slash(key: [u8], stem: [u8], start: Int?, longest_head: Int)
   }
 
   claim has_slash(key, start) == (head_size(key) > longest_head)
-
-  prove every at in 0..head_size(key) { key[at] == stem[at] }
-
-  if start is some(from) {
-    if head_size(key) > longest_head { prove order.skip(key, from)[longest_head - from] == '/' }
-  }
 }
 
 proof fn one_more_is_reached<V: Owned>(
@@ -192,8 +175,4 @@ proof fn one_more_is_reached<V: Owned>(
   claim prefixed(prefix, reached(all[first..at + 1], start))
     == prefixed(prefix, reached(all[first..at], start))
       + if has_slash(all[at].key, start) { [] } else { [added] }
-
-  prove all[first..at + 1] == all[first..at] + [all[at]]
-  prove reached(all[first..at + 1], start)
-    == reached(all[first..at], start) + reached([all[at]], start)
 }

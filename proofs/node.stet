@@ -11,8 +11,6 @@ proof fn branch_has_items<V: Owned>(node: Node<V>) {
 proof fn items_part<V: Owned>(children: [Child<V>], at: Int) {
   require 0 <= at <= children.size
   claim items_of(children) == items_of(children[..at]) + items_of(children[at..])
-
-  prove children == children[..at] + children[at..]
 }
 
 proof fn items_join<V: Owned>(first: [Child<V>], second: [Child<V>]) {
@@ -27,14 +25,6 @@ proof fn items_around<V: Owned>(children: [Child<V>], at: Int) {
   claim items_of(children[at..]) == children[at].items() + items_of(children[at + 1..])
   claim items_of(children)
     == items_of(children[..at]) + children[at].items() + items_of(children[at + 1..])
-
-  prove items_of([children[at]]) == children[at].items()
-  prove children[..at + 1] == children[..at] + [children[at]]
-  prove children[at..] == [children[at]] + children[at + 1..]
-
-  items_join(children[..at], [children[at]])
-  items_join([children[at]], children[at + 1..])
-  items_part(children, at)
 }
 
 proof fn lift_is_storable<V: Owned>(child: Child<V>, span: Span) {
@@ -42,9 +32,6 @@ proof fn lift_is_storable<V: Owned>(child: Child<V>, span: Span) {
   claim is_storable(child.prefix)
   claim span.without(child.lift).under(child.prefix) == span
     and span.without(child.lift).is_proper()
-
-  order.order_is_in_the_rest(child.prefix, span.low, span.high)
-  prove every at in 0..child.prefix.size { child.prefix[at] == span.low[at] }
 }
 
 proof fn edges_rise<V: Owned>(branch: Branch<V>, span: Span, i: Int, j: Int) {
@@ -52,10 +39,7 @@ proof fn edges_rise<V: Owned>(branch: Branch<V>, span: Span, i: Int, j: Int) {
   decreases j
   claim if i < j { branch.edge(span, i).less(branch.edge(span, j)) }
 
-  if i < j {
-    prove branch.children[j - 1].can_lift(branch.part(span, j - 1))
-    edges_rise(branch, span, i, j - 1)
-  }
+  if i < j { edges_rise(branch, span, i, j - 1) }
 }
 
 proof fn bounds_are_in_order<V: Owned>(branch: Branch<V>, span: Span) {
@@ -64,12 +48,7 @@ proof fn bounds_are_in_order<V: Owned>(branch: Branch<V>, span: Span) {
 
   prove every at in 0..branch.bounds.count() {
     branch.bounds.key(at).less(branch.edge(span, at + 2)) and is_bound(branch.bounds.key(at))
-  } by {
-    prove branch.children[at + 1].can_lift(branch.part(span, at + 1))
   }
-
-  prove branch.children[0].can_lift(branch.part(span, 0))
-  prove branch.children[branch.bounds.count()].can_lift(branch.part(span, branch.bounds.count()))
 
   edges_rise(branch, span, 0, branch.children.size)
 }
@@ -105,23 +84,15 @@ proof fn run_is_in_order<V: Owned>(branch: Branch<V>, span: Span, first: Int, en
   })
 
   whole = Span { low: branch.edge(span, first), high: branch.edge(span, end) }
-  if first == end {
-    items_join(branch.children[first..end], [])
-    lists.nothing_lies_anywhere(items_of(branch.children[first..end]), whole)
-  } else {
+  if first == end {} else {
     run_is_in_order(branch, span, first, end - 1)
     edges_rise(branch, span, first, end - 1)
-    edges_rise(branch, span, end - 1, end)
     lists.joins_in_order(
       items_of(branch.children[first..end - 1]),
       branch.children[end - 1].items(),
       whole,
       branch.edge(span, end - 1),
     )
-    prove branch.children[first..end]
-      == branch.children[first..end - 1] + [branch.children[end - 1]]
-    prove items_of([branch.children[end - 1]]) == branch.children[end - 1].items()
-    items_join(branch.children[first..end - 1], [branch.children[end - 1]])
   }
 }
 
@@ -140,7 +111,6 @@ proof fn edge_parts_items<V: Owned>(branch: Branch<V>, span: Span, at: Int) {
     inner = branch.part(span, i).without(branch.children[i].lift)
     items_are_in_order(branch.children[i].node, inner)
     lift_is_storable(branch.children[i], branch.part(span, i))
-    lists.prefix_keeps_items(branch.children[i].prefix, branch.children[i].node.items(), inner)
   }
 
   (before, after) = (items_of(branch.children[..at]), items_of(branch.children[at..]))
@@ -214,10 +184,6 @@ proof fn child_has_changed<V: Owned>(before: Branch<V>, after: Branch<V>, span: 
       + before.children[at].items()
       + items_of(before.children[at + 1..])
 
-  prove before.children[at].can_lift(before.part(span, at))
-  prove after.children[..at] == before.children[..at]
-    and after.children[at + 1..] == before.children[at + 1..]
-
   items_around(before.children, at)
   items_around(after.children, at)
 }
@@ -246,14 +212,10 @@ proof fn search_goes_down<V: Owned>(
       + items_of(branch.children[at + 1..])
 
   part = branch.part(place.span, at)
-  prove branch.fits(place.span) and child.can_lift(part)
-  order.only_has_its_key(place.rest(), place.rest())
   order.only_has_its_key(place.rest(), part.high)
-  order.span_shares_prefix(part, child.prefix, place.rest())
   span_goes_down(branch, place.span, at, only(place.rest()), middle)
   prove next.rest() == skip(place.rest(), child.lift)
   prove only(place.rest()).without(child.lift) == only(next.rest())
-  items_are_in_order(node, place.span)
   items_are_in_order(child.node, next.span)
   lists.lookup_is_inside(node.items(), place.rest())
   lists.lookup_is_inside(child.node.items(), next.rest())
@@ -290,8 +252,6 @@ proof fn spot_is_right<V: Owned>(node: Node<V>, spot: Spot, level: Int, place: P
   claim node.is_at(place) and spot.is_found == (lookup(node.items(), place.rest()) is not none)
   claim if spot.has_neighbor { has_key_with(node.items(), folder_of(place.rest())) }
 
-  items_are_in_order(node, place.span)
-  if node is :leaf(leaf) { lists.key_is_at(leaf.items(), place.rest(), spot.at) }
   if node is :branch(branch) {
     at = Int(spot.route[level])
     next = node.place_in(place, at)
@@ -330,11 +290,8 @@ proof fn leaf_is_spliced<V: Owned>(
     lookup(items, key) is none
   }
 
-  order.only_has_its_key(key, key)
-  order.only_has_its_key(key, outer.high)
   lists.key_is_at(items, key, at)
   lists.positions_part(items, only(key), at, at + Int(is_found))
-  lists.splice_keeps_order(items, outer, only(key), middle)
 }
 
 // The items follow a change to the start of each child's prefix.
@@ -349,23 +306,12 @@ proof fn children_move<V: Owned>(before: [Child<V>], after: [Child<V>], size: In
   decreases before.size
   claim items_of(after) == prefixed(prefix, stripped(size, items_of(before)))
 
-  if before.size == 0 {
-    items_join(before, after)
-  } else {
+  if before.size == 0 {} else {
     last = before.size - 1
     children_move(before[..last], after[..last], size, prefix)
     items_around(before, last)
     items_around(after, last)
     prove after[last].items() == prefixed(prefix, stripped(size, before[last].items()))
-    prove items_of(before) == items_of(before[..last]) + before[last].items()
-    prove items_of(after) == items_of(after[..last]) + after[last].items()
-    prove stripped(size, items_of(before))
-      == stripped(size, items_of(before[..last])) + stripped(size, before[last].items())
-    lists.prefix_spreads(
-      prefix,
-      stripped(size, items_of(before[..last])),
-      stripped(size, before[last].items()),
-    )
   }
 }
 
@@ -385,9 +331,7 @@ proof fn child_moves<V: Owned>(
 
   moved = span.without(size).under(prefix)
   order.order_is_in_the_rest(before.prefix[..size], span.low, span.high)
-  order.prefix_keeps_order(prefix, skip(span.low, size), skip(span.high, size))
   prove after.can_lift(moved)
-  prove moved.without(after.lift) == span.without(before.lift)
 }
 
 // Nothing is lifted out of a child that has every key.
@@ -401,10 +345,6 @@ proof fn only_child_will_do<V: Owned>(branch: Branch<V>) {
   }
 
   claim if child.prefix == [] { branch.items() == child.node.items() }
-
-  if branch.fits(all_keys()) { prove child.can_lift(all_keys()) }
-  items_around(branch.children, 0)
-  lists.prefixes_add_up([], [], child.node.items())
 }
 
 // A leaf that's split at a bound has halves that fit on either side of it.
@@ -414,11 +354,6 @@ proof fn bound_parts_leaf<V: Owned>(items: [Item<V>], span: Span, bound: [u8], a
   claim lie_in(items[..at], Span { low: span.low, high: bound })
   claim lie_in(items[at..], Span { low: bound, high: span.high })
   claim span.low.less(bound) and bound.less(span.high) and is_bound(bound)
-
-  less_past(items[at].key, bound, bound.size)
-  prove span.has(items[at - 1].key) and span.has(items[at].key) and is_storable(items[at].key)
-  prove every i in 0..bound.size { bound[i] == items[at].key[i] }
-  lists.parts_in_order(items, span, bound, at)
 }
 
 // Puts a child's prefix back on a bound from inside it.
@@ -429,8 +364,6 @@ proof fn bound_comes_up<V: Owned>(child: Child<V>, span: Span, bound: [u8]) {
   claim is_bound(child.prefix + bound)
 
   lift_is_storable(child, span)
-  order.prefix_keeps_order(child.prefix, skip(span.low, child.lift), bound)
-  order.prefix_keeps_order(child.prefix, bound, skip(span.high, child.lift))
 }
 
 // Two children have become one, which has both their spans.
@@ -460,7 +393,6 @@ proof fn children_have_merged<V: Owned>(before: Branch<V>, after: Branch<V>, spa
   prove every i in at + 1..after.children.size { after.part(span, i) == before.part(span, i + 1) }
   prove after.children[..at] == before.children[..at]
     and after.children[at + 1..] == before.children[at + 2..]
-  items_around(before.children, at)
   items_around(before.children, at + 1)
   items_around(after.children, at)
 }

@@ -35,7 +35,6 @@ pub proof fn padding_keeps_order(a: [u8], b: [u8], size: Int) {
   }
 
   same = shared_size(padded_to(a, size), padded_to(b, size))
-  less_past(padded_to(a, size), padded_to(b, size), same)
   less_past(a, b, min(same, min(a.size, b.size)))
 }
 
@@ -98,8 +97,6 @@ pub spec fn skip(key: [u8], size: Int) -> [u8] { key[max(0, min(size, key.size))
 
 pub proof fn prefix_keeps_order(prefix: [u8], a: [u8], b: [u8]) {
   claim (prefix + a).less(prefix + b) == a.less(b)
-
-  less_past(prefix + a, prefix + b, prefix.size)
 }
 
 pub proof fn order_is_in_the_rest(prefix: [u8], a: [u8], b: [u8]) {
@@ -121,9 +118,6 @@ pub proof fn span_shares_prefix(span: Span, prefix: [u8], key: [u8]) {
   same = shared_size(key, prefix)
   less_past(key, span.low, same)
   less_past(span.high, key, same)
-  prove same == prefix.size
-  less_past(key, span.high, same)
-  less_past(span.low, key, same)
 }
 
 // So a cut takes the keys with its prefix, and no others.
@@ -131,32 +125,14 @@ pub proof fn beneath_has_prefix(prefix: [u8], key: [u8]) {
   claim if beneath(prefix).has(key) { key.starts_with(prefix) }
   claim if key.starts_with(prefix) and key.get(prefix.size) != 0xff { beneath(prefix).has(key) }
   claim prefix.less(prefix + [0xff])
-
-  less_past(prefix, prefix + [0xff], prefix.size)
-  if beneath(prefix).has(key) { span_shares_prefix(beneath(prefix), prefix, key) }
-  if key.starts_with(prefix) {
-    less_past(key, prefix, prefix.size)
-    less_past(key, prefix + [0xff], prefix.size)
-  }
 }
 
 pub proof fn only_has_its_key(key: [u8], other: [u8]) {
   claim other.less(key + [0]) == not key.less(other)
   claim only(key).has(other) == (other == key)
-
-  same = shared_size(key, other)
-  less_past(key, other, same)
-  less_past(other, key + [0], same)
-  if same == key.size and other.size > same and other[same] == 0 {
-    less_past(other, key + [0], same + 1)
-  }
 }
 
 pub proof fn folder_adds_up(folder: [u8], key: [u8]) {
   require is_folder(folder)
   claim folder_of(folder + key) == folder + folder_of(key)
-
-  if key.find_last('/') is some(slash) { prove (folder + key)[folder.size + slash] == '/' }
-  if folder.size > 0 { prove (folder + key)[folder.size - 1] == '/' }
-  prove folder_of(folder + key).size == folder.size + folder_of(key).size
 }

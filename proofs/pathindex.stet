@@ -20,31 +20,16 @@ proof fn valid_path_can_be_stored(path: Str) {
 
   paths.text_can_be_sought(path)
   paths.path_has_no_nul(path)
-  paths.root_is_not_spelled()
 }
 
 proof fn stored_path_has_a_place<T: Owned>(items: [Item<Entry<T>>], path: [u8]) {
   require is_sound(items)
   claim if lookup(items, path) is not none { has_a_place(items, path) and path != paths.root }
-
-  paths.root_is_not_spelled()
-}
-
-proof fn only_folders_have_contents<T: Owned>(items: [Item<Entry<T>>], path: [u8]) {
-  require is_sound(items), path.size > 0
-  claim lookup(items, path) is some(:folder) or has_nothing_with(items, path + "/")
-
-  prove every key: Key {
-    key.bytes.starts_with(path + "/") == encloses(path, key.bytes)
-  }
 }
 
 proof fn parent_gives_a_place<T: Owned>(items: [Item<Entry<T>>], path: [u8]) {
   require is_sound(items), is_spelled(path)
   claim has_folders(items, path) == (entry_in(items, paths.parent_of(path)) is some(:folder))
-
-  paths.parent_is_nearest(path)
-  prove paths.parent_of(path) == paths.root or encloses(paths.parent_of(path), path)
 }
 
 // This is what the quick check of a parent relies on.
@@ -57,14 +42,7 @@ proof fn neighbor_gives_a_place<T: Owned>(items: [Item<Entry<T>>], path: [u8]) {
   if items.first_where(item => item.key.starts_with(folder_of(path))) is some(neighbor) {
     prove lookup(items, neighbor.key) is not none
     prove neighbor.key[..slash + 1] == path[..slash + 1]
-    prove neighbor.key[..slash] == path[..slash] and neighbor.key[slash] == '/'
-    stored_path_has_a_place(items, neighbor.key)
-    paths.spelling_parts(neighbor.key, slash)
     paths.spelling_parts(path, slash)
-    parts_one(path[slash + 1..], '/')
-    prove every folder: Key {
-      if encloses(folder.bytes, path) { encloses(folder.bytes, neighbor.key) }
-    }
   }
 }
 
@@ -108,13 +86,6 @@ spec fn is_vacant<T: Owned>(items: [Item<Entry<T>>], path: [u8]) -> Bool {
   }
 }
 
-proof fn prefix_means_enclosed(path: [u8]) {
-  require path.size > 0
-  claim every key: Key {
-    key.bytes.starts_with(path + "/") == encloses(path, key.bytes)
-  }
-}
-
 proof fn removal_is_sound<T: Owned>(before: [Item<Entry<T>>], after: [Item<Entry<T>>], path: [u8]) {
   require is_sound(before), path.size > 0
   require every key: Key {
@@ -123,14 +94,6 @@ proof fn removal_is_sound<T: Owned>(before: [Item<Entry<T>>], after: [Item<Entry
   }
 
   claim is_sound(after)
-
-  prove every key: Key {
-    every folder: Key {
-      if encloses(folder.bytes, key.bytes) and lies_within(folder.bytes, path) {
-        lies_within(key.bytes, path)
-      }
-    }
-  }
 }
 
 // Whether `after` is `before`, with all that's at or beneath two paths having traded places.
@@ -157,7 +120,6 @@ proof fn trade_is_sound<T: Owned>(
 
   prove every key: Key { lookup(after, key.bytes) is none or is_spelled(key.bytes) } by {
     if lies_within(key.bytes, a) { paths.moved_path_is_spelled(key.bytes, a, b) }
-    if lies_within(key.bytes, b) { paths.moved_path_is_spelled(key.bytes, b, a) }
   }
 
   prove every key: Key {
@@ -178,22 +140,6 @@ proof fn folder_follows_trade(path: [u8], folder: [u8], a: [u8], b: [u8]) {
     encloses(traded(folder, a, b), traded(path, a, b))
       or (traded(folder, a, b) == folder and (encloses(folder, a) or encloses(folder, b)))
   }
-
-  if encloses(folder, path) {
-    paths_are_apart(path, a, b)
-    paths_are_apart(folder, a, b)
-    folder_follows_move(path, folder, a, b)
-    folder_follows_move(path, folder, b, a)
-  }
-}
-
-proof fn folder_follows_move(path: [u8], folder: [u8], from: [u8], to: [u8]) {
-  require encloses(folder, path), from.size > 0, to.size > 0
-  claim if lies_within(folder, from) {
-    lies_within(path, from) and encloses(moved(folder, from, to), moved(path, from, to))
-  }
-
-  claim if lies_within(path, from) { lies_within(folder, from) or encloses(folder, from) }
 }
 
 proof fn paths_are_apart(path: [u8], a: [u8], b: [u8]) {
@@ -218,11 +164,6 @@ proof fn move_can_start<T: Owned>(items: [Item<Entry<T>>], from: [u8], to: [u8])
   require entry_in(items, from) is not none
   claim can_detach(items, from) and has_a_place(items, from) and not lies_within(to, from)
   claim if lookup(items, to) is none { is_vacant(items, to) and not lies_within(from, to) }
-
-  paths.root_is_not_spelled()
-  paths.parent_is_nearest(to)
-  stored_path_has_a_place(items, from)
-  only_folders_have_contents(items, from)
 }
 
 proof fn move_is_a_trade<T: Owned>(
@@ -251,14 +192,6 @@ proof fn move_is_a_trade<T: Owned>(
       } else {
         lookup(before, key.bytes)
       }
-  }
-
-  prove every key: Key {
-    lookup(after, key.bytes) == lookup(before, traded(key.bytes, from, to))
-      and not (lies_within(key.bytes, from) and lies_within(key.bytes, to))
-  } by {
-    paths_are_apart(key.bytes, from, to)
-    paths_are_apart(key.bytes, to, from)
   }
 }
 
@@ -289,8 +222,6 @@ proof fn folder_is_made<T: Owned>(
   claim is_sound(after) and has_folders_to(first, after, path) and after.size == before.size + 1
 
   paths.root_is_not_spelled()
-  paths.parent_is_nearest(path)
-  one_change_is_sound(before, after, path, :folder)
 }
 
 spec fn is_in_reach(path: [u8], folder: [u8], reach: Reach) -> Bool {
@@ -306,17 +237,6 @@ proof fn prefix_gives_reach(path: [u8], folder: [u8], prefix: [u8], reach: Reach
     folder.size > 0,
     prefix == if folder == "/" { "/" } else { folder + "/" }
   claim tree.is_wanted(path, prefix, reach) == is_in_reach(path, folder, reach)
-
-  paths.parent_is_nearest(path)
-  paths.root_is_not_spelled()
-  slash = path.find_last('/') else 0
-  prove path.starts_with(prefix) == paths.lies_beneath(path, folder)
-  paths.spelling_parts(path, slash)
-  if path.starts_with(prefix) {
-    prove path[prefix.size - 1] == '/'
-    if slash >= prefix.size { prove path[prefix.size..][slash - prefix.size] == '/' }
-    prove path[prefix.size..].has('/') == (slash >= prefix.size)
-  }
 }
 
 proof fn listing_is_exact<T: Owned>(
@@ -334,16 +254,12 @@ proof fn listing_is_exact<T: Owned>(
     found.has(path) == (entry_in(items, path) is not none and is_in_reach(path, folder, reach))
   }
 
-  seen = tree.wanted(items, prefix, reach)
   stored_path_has_a_place(items, folder)
   tree.wanted_are_exact(items, prefix, reach)
   prove every path: Text {
     found.has(path) == (entry_in(items, path) is not none and is_in_reach(path, folder, reach))
   } by {
-    stored_path_has_a_place(items, path)
     if lookup(items, path) is not none { prefix_gives_reach(path, folder, prefix, reach) }
-    if found.find(path) is some(at) { prove seen[at].key == path }
-    if seen.find_where(item => item.key == path) is some(at) { prove found[at] == path }
   }
 }
 

@@ -14,13 +14,7 @@ proof fn names_have_no_nul(names: [u8]) {
   claim not names.has(0)
 
   end = names.find_or_end('/')
-  if end < names.size {
-    prove names == names[..end] + ['/'] + names[end + 1..]
-    parts_join(names[..end], '/', names[end + 1..])
-    names_have_no_nul(names[end + 1..])
-  } else {
-    parts_one(names, '/')
-  }
+  if end < names.size { names_have_no_nul(names[end + 1..]) }
 }
 
 pub proof fn path_has_no_nul(path: [u8]) {
@@ -38,8 +32,6 @@ pub proof fn spelling_parts(path: [u8], slash: Int) {
 
   if slash > 0 {
     prove path[1..] == path[1..slash] + ['/'] + path[slash + 1..]
-    parts_join(path[1..slash], '/', path[slash + 1..])
-    prove path[..slash][1..] == path[1..slash]
   }
 }
 
@@ -56,15 +48,9 @@ pub proof fn parent_is_nearest(path: [u8]) {
 
   slash = path.find_last('/') else 0
   spelling_parts(path, slash)
-  root_is_not_spelled()
 }
 
-pub proof fn root_is_not_spelled() {
-  claim not is_spelled(root)
-
-  parts_one([], '/')
-  prove not is_a_name([])
-}
+pub proof fn root_is_not_spelled() { claim not is_spelled(root) }
 
 // A folder that has a path in it has a valid path itself.
 pub proof fn folder_is_spelled(folder: [u8], path: [u8]) {
@@ -72,7 +58,6 @@ pub proof fn folder_is_spelled(folder: [u8], path: [u8]) {
   claim is_spelled(folder) and folder != root
 
   spelling_parts(path, folder.size)
-  root_is_not_spelled()
 }
 
 pub proof fn moved_path_is_spelled(path: [u8], from: [u8], to: [u8]) {
@@ -82,7 +67,5 @@ pub proof fn moved_path_is_spelled(path: [u8], from: [u8], to: [u8]) {
   if path != from {
     spelling_parts(path, from.size)
     spelling_parts(moved(path, from, to), to.size)
-    prove moved(path, from, to)[..to.size] == to
-    prove moved(path, from, to)[to.size + 1..] == path[from.size + 1..]
   }
 }

@@ -2,10 +2,6 @@
 
 part of tree
 
-proof fn wanted_joins<V: Owned>(a: [Item<V>], b: [Item<V>], prefix: [u8], reach: Reach) {
-  claim wanted(a + b, prefix, reach) == wanted(a, prefix, reach) + wanted(b, prefix, reach)
-}
-
 proof fn none_is_wanted<V: Owned>(items: [Item<V>], prefix: [u8], reach: Reach) {
   require every item in items { not is_wanted(item.key, prefix, reach) }
   claim wanted(items, prefix, reach) == []
@@ -26,20 +22,11 @@ proof fn wanted_goes_down<V: Owned>(
   claim wanted(prefixed(lifted, items), prefix, reach)
     == prefixed(lifted, wanted(items, rest, reach))
 
-  if items.size == 0 {
-    none_is_wanted(items, rest, reach)
-    none_is_wanted(prefixed(lifted, items), prefix, reach)
-  } else {
+  if items.size == 0 {} else {
     (before, last) = (items[..items.size - 1], [items[items.size - 1]])
-    prove items == before + last
     wanted_goes_down(lifted, before, prefix, rest, reach)
     lists.prefix_spreads(lifted, before, last)
-    wanted_joins(before, last, rest, reach)
-    wanted_joins(prefixed(lifted, before), prefixed(lifted, last), prefix, reach)
     prove prefixed(lifted, last) == [Item { key: lifted + last[0].key, value: last[0].value }]
-    prove wanted(prefixed(lifted, last), prefix, reach)
-      == prefixed(lifted, wanted(last, rest, reach))
-    lists.prefix_spreads(lifted, wanted(before, rest, reach), wanted(last, rest, reach))
   }
 }
 
@@ -63,17 +50,12 @@ proof fn wanted_are_between<V: Owned>(
   claim wanted(items, prefix, reach)
     == leaves.reached(items[first..end], if reach is :shallow { prefix.size } else { none })
 
-  order.beneath_has_prefix(prefix, prefix)
-  if end < first { prove items[end].key.less(prefix) }
   prove every at in 0..items.size { items[at].key.starts_with(prefix) == (first <= at < end) } by {
     order.beneath_has_prefix(prefix, items[at].key)
   }
 
-  prove items == items[..first] + items[first..end] + items[end..]
   none_is_wanted(items[..first], prefix, reach)
   none_is_wanted(items[end..], prefix, reach)
-  wanted_joins(items[..first], items[first..end], prefix, reach)
-  wanted_joins(items[..first] + items[first..end], items[end..], prefix, reach)
   wanted_are_reached(items[first..end], prefix, reach)
 }
 
@@ -111,23 +93,19 @@ proof fn others_are_unwanted<V: Owned>(
   (before, after) = (items_of(branch.children[..first]), items_of(branch.children[end..]))
   edge_parts_items(branch, span, first)
   edge_parts_items(branch, span, end)
-  items_part(branch.children, first)
   items_part(branch.children, end)
   items_join(branch.children[..first], branch.children[end..])
   prove every at in 0..before.size { not before[at].key.starts_with(prefix) } by {
     prove before[at] == branch.items()[at]
-    order.beneath_has_prefix(prefix, before[at].key)
   }
 
   prove every at in 0..after.size { not after[at].key.starts_with(prefix) } by {
-    prove after[at] == branch.items()[items_of(branch.children[..end]).size + at]
     prove is_storable(after[at].key)
     order.beneath_has_prefix(prefix, after[at].key)
   }
 
   none_is_wanted(before, prefix, reach)
   none_is_wanted(after, prefix, reach)
-  wanted_joins(items_of(branch.children[..end]), after, prefix, reach)
 }
 
 // A child in reach has either a part of the prefix lifted out of it, or all of it and more.
@@ -153,13 +131,7 @@ proof fn scan_goes_down<V: Owned>(child: Child<V>, span: Span, prefix: [u8], rea
   prove shared.starts_with(prefix) and shared.starts_with(child.prefix)
   if child.lift <= prefix.size {
     prove prefix == child.prefix + rest
-    order.prefix_keeps_order(child.prefix, rest, inner.high)
     order.prefix_keeps_order(child.prefix, inner.low, rest + [0xff])
-    prove every item in child.node.items() {
-      is_wanted(child.prefix + item.key, prefix, reach) == is_wanted(item.key, rest, reach)
-    } by {
-      prove skip(child.prefix + item.key, prefix.size) == skip(item.key, rest.size)
-    }
 
     wanted_goes_down(child.prefix, child.node.items(), prefix, rest, reach)
   } else {

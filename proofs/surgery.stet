@@ -2,34 +2,6 @@
 
 part of tree
 
-proof fn all_keys_cover(prefix: [u8]) {
-  require is_storable(prefix)
-  claim all_keys().covers(beneath(prefix))
-
-  order.beneath_has_prefix(prefix, prefix)
-  less_past([0xff], prefix + [0xff], 0)
-}
-
-proof fn cut_is_proper(span: Span, outer: Span) {
-  require is_cut(span, outer)
-  claim span.is_proper()
-    and can_replace(span, span.low.size, [])
-    and can_replace(all_keys(), 0, span.low)
-  claim span.without(span.low.size).under([]) == all_keys()
-    and all_keys().without(0).under(span.low) == span
-
-  order.beneath_has_prefix(span.low, span.low)
-}
-
-// A folder that both ends of a cut start with is the start of its own.
-proof fn lift_is_in_the_cut(prefix: [u8], folder: [u8]) {
-  require is_folder(prefix), is_folder(folder), (folder + [0xff]).starts_with(prefix)
-  claim folder.starts_with(prefix) and is_folder(skip(folder, prefix.size))
-  claim skip(folder + [0xff], prefix.size) == skip(folder, prefix.size) + [0xff]
-
-  if prefix.size > 0 { prove (folder + [0xff])[prefix.size - 1] == '/' }
-}
-
 proof fn cut_goes_down<V: Owned>(
   branch: Branch<V>,
   outer: Span,
@@ -52,7 +24,6 @@ proof fn cut_goes_down<V: Owned>(
       + items_of(branch.children[at + 1..])
 
   span_goes_down(branch, outer, at, span, middle)
-  lift_is_in_the_cut(child.prefix, span.low)
 }
 
 // The children between two edges have just the items between them.
@@ -72,14 +43,7 @@ proof fn children_are_inside<V: Owned>(
   edge_parts_items(branch, outer, first)
   edge_parts_items(branch, outer, end)
   items_part(branch.children[first..], end - first)
-  items_part(branch.children[..end], first)
   (middle, after) = (items_of(branch.children[first..end]), items_of(branch.children[end..]))
-  prove items_of(branch.children[first..]) == middle + after
-  prove items_of(branch.children[..end]) == items_of(branch.children[..first]) + middle
-  prove every at in 0..middle.size { middle[at].key.less(span.high) } by {
-    prove middle[at]
-      == items_of(branch.children[..end])[items_of(branch.children[..first]).size + at]
-  }
 
   lists.position_parts(middle + after, span.high, middle.size)
 }
@@ -89,13 +53,8 @@ proof fn child_reaches_back<V: Owned>(child: Child<V>, folder: [u8], high: [u8])
   require is_folder(folder), is_storable(folder), child.fits(Span { low: folder + [0xff], high })
   claim child.fits(Span { low: folder, high })
 
-  prove child.can_lift(Span { low: folder + [0xff], high })
-
-  lift_is_in_the_cut(child.prefix, folder)
   (rest, top) = (skip(folder, child.lift), skip(high, child.lift))
   (was, now) = (Span { low: rest + [0xff], high: top }, Span { low: rest, high: top })
-  order.beneath_has_prefix(folder, folder)
-  order.beneath_has_prefix(rest, rest)
   prove child.node.fits(was)
   if child.node is :branch(branch) {
     child_reaches_back(branch.children[0], rest, branch.edge(was, 1))
@@ -110,12 +69,8 @@ proof fn child_reaches_on<V: Owned>(child: Child<V>, low: [u8], folder: [u8]) {
   require is_storable(folder), child.fits(Span { low, high: folder })
   claim child.fits(Span { low, high: folder + [0xff] })
 
-  prove child.can_lift(Span { low, high: folder })
-
   (bottom, rest) = (skip(low, child.lift), skip(folder, child.lift))
   (was, now) = (Span { low: bottom, high: rest }, Span { low: bottom, high: rest + [0xff] })
-  order.beneath_has_prefix(folder, folder)
-  order.beneath_has_prefix(rest, rest)
   prove child.node.fits(was)
   if child.node is :branch(branch) {
     last = branch.children.size - 1
@@ -149,18 +104,9 @@ proof fn child_may_end_sooner<V: Owned>(child: Child<V>, low: [u8], folder: [u8]
     }
   }
 
-  prove child.can_lift(Span { low, high: folder + [0xff] })
-  lift_is_in_the_cut(child.prefix, folder)
-  order.beneath_has_prefix(rest, rest)
   prove child.can_lift(Span { low, high: folder }) and child.node.fits(was)
   prove every at in 0..child.node.items().size { child.node.items()[at].key.less(rest) } by {
-    prove child.items()[at].key.less(folder)
     order.prefix_keeps_order(child.prefix, child.node.items()[at].key, rest)
-  }
-
-  now = Span { low, high: folder }.without(child.lift)
-  if child.node is :branch(branch) {
-    prove every at in 0..branch.children.size - 1 { branch.part(now, at) == branch.part(was, at) }
   }
 }
 
@@ -193,14 +139,9 @@ proof fn gap_is_filled<V: Owned>(
 
   stop = first + added.children.size
   prove every at in 0..first { after.children[at].fits(after.part(span, at)) }
-  prove every at in first..stop { after.children[at].fits(after.part(span, at)) } by {
-    prove after.part(span, at) == added.part(gap, at - first)
-  }
+  prove every at in first..stop { after.children[at].fits(after.part(span, at)) }
 
-  prove every at in stop..after.children.size { after.children[at].fits(after.part(span, at)) } by {
-    prove after.part(span, at) == before.part(span, at - stop + first + 1)
-  }
+  prove every at in stop..after.children.size { after.children[at].fits(after.part(span, at)) }
 
   items_join(before.children[..first], added.children)
-  items_join(before.children[..first] + added.children, before.children[end..])
 }

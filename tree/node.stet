@@ -53,7 +53,6 @@ fn Branch.around(take node: Node<V>) -> Branch<V> {
     children: [Child { lift: 0, node, prefix: proof_only([]) }],
   }
 
-  proof only_child_will_do(branch)
   branch
 }
 
@@ -85,8 +84,6 @@ fn Node.replace_prefix(edit self, size: Size, prefix: [u8], span: ProofOnly<Span
   proof items_are_in_order(self, span)
   proof lists.prefix_comes_off(span.low[..size], @items(), span)
   proof lists.prefix_keeps_items(prefix, rest, span.without(size))
-  proof lists.prefixes_add_up([], [], rest)
-  proof lists.prefixes_add_up([], [], @items())
   if size == 0 and prefix.is_empty() { return }
 
   match edit self {
@@ -123,8 +120,6 @@ fn Branch.replace_prefix(edit self, size: Size, prefix: [u8], span: ProofOnly<Sp
     @children[at].fits(@part(span.without(size).under(prefix), at))
   } by {
     child_moves(was.children[at], @children[at], was.part(span, at), size, prefix)
-    prove @part(span.without(size).under(prefix), at)
-      == was.part(span, at).without(size).under(prefix)
   }
 }
 
@@ -157,8 +152,6 @@ fn Node.put(
       spec before = branch.value
       spec next = was.place_in(place, at)
       proof search_goes_down(was, before, place, at, [Item { key: next.rest(), value }])
-      prove prefixed(before.children[at].prefix, [Item { key: next.rest(), value }])
-        == [Item { key: place.rest(), value }]
 
       // allow(may-not-terminate): each call is one level further down the tree
       replaced = branch.children[at].node.put(spot, level + 1, key, value, proof_only(next))
@@ -220,8 +213,6 @@ fn Branch.settle(edit self, changed: Int, range: Range, shape: Shape) {
   var at = changed
   fill = @children[at].node.fill(shape)
   while @children[at].node.count() < fill.least and @children.size > 1 {
-    invariant @fits(range.span()) and @items() == (old self).items()
-
     at = max(at - 1, 0)
 
     // allow(may-not-terminate): mending a seam goes down one level of the tree each time
@@ -254,11 +245,9 @@ fn Branch.halve(edit self, at: Int, range: Range, shape: Shape) {
   spec part = @part(range.span(), at)
   edit child = @children[at]
   var bound = copy range.part(@bounds, at).low[..child.lift]
-  prove child.can_lift(part) and bound == child.prefix
   after = child.node.halve(edit bound, shape, proof_only(part.without(child.lift)))
   proof bound_comes_up(was.children[at], part, skip(bound, was.children[at].lift))
   proof child_has_changed(was, self, range.span(), at)
-  proof lists.prefix_spreads(@children[at].prefix, @children[at].node.items(), after.items())
   @add_after(at, bound, after, range)
 }
 
@@ -286,7 +275,6 @@ fn Node.halve(edit self, edit out: List<u8>, shape: Shape, span: ProofOnly<Span>
       prove skip(out, start) == branch.bounds.key(gap - 1)
       proof edges_rise(branch.value, span, 0, gap)
       proof edges_rise(branch.value, span, gap, branch.children.size)
-      prove branch.children[gap].can_lift(branch.part(span, gap))
       :branch(Box.of(branch.split_at(gap, span)))
     }
   }
@@ -353,7 +341,6 @@ fn Branch.add_after(edit self, at: Int, bound: [u8], take node: Node<V>, range: 
   proof {
     items_around(@children, at)
     items_around(@children, at + 1)
-    prove @children[..at] == was.children[..at] and @children[at + 2..] == was.children[at + 1..]
   }
 
   @lift_more(at, range)
@@ -374,13 +361,10 @@ fn Branch.lift_more(edit self, at: Int, range: Range) {
   proof lists.prefixes_add_up(child.prefix, inner.low[..size], child.node.items())
   child.lift += size
   child.prefix = proof_only(child.prefix + inner.low[..size])
-  prove child.can_lift(was.part(range.span(), at))
-  prove was.part(range.span(), at).without(child.lift) == inner.span().without(size).under([])
   prove child.fits(was.part(range.span(), at))
   proof {
     items_around(@children, at)
     items_around(was.children, at)
-    prove @children[..at] == was.children[..at] and @children[at + 1..] == was.children[at + 1..]
   }
 }
 
@@ -396,11 +380,7 @@ fn Child.lift_less(edit self, lift: Size, bound: [u8], span: ProofOnly<Span>) {
     and @lift == lift
     and @prefix == bound[..lift]
 
-  prove @can_lift(span)
-  proof lift_is_storable(self, span)
-  prove bound[lift..@lift] == @prefix[lift..] and @prefix == bound[..lift] + bound[lift..@lift]
   prove span.without(@lift).without(0).under(bound[lift..@lift]) == span.without(lift)
-  proof lists.prefixes_add_up(bound[..lift], bound[lift..@lift], @node.items())
   @node.replace_prefix(0, bound[lift..@lift], proof_only(span.without(@lift)))
   @lift = lift
   @prefix = proof_only(bound[..lift])
@@ -415,17 +395,14 @@ fn Branch.merge(edit self, at: Int, range: Range, shape: Shape) {
   var next = @children.remove(at + 1)
   edit child = @children[at]
   spec (first, second) = (was.part(range.span(), at), was.part(range.span(), at + 1))
-  prove child.can_lift(first) and next.can_lift(second)
   lift = min(child.lift, next.lift)
   bound = @bounds.get(at)
   child.lift_less(lift, bound, proof_only(first))
   next.lift_less(lift, bound, proof_only(second))
-  prove child.can_lift(first) and next.can_lift(second)
 
   spec part = Span { low: first.low, high: second.high }
   spec (inner, prefix, middle) = (part.without(lift), child.prefix, first.high[lift..])
   spec both = child.node.items() + next.node.items()
-  prove are_halves(child.node, next.node, inner, middle)
   proof lists.prefix_spreads(child.prefix, child.node.items(), next.node.items())
   proof lift_is_storable(child, first)
   proof lift_is_storable(next, second)
@@ -448,7 +425,6 @@ fn Branch.merge(edit self, at: Int, range: Range, shape: Shape) {
       proof lists.prefix_spreads(prefix, leaf.items(), other.items())
       proof children_have_merged(was, self, range.span(), at)
       proof bound_comes_up(@children[at], part, new_bound[lift..])
-      prove new_bound == @children[at].prefix + new_bound[lift..]
       @add_after(at, new_bound, :leaf(other), range)
     }
     :branch(branch) => {
@@ -456,7 +432,6 @@ fn Branch.merge(edit self, at: Int, range: Range, shape: Shape) {
       seam = branch.children.size
       branch.append(bound[lift..], edit other.value, proof_only(inner))
       @bounds.remove_range(at, at + 1)
-      prove @part(range.span(), at) == part
       branch.settle_seam(seam, range.part(@bounds, at).without(lift), shape)
       prove @children[at].node.fits(inner)
       proof children_have_merged(was, self, range.span(), at)
@@ -470,7 +445,6 @@ fn Branch.append(edit self, bound: [u8], edit next: Branch<V>, span: ProofOnly<S
     and next.fits(Span { low: bound, high: span.high })
   claim @fits(span) and @items() == (old self).items() + (old next).items()
 
-  proof items_join(@children, next.children)
   seam = @children.size
   @bounds.insert(seam - 1, bound)
   @bounds.splice(seam, next.bounds)

@@ -31,9 +31,6 @@ internal fn Tree.scan<V: Owned, E>(
 
   var key = List<u8>()
   span = Range { low: prefix, high: past(prefix) }
-  proof all_keys_cover(prefix)
-  proof order.beneath_has_prefix(prefix, prefix)
-  proof lists.prefixes_add_up([], [], wanted(@items(), prefix, reach))
   @root.scan(span, reach, edit key, edit listing, visit, proof_only(all_keys()))
 }
 
@@ -51,11 +48,9 @@ fn Node.count_keys(self) -> Size {
     :leaf(leaf) => leaf.count()
     :branch(branch) => {
       var count: Size = 0
-      proof items_join(branch.children[..0], [])
       for at, child in branch.children {
         invariant count == items_of(branch.children[..at]).size
 
-        proof items_around(branch.children, at)
         count += child.node.count_keys()
       }
 
@@ -113,7 +108,6 @@ fn Node.scan<V: Owned, E>(
         proof {
           scan_goes_down(child, branch.part(range, at), span.low, reach)
           items_around(branch.children, at)
-          wanted_joins(before, child.items(), span.low, reach)
           lists.prefix_spreads(
             lifted,
             wanted(before, span.low, reach),

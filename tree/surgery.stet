@@ -13,7 +13,6 @@ internal fn Tree.cut(edit self, prefix: [u8]) -> Tree<V> {
 
   proof @is_in_order()
   span = Range { low: prefix, high: past(prefix) }
-  proof all_keys_cover(prefix)
   var scion = Tree { root: @root.cut(span, everything(), @shape), shape: @shape }
   @settle_root()
   scion.settle_root()
@@ -27,18 +26,11 @@ internal fn Tree.graft(edit self, prefix: [u8], take scion: Tree<V>) {
   proved require is_storable(prefix) and has_nothing_with(@items(), prefix)
   claim divides(@items(), prefix, scion.items(), (old self).items())
 
-  proof all_keys_cover(prefix)
   proof @is_in_order()
-  proof scion.is_in_order()
   proof lists.graft_divides(@items(), prefix, scion.items())
-  proof lists.span_is_empty(@items(), beneath(prefix))
   if scion.root.count() == 0 { return }
   height = scion.root.height()
-  while @root.height() < max(height, 1) {
-    invariant @root.fits(all_keys()) and @root.items() == (old self).items()
-
-    @add_level()
-  }
+  while @root.height() < max(height, 1) { @add_level() }
 
   levels = @root.height() - height
   :branch(root) = edit @root else panic("a level was just added")
@@ -78,7 +70,6 @@ fn Node.cut(edit self, span: Range, range: Range, shape: Shape) -> Node<V> {
   claim result.fits(all_keys())
     and prefixed(span.low, result.items()) == inside((old self).items(), span.span())
 
-  proof cut_is_proper(span.span(), range.span())
   match edit self {
     :leaf(leaf) => {
       (first, end) = (leaf.count_before(span.low), leaf.count_before(span.high))
@@ -155,10 +146,8 @@ fn Branch.cut_children(edit self, span: Range, range: Range, shape: Shape) -> No
 
   @settle_seam(first, range, shape)
 
-  proof cut_is_proper(span.span(), range.span())
   proof edge_parts_items(scion, span.span(), 0)
   proof lists.prefix_comes_off(span.low, scion.items(), span.span())
-  proof lists.prefixes_add_up([], [], stripped(span.low.size, scion.items()))
   scion.replace_prefix(span.low.size, "", proof_only(span.span()))
   scion.settle_seam(scion.children.size, everything(), shape)
   scion.settle_seam(0, everything(), shape)
@@ -198,7 +187,6 @@ fn Branch.graft(
       }
       :leaf(leaf) => if leaf.count() + scion.count() <= shape.leaves.most {
         spec inner = was.part(range.span(), at).without(was.children[at].lift)
-        proof cut_is_proper(inner_span.span(), inner)
         scion.replace_prefix(0, inner_span.low, proof_only(all_keys()))
         proof items_are_in_order(scion, inner_span.span())
         proof lists.span_is_empty(leaf.items(), inner_span.span())
@@ -212,11 +200,7 @@ fn Branch.graft(
     }
   }
 
-  for _ in 0..levels {
-    invariant scion.fits(all_keys()) and scion.items() == moved
-
-    scion = :branch(Box.of(Branch.around(scion)))
-  }
+  for _ in 0..levels { scion = :branch(Box.of(Branch.around(scion))) }
 
   :branch(branch) = edit scion else panic("the scion is as tall as this branch")
   @graft_children(span, edit branch.value, range, shape)
@@ -235,8 +219,6 @@ fn Branch.graft_children(
   claim @items()
     == spliced((old self).items(), span.span(), prefixed(span.low, (old scion).items()))
 
-  proof cut_is_proper(span.span(), range.span())
-  proof lists.prefixes_add_up([], [], scion.items())
   (first, end) = @make_room(span, range, shape)
   count = scion.children.size
   scion.replace_prefix(0, span.low, proof_only(all_keys()))
@@ -256,7 +238,6 @@ fn Branch.make_room(edit self, span: Range, range: Range, shape: Shape) -> (Int,
   claim items_of(@children[..result.0]) == up_to((old self).items(), span.low)
   claim items_of(@children[result.1..]) == on_from((old self).items(), span.high)
 
-  proof cut_is_proper(span.span(), range.span())
   gap = @divide(span.high, range, shape)
   spec divided = self
   proof edge_parts_items(self, range.span(), gap)
@@ -319,7 +300,6 @@ fn Branch.isolate(edit self, span: Range, range: Range, shape: Shape) -> (Int, I
   claim 0 <= result.0 < result.1 <= @children.size
   claim @edge(range.span(), result.0) == span.low and @edge(range.span(), result.1) == span.high
 
-  proof cut_is_proper(span.span(), range.span())
   end = @divide(span.high, range, shape)
   kept = @children.size - end
   first = @divide(span.low, range, shape)
@@ -377,7 +357,6 @@ fn Node.split_off(edit self, bound: [u8], range: Range, shape: Shape) -> Node<V>
   match edit self {
     :leaf(leaf) => {
       at = leaf.count_before(bound)
-      proof lists.parts_in_order(leaf.items(), range.span(), bound, at)
       :leaf(leaves.split_off(edit leaf, at))
     }
     :branch(branch) => {
