@@ -9,12 +9,12 @@
 part leaf/lookup, leaf/runs, proofs/leaf
 
 import cpu/simd512
-import ./proofs/items { Item, is_position, is_sorted, prefixed, share_a_folder, stripped }
 import ./keys { Keys }
-import ./listing { Listing }
-import ./proofs/order { folder_of, is_folder }
 import ./leaf/table { Table }
 import ./leaf/tail { Tail, head_of, head_size, tail_of }
+import ./listing { Listing }
+import ./proofs/items { Item, is_position, is_sorted, prefixed, share_a_folder, stripped }
+import ./proofs/order { folder_of, is_folder }
 import ./window
 
 pub const capacity = table.capacity

@@ -8,11 +8,11 @@ pub module
 
 part proofs/pathindex
 
-import ./paths { encloses, is_spelled, lies_within, moved, traded }
-import ./proofs/items { Item, has_key_with, has_nothing_with, lie_in, lookup, sets }
 import ./bounds { Bounds }
 import ./leaf { Leaf }
 import ./listing as listings { Listing, path_of }
+import ./paths { encloses, is_spelled, lies_within, moved, traded }
+import ./proofs/items { Item, has_key_with, has_nothing_with, lie_in, lookup, sets }
 import ./proofs/order { Key, all_keys, folder_of, is_storable }
 import ./tree { Fill, Reach, Shape, Spot, Tree }
 
@@ -45,7 +45,13 @@ spec fn entry_in<T: Owned>(items: [Item<Entry<T>>], path: [u8]) -> Entry<T>? {
   if path == paths.root { :folder } else { lookup(items, path) }
 }
 
-pub spec fn PathIndex.kind_of(self, path: [u8]) -> Kind? { @entry(path)?.kind() }
+pub spec fn PathIndex.kind_of(self, path: [u8]) -> Kind? {
+  match @entry(path) {
+    some(:folder) => :folder
+    some(:file(_)) => :file
+    none => none
+  }
+}
 
 pub spec fn PathIndex.record_of(self, path: [u8]) -> T? {
   if @entry(path) is some(:file(record)) { some(record) } else { none }
@@ -112,6 +118,8 @@ pub fn PathIndex.kind(self, path: Str) -> Kind? {
 }
 
 pub fn Entry.kind(self) -> Kind {
+  claim (result == :folder) == (self is :folder)
+
   match self {
     :folder => :folder
     :file(_) => :file

@@ -16,12 +16,12 @@ part proofs/node, proofs/scan, proofs/surgery
 
 import cpu/simd512
 import ./bounds { Bounds }
+import ./leaf as leaves { Leaf, capacity }
+import ./listing { Listing }
 import ./proofs/items as lists {
   divides, has_nothing_with, sets, Item, has_key_with, inside, is_position, is_sorted, lie_in,
   lookup, on_from, prefixed, spliced, stripped, up_to,
 }
-import ./leaf as leaves { Leaf, capacity }
-import ./listing { Listing }
 import ./proofs/order {
   Span, all_keys, beneath, folder_of, is_bound, is_folder, is_searchable, is_storable, only, skip,
 }
