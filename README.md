@@ -38,7 +38,7 @@ A `PathIndex<T>` keeps a T for each file, such as its contents or where they're 
 A path is spelled like `/a/b`, with no slash at its end, no NUL, and no empty, `.` or `..` name. Names and paths can be any length. A call that can't be done fails with a `Refusal`, which has a reason and the path at fault.
 
 ## How it works
-The index is a B+ tree (tree/), with up to 512 entries in a leaf and 128 children in a branch. The folder that holds all of a subtree's range is lifted into its parent, and left out of the subtree. A rename cuts the tree at both ends of the folder's range, changes the prefix at the top of the piece, and grafts it in at a third cut. The nodes inside the piece don't hold that prefix, so they stay as they are.
+The index is a B+ tree (tree.stet), with up to 512 entries in a leaf and 128 children in a branch. The folder that holds all of a subtree's range is lifted into its parent, and left out of the subtree. A rename cuts the tree at both ends of the folder's range, changes the prefix at the top of the piece, and grafts it in at a third cut. The nodes inside the piece don't hold that prefix, so they stay as they are.
 
 An open mostly waits for memory, so the nodes are laid out to need few reads.
 - A branch compares 64 bytes of the path at once, with three of its bounds at a time. It uses AVX-512 if it's there, and opens take about a fifth longer with just AVX2.
@@ -58,18 +58,31 @@ slow/day.stet plays an edge server's day on a million files, with paths of about
 Those are mostly on nodes that have left the cache. In test/million.stet, an open among 1,000 hot files takes 0.12 µs, a repeated rename 3 to 9 µs, and a walk 14 ns for each path. An open takes two or three times as long where hundreds of neighboring files have the same name, or names that only differ after 64 bytes. A development build runs the vector code a lane at a time, and is over ten times slower.
 
 ## What's proved
-- A rename or an exchange that would put a folder inside itself is refused.
-- An exchange is accepted exactly when both paths exist and neither is beneath the other. `remove_tree` is accepted exactly when it names a folder other than the root. Looking those paths up is only tested.
-- A refused change leaves the index as it was.
-- An open searches the tree once, and allocates nothing.
-- The bounds that a listing reads between, and that a rename cuts between, take in the paths beneath the folder and no sibling. That the tree scans and cuts at the right places is only tested.
+These are proved of the code that runs, down to the vector search of a branch, the comparison of tails, and a leaf's table, salt and stems.
+- **Opening.** `open` returns the record that was last put at a path or moved there, and none if there's none. `kind` says what's there. An open searches at most one branch for each level of the tree and then one leaf, and allocates nothing.
+- **Listing.** `list` returns exactly the paths beneath its folder, and `children` exactly those directly in it, in byte order and each once. They succeed exactly when the folder exists.
+- **Folders.** Everything in the index has a valid path, in folders that exist, so no folder gets inside itself. `size` is the length of the root's listing.
+- **Changes.** Each one is accepted exactly as this table says, and leaves every other path as it was. One that's refused changes nothing.
 
-The claims on PathIndex are checked with Int or Text as the record. The compiler rules out copying a record, since the package never asks that T can be copied. A record along a cut may be moved to another node, and what it owns stays where it is.
+| Call | Is accepted when | And then |
+|-|-|-|
+| `make_folders` | The path is valid, and there's no file at it or above it. | It and each path above it is a folder. |
+| `put` | The path is valid, is in an existing folder, and isn't a folder itself. | It has the new record, and any old one is returned. |
+| `remove_file` | The path is a file. | It's gone, and its record is returned. |
+| `remove_tree` | The path is a folder other than the root. | It's gone, with all that's beneath it. |
+| `rename` | The source exists, and the destination is the same path, or is a valid, free one in an existing folder and isn't beneath the source. | All that was at or beneath the source is at the same place under the destination. Nothing is replaced. |
+| `exchange` | Both paths exist, and neither is beneath the other. | They've traded places, with all that's beneath them. |
+
+The claims are in pathindex.stet, and their words for paths are in paths.stet. They rest on a claim that the tree holds a sorted list of keys (tree/rules.stet), none of which has a NUL or the byte 0xff. The lemmas are in proofs/.
+
+The compiler rules out copying a record, since the package never asks that T can be copied. A record along a cut may be moved to another node, and what it owns stays where it is.
+
+### Where the proofs stop
+- They're about calls that return. The tree's indexes and sums, and that a leaf has room, are checked as it runs, so a slip there would panic. That no call panics or loops forever is only tested.
+- They're checked with the records that this project uses, such as Int and Text. The claims compare records with `==`, so they can't be proved for a record that holds a float. The code never compares records, and a program that uses the package needn't prove anything.
 
 ## What's only tested
-- Opening, listing and every change give the same answers and refusals as a plain model of a file system, over random runs.
-- A rename to another path is accepted exactly when its source exists, and its destination is a valid, free path in an existing folder and isn't beneath the source. A put is accepted exactly when its path is valid, is in an existing folder and isn't a folder itself. `remove_file` is accepted exactly when it names a file. These three are stated as `tested` claims.
-- The tree stays sorted and balanced through puts, removals, cuts and grafts, with all that each node's range allows lifted out of it.
-- Moving 4,000 keys in a tree of over 1,000 nodes rewrites at most six nodes for each level.
-
-The tree's indexes and sums are checked as it runs, so a slip there would panic.
+- Which reason and path a refusal gives. Every call is compared with a plain model of a file system over random runs, with tiny nodes and with real ones, and on 60,000 files while real branches split and merge.
+- That `walk` hands its closure the paths that `list` returns, with their entries. The scan that they share is proved.
+- That the tree stays balanced, with all that each node's range allows lifted out of it. Its speed depends on that, and no answer does.
+- That an open reads no node that's off its way, and that a rename or an exchange touches none that's more than two places from a cut or from the tree's left edge. test/work.py throws all the other nodes away, and finds that each call does exactly the same work.
