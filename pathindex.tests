@@ -11,6 +11,13 @@ fn index_of(files: [Str]) -> PathIndex<Text> {
   index
 }
 
+// Returns all that a walk hands its closure.
+fn walked<T: Owned + Copy>(index: PathIndex<T>, folder: Str) -> List<(Text, Entry<T>)> {
+  var seen = List<(Text, Entry<T>)>()
+  index.walk(folder, (path, entry) => seen.push((path, entry)))
+  seen
+}
+
 test "a file a dozen folders deep is put, opened, replaced and removed" {
   path = "/a/b/c/d/e/f/g/h/i/j/k/l/índice.html"
   var index = index_of([path])
@@ -47,6 +54,11 @@ test "a path that's spelled another way finds nothing, and is refused" {
   expect index.remove_tree(path) fails refusal
   expect index.rename("/a/b", path) fails refusal
   expect index.rename(path, "/c") fails refusal
+  expect index.exchange("/a/b", path) fails refusal
+  expect index.exchange(path, "/a/b") fails refusal
+  expect index.list(path) fails refusal
+  expect index.children(path) fails refusal
+  expect walked(index, path) fails refusal
 }
 
 test "a refusal names the path that's at fault" {
@@ -178,6 +190,18 @@ fn Model.list(self, folder: Names, most_levels: Int = 1000) -> List<Text> {
     .sorted()
 }
 
+fn Model.walk(self, folder: Names) -> List<(Text, Entry<Int>)> {
+  var seen = List<(Text, Entry<Int>)>()
+  for names, record in @entries {
+    if names.starts_with(folder) and names != folder {
+      seen.push((spelled(names), if record is some(file) { :file(file) } else { :folder }))
+    }
+  }
+
+  seen.sort_by(visit => visit.0[..])
+  seen
+}
+
 type Action = make_folders | put(u8) | remove_file | remove_tree | rename(Names) | exchange(Names)
 
 fn refuse(reason: Reason, names: Names) fails Refusal {
@@ -300,11 +324,18 @@ fn expect_agrees(index: PathIndex<Int>, model: Model, probe: Names) {
   expect index.list("/") == model.list([]) and index.size == model.entries.size - 1
   for key, record in model.entries { expect index.open(spelled(key)) == record }
 
-  expect index.kind(spelled(probe)) == model.kind(probe)
-  if model.kind(probe) == :folder {
-    expect index.list(spelled(probe)) == model.list(probe)
-    expect index.children(spelled(probe)) == model.list(probe, most_levels: 1)
+  path = spelled(probe)
+  expect index.kind(path) == model.kind(probe)
+  model.require_kind(probe, :folder) catch refusal {
+    expect index.list(path) fails refusal
+    expect index.children(path) fails refusal
+    expect walked(index, path) fails refusal
+    return
   }
+
+  expect index.list(path) == model.list(probe)
+  expect index.children(path) == model.list(probe, most_levels: 1)
+  expect walked(index, path) == model.walk(probe)
 }
 
 test "it behaves like a plain file system" (seed: u32) {
