@@ -85,4 +85,4 @@ The compiler rules out copying a record, since the package never asks that T can
 - Which reason and path a refusal gives. Every call is compared with a plain model of a file system over random runs, with tiny nodes and with real ones, and on 60,000 files while real branches split and merge.
 - That `walk` hands its closure the paths that `list` returns, with their entries. The scan that they share is proved.
 - That the tree stays balanced, with all that each node's range allows lifted out of it. Its speed depends on that, and no answer does.
-- That an open reads no node that's off its way, and that a rename or an exchange touches none that's more than two places from a cut or from the tree's left edge. test/work.py throws all the other nodes away, and finds that each call does exactly the same work.
+- That an open reads no node that's off its way, and that a rename or an exchange touches none that's more than two places from a cut or from the tree's left edge. Nor does `children` go through the insides of a subfolder. test/work.py throws all the other nodes away, and finds that each call does exactly the same work.

@@ -1,5 +1,6 @@
 #!/usr/bin/env python3
-"""Checks that an open reads only the nodes on its way, and a move only those along its cuts.
+"""Checks that an open reads only the nodes on its way, a move only those along its cuts, and
+`children` only those beside the paths that it returns.
 
 Each call is made on a whole index, and on one whose other nodes have been thrown away. `stet eval`
 counts the work exactly, so a call that so much as looked at another node would differ.
@@ -46,10 +47,18 @@ def moved(call, first, second):
     return f'index.{call}("{first}", "{second}")', cuts(first, second), MARGIN
 
 
+def children(folder, count):
+    """The folder holds `count` folders, named by number. Only the ends of each may be read."""
+    paths = [f"{folder.rstrip('/')}/{name}" for name in range(count)]
+    return f'index.children("{folder}")', cuts(folder, *paths), 1
+
+
 CALLS = [
     opened("/0/0/0"),
     opened("/2/3/1018"),
     opened("/3/6/999x"),
+    children("/", 4),
+    children("/2", 7),
     moved("rename", "/0", "/2/3-moved"),
     moved("rename", "/2", "/z"),
     moved("rename", "/3/4", "/1/2/1500x"),
