@@ -18,7 +18,7 @@ fn main() {
 }
 ```
 
-A `PathIndex<T>` keeps a T for each file, such as its contents or where they're stored. demo/main.stet swaps two releases of a site: `stet build demo/main.stet -o tmp/demo && tmp/demo`.
+A `PathIndex<T>` keeps a T for each file, such as its contents or where they're stored. Keep contents in a Text, a List or a Box, which a rename leaves where they are. An array is part of the record itself, and a rename may move the bytes of a few thousand records. demo/main.stet swaps two releases of a site: `stet build demo/main.stet -o tmp/demo && tmp/demo`.
 
 | Call | What it does |
 |-|-|
@@ -35,7 +35,9 @@ A `PathIndex<T>` keeps a T for each file, such as its contents or where they're 
 | `remove_tree(folder)` | Removes a folder and everything beneath it. |
 | `size` | Counts the files and folders, apart from the root. |
 
-A path is spelled like `/a/b`, with no slash at its end, no NUL, and no empty, `.` or `..` name. Names and paths can be any length. A call that can't be done fails with a `Refusal`, which has a reason and the path at fault.
+A path is spelled like `/a/b`, with no slash at its end, no NUL, and no empty, `.` or `..` name. A call that can't be done fails with a `Refusal`, which has a reason and the path at fault.
+
+Names and paths can be any length, so limit the paths that strangers choose. The time that `make_folders` takes grows with the square of the depth: 30 ms for 2,000 new levels, and 13 s for 40,000. A path of 1 MB can take 1 GB of memory.
 
 ## How it works
 The index is a B+ tree (tree.stet), with up to 512 entries in a leaf and 128 children in a branch. The folder that holds all of a subtree's range is lifted into its parent, and left out of the subtree. A rename cuts the tree at both ends of the folder's range, changes the prefix at the top of the piece, and grafts it in at a third cut. The nodes inside the piece don't hold that prefix, so they stay as they are.
@@ -44,7 +46,7 @@ An open mostly waits for memory, so the nodes are laid out to need few reads.
 - A branch compares 64 bytes of the path at once, with three of its bounds at a time. It uses AVX-512 if it's there, and opens take about a fifth longer with just AVX2.
 - A leaf has a small hash table of its names, which leads to one slot with both the name and the record. Neighboring slots share one copy of their folder's path.
 
-slow/day.stet plays an edge server's day on a million files, with paths of about 100 bytes and records of two Ints: `stet build slow/day.stet -o tmp/day && tmp/day`. These are its times on one core of a shared Xeon, where they vary by a quarter from run to run. The index then takes 55 MB once it's loaded, and under 65 MB by the day's end.
+slow/day.stet plays an edge server's day on a million files, with paths of about 100 bytes and records of two Ints: `stet build slow/day.stet -o tmp/day && tmp/day`. These are its times on one core of a shared Xeon, where they vary by a quarter from run to run. The index then takes 55 MB once it's loaded, and under 65 MB by the day's end. Names of over 23 bytes, such as UUIDs, can double that.
 
 | | How many | Time for each |
 |-|-|-|
@@ -75,14 +77,14 @@ These are proved of the code that runs, down to the vector search of a branch, t
 
 The claims are in pathindex.stet, and their words for paths are in paths.stet. They rest on a claim that the tree holds a sorted list of keys (tree/rules.stet), none of which has a NUL or the byte 0xff. The lemmas are in proofs/.
 
-The compiler rules out copying a record, since the package never asks that T can be copied. A record along a cut may be moved to another node, and what it owns stays where it is.
+The compiler rules out making a second copy of a record, since the package never asks that T can be copied. A record near a cut may still be moved in memory, while what it owns stays where it is.
 
 ### Where the proofs stop
 - They're about calls that return. The tree's indexes and sums, and that a leaf has room, are checked as it runs, so a slip there would panic. That no call panics or loops forever is only tested.
-- They're checked with the records that this project uses, such as Int and Text. The claims compare records with `==`, so they can't be proved for a record that holds a float. The code never compares records, and a program that uses the package needn't prove anything.
+- Each call is proved for records that are Ints or Texts. The claims compare records with `==`, so they can't be proved for a record that holds a float. The code never compares records, and a program that uses the package needn't prove anything.
 
 ## What's only tested
 - Which reason and path a refusal gives. Every call is compared with a plain model of a file system over random runs, with tiny nodes and with real ones, and on 60,000 files while real branches split and merge.
 - That `walk` hands its closure the paths that `list` returns, with their entries. The scan that they share is proved.
-- That the tree stays balanced, with all that each node's range allows lifted out of it. Its speed depends on that, and no answer does.
+- That the tree stays balanced, with all that each node's range allows lifted out of it. A slip there could make a call slow or make it panic, but couldn't give a wrong answer.
 - That an open reads no node that's off its way, and that a rename or an exchange touches none that's more than two places from a cut or from the tree's left edge. Nor does `children` go through the insides of a subfolder. test/work.py throws all the other nodes away, and finds that each call does exactly the same work.
