@@ -1,0 +1,28 @@
+// The ways that a store can fail.
+
+import io
+
+pub type StoreError =
+  | disk(io.Error)
+  | damaged(Damage)
+
+// `at` is the offset in `file` where the part that's wrong begins.
+pub data Damage { file: Text, at: Size, flaw: Flaw }
+
+pub table Flaw | message: Str {
+  wrong_size   | "ends in the wrong place"
+  bad_checksum | "doesn't match its checksum"
+  bad_contents | "holds something that doesn't belong there"
+}
+
+StoreError is Shown {
+  fn text(self) -> Text {
+    match self {
+      :disk(error) => "the store's disk failed: {error}"
+      :damaged(Damage { file, at, flaw }) =>
+        "the store is damaged: {file} {flaw.message}, at byte {at}"
+    }
+  }
+}
+
+pub fn damaged(file: Str, at: Size, flaw: Flaw) -> StoreError { :damaged(Damage { file, at, flaw }) }
