@@ -2,14 +2,13 @@
 
 import io
 
-pub type StoreError =
-  | disk(io.Error)
-  | damaged(Damage)
+pub type StoreError = disk(io.Error) | in_use | damaged(Damage)
 
 // `at` is the offset in `file` where the part that's wrong begins.
 pub data Damage { file: Text, at: Size, flaw: Flaw }
 
 pub table Flaw | message: Str {
+  missing      | "is missing"
   wrong_size   | "ends in the wrong place"
   bad_checksum | "doesn't match its checksum"
   bad_contents | "holds something that doesn't belong there"
@@ -19,10 +18,15 @@ StoreError is Shown {
   fn text(self) -> Text {
     match self {
       :disk(error) => "the store's disk failed: {error}"
-      :damaged(Damage { file, at, flaw }) =>
-        "the store is damaged: {file} {flaw.message}, at byte {at}"
+      :in_use => "the store is in use by another index"
+      :damaged(Damage { file, at, flaw }) => {
+        place: Text = if flaw is :missing { "" } else { ", at byte {at}" }
+        "the store is damaged: {file} {flaw.message}{place}"
+      }
     }
   }
 }
 
-pub fn damaged(file: Str, at: Size, flaw: Flaw) -> StoreError { :damaged(Damage { file, at, flaw }) }
+pub fn damaged(file: Str, at: Size, flaw: Flaw) -> StoreError {
+  :damaged(Damage { file, at, flaw })
+}

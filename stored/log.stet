@@ -1,0 +1,48 @@
+// A log is a series of batches. Each is its size, a checksum, and then that many bytes. The
+// checksum goes on from the batch before, so the last one vouches for the whole log.
+
+import crc
+import io
+import ./errors { StoreError, damaged }
+import ./heads { Head }
+
+const header_size = 12
+
+// Writes a batch where `head` ends, and returns the head that takes it in. It doesn't sync.
+pub fn write_batch(file: io.File, head: Head, batch: [u8]) -> Head fails io.Error {
+  size = u64(batch.size)
+  checksum = next_checksum(head.checksum, batch)
+  file.write_at(head.size, concat([size.le_bytes(), checksum.le_bytes()]))
+  file.write_at(head.size + header_size, batch)
+  Head { ..head, size: head.size + header_size + batch.size, checksum }
+}
+
+// Calls `replay` with each batch that `head` takes in, once its checksum has passed. `replay`
+// returns whether the batch made sense. What comes later in the file was never committed.
+pub fn read_batches(file: io.File, head: Head, replay: fn([u8]) -> Bool fails StoreError)
+    fails StoreError | io.Error {
+  var at: Size = 0, checksum = Head {}.checksum
+  while at < head.size {
+    header = read_part(file, at, header_size)
+
+    // A damaged size mustn't decide how much memory is taken.
+    size = Size.of(header.load_le64(0)) else fail damaged(file.name, at, :bad_checksum)
+    if size > head.size - at - header_size { fail damaged(file.name, at, :bad_checksum) }
+
+    batch = read_part(file, at + header_size, size)
+    checksum = next_checksum(checksum, batch)
+    if header.load_le32(8) != checksum { fail damaged(file.name, at, :bad_checksum) }
+    if not replay(batch) { fail damaged(file.name, at, :bad_contents) }
+    at += header_size + size
+  }
+
+  if checksum != head.checksum { fail damaged(file.name, 0, :bad_checksum) }
+}
+
+fn read_part(file: io.File, at: Size, size: Size) -> List<u8> fails StoreError | io.Error {
+  file.read_exact(at, size) else fail damaged(file.name, file.size(), :wrong_size)
+}
+
+fn next_checksum(last: u32, batch: [u8]) -> u32 {
+  crc.crc32c(crc.crc32c(last, u64(batch.size).le_bytes()), batch)
+}

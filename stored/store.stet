@@ -1,0 +1,115 @@
+// A folder that keeps batches of bytes through restarts and crashes.
+//
+// A batch is added to the log and synced, and only then does the head take it in. So all that a
+// head takes in is on the disk, and any fault in it is damage. The rest can always be cut off.
+
+import grants { Writable }
+import io
+import system { Disk }
+import ./errors { StoreError, damaged }
+import ./files
+import ./heads { Head, HeadFile }
+import ./log as logs
+
+const head_name = "pathindex.head"
+const log_names: List<Str> = ["pathindex.0", "pathindex.1"]
+
+pub unique type Store {
+  lock: io.File,
+  head_file: HeadFile,
+  logs: List<io.File>,
+
+  // What's been committed. After a failure, the files may hold more until they're settled.
+  head: Head,
+  is_settled: Bool,
+}
+
+// Takes hold of the store in a folder, which is made if there's none, and calls `replay` with each
+// of its batches. A store that's there isn't written to until all of it has been read.
+pub fn Store.start(take folder: Writable, replay: fn([u8]) -> Bool fails StoreError) -> Store
+    fails StoreError {
+  {
+    create_if_missing(edit folder)
+    lock = take_lock(edit folder)
+    head_file = HeadFile.read(open_file(edit folder, head_name))
+    head = head_file.head()
+    opened = log_names.map(name => open_file(edit folder, name))
+    logs.read_batches(opened[head.log], head, replay)
+
+    // The last holder may have been killed before what was just read was safe from a power cut.
+    var store = Store { lock, head_file, logs: opened, head, is_settled: false }
+    folder.sync_parent(head_name)
+    store.settle()
+    store
+  } catch io.Error(error) {
+    fail StoreError.disk(error)
+  }
+}
+
+// The head comes last, and whole, so a store that has one has all its files.
+fn create_if_missing(edit folder: Writable) fails StoreError | io.Error {
+  folder.make_folders(".")
+
+  // This is asked first, since another program may make the store and commit at any moment.
+  has_batches = log_names.any(name => (folder.readable.stat(name)?.size else 0) > 0)
+  if folder.readable.exists(head_name) { return }
+  if has_batches { fail damaged(head_name, 0, :missing) }
+
+  for name in log_names { files.sync(folder.open(name, :open_or_create, like: none)) }
+  folder.sync_parent(head_name)
+  folder.save_new(head_name, heads.new_file()) catch error {
+    match error.reason {
+      :exists => {}
+      :busy => fail StoreError.in_use
+      else => fail error
+    }
+  }
+}
+
+// The lock is on the head, which is never replaced, and lasts until this handle is closed.
+fn take_lock(edit folder: Writable) -> io.File fails StoreError | io.Error {
+  file = open_file(edit folder, head_name)
+  match Disk.lock(file.handle, at: 0, count: 1, :exclusive) {
+    :done => file
+    :failed(:busy) => fail StoreError.in_use
+    :failed(reason) => fail file.error(reason)
+  }
+}
+
+fn open_file(edit folder: Writable, name: Str) -> io.File fails StoreError | io.Error {
+  folder.open(name, :write, like: none) catch io.Error { reason: :missing, .. } {
+    fail damaged(name, 0, :missing)
+  }
+}
+
+// Adds a batch durably. If this fails, a restart before the next write may still find the batch.
+pub fn Store.append(edit self, batch: [u8]) fails StoreError {
+  {
+    @settle()
+    @is_settled = false
+    @commit(logs.write_batch(@logs[@head.log], @head, batch))
+    @is_settled = true
+  } catch error {
+    // This frees the room that the batch took. If it fails too, the next write tries again.
+    @settle() catch _ {}
+    fail StoreError.disk(error)
+  }
+}
+
+fn Store.commit(edit self, head: Head) fails io.Error {
+  files.sync(@logs[head.log])
+  @head_file.save(head)
+  @head = head
+}
+
+// Leaves the files with just what's been committed. The head goes first, since until then a restart
+// could find one that needs the rest.
+fn Store.settle(edit self) fails io.Error {
+  if @is_settled { return }
+  @head_file.save(@head)
+  for number, edit log in @logs {
+    files.cut(edit log, if number == @head.log { @head.size } else { 0 })
+  }
+
+  @is_settled = true
+}

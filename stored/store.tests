@@ -1,0 +1,108 @@
+import system { FakeDisk }
+import ./errors { Damage }
+
+with Fs, Disk, FileInfo, FileControl = FakeDisk.new()
+
+const log_path = "store/pathindex.0"
+
+fn started() -> Store { Store.start(grants.writable("store"), _ => true) }
+
+fn stored_batches() -> List<Text> {
+  var found = List<Text>()
+  _ = Store.start(grants.writable("store"), batch => {
+    found.push(batch.utf8_lossy())
+    true
+  })
+
+  found
+}
+
+fn store_each(batches: [Str]) {
+  var store = started()
+  for batch in batches { store.append(batch) }
+}
+
+// Returns the damage that stops a start, which has to leave every byte as it was.
+fn damage() -> Damage? {
+  before = copy Fs.files
+  _ = started() catch :damaged(found) {
+    expect Fs.files == before
+    return found
+  }
+
+  none
+}
+
+test "batches come back in order, beside a file that isn't the store's" {
+  Fs.files["store/notes"] = ['x']
+  expect stored_batches().is_empty()
+  store_each(["one", "", "three"])
+  store_each(["four"])
+  Disk.restart(0)
+  expect stored_batches() == ["one", "", "three", "four"] and Fs.files["store/notes"] == ['x']
+}
+
+test "whatever follows the last commit is dropped" (leftovers: List<u8>) {
+  store_each(["one"])
+  before = copy Fs.files
+  Fs.files[log_path].extend(leftovers)
+  Fs.files["store/pathindex.1"].extend(leftovers)
+  expect stored_batches() == ["one"] and Fs.files == before
+}
+
+test "a change to any committed byte is damage, even in the last batch" {
+  store_each(["one", "two", "six"])
+  (at, bits) = (each(0..45), each(u8(1), 0x80, 0xff))
+  Fs.files[log_path][at] ^= bits
+  expect damage() == Damage { file: "pathindex.0", at: at / 15 * 15, flaw: :bad_checksum }
+}
+
+test "so is a log that's been cut short, even between batches" {
+  store_each(["one", "two", "six"])
+  at = each(0..45)
+  Fs.files[log_path].truncate(at)
+  expect damage() == Damage { file: "pathindex.0", at, flaw: :wrong_size }
+}
+
+test "so is a missing file" {
+  store_each(["one"])
+  file = each("pathindex.head", "pathindex.0", "pathindex.1")
+  io.remove("store/{file}")
+  expect damage() == Damage { file, at: 0, flaw: :missing }
+}
+
+test "so is another store's log" {
+  store_each(["one"])
+  Store.start(grants.writable("other"), _ => true).append("two")
+  Fs.files[log_path] = Fs.files["other/pathindex.0"]
+  expect damage() is some(Damage { flaw: :bad_checksum, .. })
+}
+
+test "so is a batch that makes no sense" {
+  store_each(["one", "two"])
+  expect Store.start(grants.writable("store"), batch => batch == "one") fails :damaged(Damage {
+    at: 15,
+    flaw: :bad_contents,
+    ..,
+  })
+}
+
+test "a store has one holder until that's dropped, even one whose sync has failed" {
+  var holder = started()
+  expect started() fails :in_use
+
+  Fs.failing_changes = [each(0..7)]
+  expect holder.append("one") fails :disk(_)
+  expect started() fails :in_use
+
+  holder.append("two")
+  _ = take holder
+  expect stored_batches() == ["two"]
+}
+
+test "a batch that doesn't fit gives back the room that it took" {
+  var store = started()
+  Fs.free_bytes = 100
+  expect store.append("x".repeat(1000)) fails :disk(io.Error { reason: :full, .. })
+  expect Fs.files[log_path].is_empty()
+}
