@@ -2,7 +2,12 @@
 
 import io
 
-pub type StoreError = disk(io.Error) | in_use | damaged(Damage)
+pub type StoreError =
+  | disk(io.Error)
+  | in_use
+  | damaged(Damage)
+  | unreadable_record(Text)  // The record that was put at this path isn't of the caller's type.
+  | unwritable_record(Text)  // The record for this path can't be turned into bytes and back.
 
 // `at` is the offset in `file` where the part that's wrong begins.
 pub data Damage { file: Text, at: Size, flaw: Flaw }
@@ -23,6 +28,8 @@ StoreError is Shown {
         place: Text = if flaw is :missing { "" } else { ", at byte {at}" }
         "the store is damaged: {file} {flaw.message}{place}"
       }
+      :unreadable_record(path) => "the stored record of {path} can't be read as this type"
+      :unwritable_record(path) => "the record for {path} can't be turned into bytes and back"
     }
   }
 }

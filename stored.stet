@@ -1,0 +1,106 @@
+// A file index that lives in a folder on the disk, its store. It's a PathIndex in memory, and a log
+// of the changes that built it, which are made again when it starts.
+//
+// The calls that it shares with PathIndex are described there, and none of them touches the disk.
+
+pub module
+
+import bytes { Anywhere, Bytes }
+import grants { Writable }
+import ./pathindex { Entry, Kind, PathIndex, Refusal }
+import ./stored/changes { Change }
+import ./stored/errors
+import ./stored/store { Store }
+
+pub type StoreError = errors.StoreError
+pub type Damage = errors.Damage
+pub type Flaw = errors.Flaw
+
+// It holds its store until it's dropped, and dropping it doesn't commit.
+pub unique type StoredIndex<T: Owned + Bytes<Anywhere>> {
+  pub readonly index: PathIndex<T>,  // For code that only reads, and takes a PathIndex.
+  pub readonly size: Size,
+  uncommitted: List<u8>,  // The changes since the last successful commit, as a batch.
+  store: Store,
+}
+
+// Returns the index that was last committed in a folder, or an empty one if there's no store there.
+pub fn StoredIndex.start(take folder: Writable) -> StoredIndex<T> fails StoreError uses files {
+  var index = PathIndex<T>.new()
+  store = Store.start(folder, batch => changes.replay(edit index, batch))
+  StoredIndex { size: index.size, index, uncommitted: [], store }
+}
+
+// Makes all the changes since the last commit durable, as one. If it fails, they're kept for the
+// next, and a restart before then finds all of them or none.
+pub fn StoredIndex.commit(edit self) fails StoreError uses files {
+  if @uncommitted.is_empty() { return }
+  @store.append(@uncommitted)
+  @uncommitted = []
+}
+
+pub fn StoredIndex.open(self, path: Str) -> read T? {
+  from self
+
+  @index.open(path)
+}
+
+pub fn StoredIndex.kind(self, path: Str) -> Kind? { @index.kind(path) }
+
+pub fn StoredIndex.list(self, folder: Str) -> List<Text> fails Refusal { @index.list(folder) }
+
+pub fn StoredIndex.walk<T: Owned + Bytes<Anywhere>, E>(
+  self,
+  folder: Str,
+  visit: fn(Str, Entry<T>) fails E,
+) fails E | Refusal {
+  @index.walk(folder, visit)
+}
+
+pub fn StoredIndex.children(self, folder: Str) -> List<Text> fails Refusal {
+  @index.children(folder)
+}
+
+pub fn StoredIndex.make_folders(edit self, path: Str) fails Refusal {
+  @index.make_folders(path)
+
+  // Callers often ask before each put, when there's nothing to make.
+  if @index.size != @size { @note(:make_folders(path)) }
+}
+
+// Fails with `:unwritable_record`, and changes nothing, if the record can't be turned into bytes
+// and back.
+pub fn StoredIndex.put(edit self, path: Str, take record: T) -> ignorable T?
+    fails Refusal | StoreError {
+  encoded = changes.encode_record(path, record)
+  replaced = @index.put(path, record)
+  @note(:put(path, encoded))
+  replaced
+}
+
+pub fn StoredIndex.remove_file(edit self, path: Str) -> ignorable T fails Refusal {
+  record = @index.remove_file(path)
+  @note(:remove_file(path))
+  record
+}
+
+pub fn StoredIndex.remove_tree(edit self, folder: Str) fails Refusal {
+  @index.remove_tree(folder)
+  @note(:remove_tree(folder))
+}
+
+pub fn StoredIndex.rename(edit self, from: Str, to: Str) fails Refusal {
+  @index.rename(from, to)
+  @note(:rename(from, to))
+}
+
+pub fn StoredIndex.exchange(edit self, first: Str, second: Str) fails Refusal {
+  @index.exchange(first, second)
+  @note(:exchange(first, second))
+}
+
+// Call this only once the index has accepted the change.
+fn StoredIndex.note(edit self, change: Change) {
+  bytes.encode_to(change, edit @uncommitted)
+  @size = @index.size
+}

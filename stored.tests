@@ -1,0 +1,212 @@
+import io
+import system { FakeDisk }
+
+with Fs, Disk, FileInfo, FileControl = FakeDisk.new()
+
+fn started() -> StoredIndex<Text> { StoredIndex<Text>.start(grants.writable("store")) }
+
+// Returns every path in order, and after each file's, an equals sign and its record.
+fn contents(index: StoredIndex<Text>) -> List<Text> {
+  var found = List<Text>()
+  index.walk("/", (path, entry) => {
+    found.push(if entry is :file(record) { "{path}={record}" } else { path })
+  })
+
+  expect index.size == found.size
+  found
+}
+
+// Returns what a start finds after a power cut that loses all that wasn't synced.
+fn after_a_restart() -> List<Text> {
+  Disk.restart(0)
+  contents(started())
+}
+
+const first_site: List<Text> = [
+  "/www", "/www/live", "/www/live.txt=two", "/www/live/css", "/www/live/css/a.css=one",
+]
+
+const second_site: List<Text> = [
+  "/www", "/www/live", "/www/live.txt=two", "/www/live/b.css=new", "/www/live/empty",
+]
+
+fn with_first_site() -> StoredIndex<Text> {
+  var index = started()
+  index.make_folders("/www/live/css")
+  index.put("/www/live/css/a.css", "one")
+  index.put("/www/live.txt", "two")
+  index.commit()
+  index
+}
+
+fn swap_sites(edit index: StoredIndex<Text>) {
+  index.make_folders("/www/next/empty")
+  index.put("/www/next/b.css", "new")
+  index.exchange("/www/live", "/www/next")
+  index.remove_tree("/www/next")
+  index.commit()
+}
+
+test "what's committed comes back, and what isn't is gone" {
+  var index = with_first_site()
+  index.put("/www/b", "three")
+  expect index.open("/www/b") == "three" and index.size == 6
+  _ = take index
+
+  again = started()
+  expect again.size == 5
+  expect again.list("/")
+    == ["/www", "/www/live", "/www/live.txt", "/www/live/css", "/www/live/css/a.css"]
+  expect again.open("/www/live/css/a.css") == "one" and again.open("/www/live.txt") == "two"
+  expect again.open("/www/b") is none
+  expect again.children("/www") == ["/www/live", "/www/live.txt"] and again.kind("/www") == :folder
+}
+
+test "a swapped site stays swapped" {
+  _ = with_first_site()
+  var index = started()
+  swap_sites(edit index)
+  expect after_a_restart() == second_site
+}
+
+test "a power cut during a swap leaves the old site or the new, and more can be committed" {
+  _ = with_first_site()
+  Disk.garbles_torn_writes = each(false, true)
+  changes_before_cut = each(0..=20)
+  Disk.power_loss_after = changes_before_cut
+  is_committed = {
+    var index = started()
+    swap_sites(edit index)
+    true
+  } catch StoreError.disk(_) {
+    false
+  }
+
+  expect is_committed or changes_before_cut < 20
+  Disk.restart(each(0..6))
+  var index = started()
+  found = contents(index)
+  expect found == second_site or (found == first_site and not is_committed)
+
+  index.put("/z", "more")
+  index.commit()
+  expect after_a_restart() == found + ["/z=more"]
+}
+
+test "after refusals, a commit writes nothing" {
+  var index = with_first_site()
+  swap_sites(edit index)
+  before = copy Fs.files
+  _ = take index
+
+  var again = started()
+  changes_before = Disk.changes_tried
+  expect again.rename("/www", "/www/live/x") fails Refusal { reason: :inside_itself, path: "/www" }
+  expect again.put("/nope/f", "x") fails Refusal { reason: :missing, path: "/nope" }
+  expect again.make_folders("/www/live.txt/x") fails Refusal { reason: :not_a_folder, .. }
+  expect again.remove_file("/www") fails Refusal { reason: :not_a_file, .. }
+  expect again.remove_tree("/") fails Refusal { reason: :is_root, .. }
+  expect again.exchange("/www", "www") fails Refusal { reason: :bad_path, .. }
+  again.commit()
+  expect Disk.changes_tried == changes_before and Fs.files == before
+  expect contents(again) == second_site
+}
+
+test "a commit that finds the disk full is made up for by the next" {
+  var index = started()
+  index.put("/g", "x")
+  Fs.free_bytes = each(0, 5, 15)
+  expect index.commit() fails :disk(io.Error { reason: :full, .. })
+  expect index.commit() fails :disk(io.Error { reason: :full, .. })
+  expect index.open("/g") == "x"
+
+  Fs.free_bytes = 1_000_000
+  index.put("/h", "y")
+  index.commit()
+  expect after_a_restart() == ["/g=x", "/h=y"]
+}
+
+test "a store starts on a full disk" {
+  _ = with_first_site()
+  Fs.free_bytes = 0
+  expect after_a_restart() == first_site
+}
+
+test "a changed record stops the start, and is left as it is" {
+  var index = started()
+  for name in ["first", "second", "third"] {
+    index.put("/{name}", "the {name} record")
+    index.commit()
+  }
+
+  _ = take index
+  at = Fs.files["store/pathindex.0"].find_bytes("the first record") else panic("it was committed")
+  Fs.files["store/pathindex.0"][at] = 'T'
+  before = copy Fs.files
+  error = errors.damaged("pathindex.0", 0, :bad_checksum)
+  expect started() fails error
+  expect Fs.files == before
+  expect "{error}" == "the store is damaged: pathindex.0 doesn't match its checksum, at byte 0"
+}
+
+test "so does a change that's intact, but that no index would have accepted" {
+  batch = each(bytes.encode(Change.remove_tree("/missing")), [u8(0xff)].list())
+  var store = Store.start(grants.writable("store"), _ => true)
+  store.append(batch)
+  _ = take store
+  expect started() fails :damaged(Damage { flaw: :bad_contents, .. })
+}
+
+test "so does a record of another type, even with a crash's leftovers to drop" {
+  _ = with_first_site()
+  Fs.files["store/pathindex.0"].extend("half a batch")
+  before = copy Fs.files
+  expect StoredIndex<Int>.start(grants.writable("store")) fails :unreadable_record(
+    "/www/live/css/a.css"
+  )
+  expect Fs.files == before
+}
+
+fn expect_comes_back<T: Owned + Bytes<Anywhere> + Equal + Copy>(folder: Path, record: T) {
+  var index = StoredIndex<T>.start(grants.writable(folder))
+  index.put("/f", record)
+  index.commit()
+  _ = take index
+  expect StoredIndex<T>.start(grants.writable(folder)).open("/f") == some(record)
+}
+
+data Asset is Bytes { etag: [u8; 4], headers: Map<Text, Text>, expires: Moment? }
+
+test "any record that has bytes comes back" (number: Int, text: Text, asset: Asset, maybe: u8?) {
+  expect_comes_back("numbers", number)
+  expect_comes_back("texts", text)
+  expect_comes_back("assets", asset)
+  expect_comes_back("optionals", maybe)
+}
+
+type Nest = empty | holding(Nest)
+Nest is Bytes
+
+fn nest(depth: Int) -> Nest {
+  if depth == 0 { :empty } else { :holding(nest(depth - 1)) }
+}
+
+// It writes any number, but only reads an even one.
+type Even { number: Int }
+
+Even is StandIn {
+  fn stand_in(self) -> Int { @number }
+  fn from_stand_in(take number: Int) -> Even? {
+    if number % 2 == 0 { Even { number } } else { none }
+  }
+}
+
+test "a record that couldn't be read back isn't accepted" {
+  expect_comes_back("shallow", nest(100))
+  var nests = StoredIndex<Nest>.start(grants.writable("deep"))
+  expect nests.put("/f", nest(300)) fails StoreError.unwritable_record("/f")
+  expect nests.size == 0 and nests.open("/f") is none and nests.uncommitted.is_empty()
+
+  var evens = StoredIndex<Even>.start(grants.writable("evens"))
+  expect evens.put("/f", Even { number: 1 }) fails StoreError.unwritable_record("/f")
+}
