@@ -39,6 +39,19 @@ pub fn StoredIndex.commit(edit self) fails StoreError uses files {
   @uncommitted = []
 }
 
+// Commits, and then rewrites the store to hold just what's in the index now. Until it's done, the
+// disk needs room for both. If it fails, the commit may still have succeeded.
+pub fn StoredIndex.compact(edit self) fails StoreError uses files {
+  @commit()
+  @store.replace(add => changes.write_all(@index, add))
+}
+
+// How many bytes the store takes. Changes don't count until they're committed.
+pub fn StoredIndex.stored_bytes(self) -> Int { @store.size() }
+
+// How many of those were added since the store was last compacted, or else since it was made.
+pub fn StoredIndex.bytes_since_compaction(self) -> Size { @store.added_size() }
+
 pub fn StoredIndex.open(self, path: Str) -> read T? {
   from self
 

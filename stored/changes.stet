@@ -1,6 +1,7 @@
 // How a change to an index is written in a batch, and made again when the store starts.
 
 import bytes { Anywhere, Bytes }
+import io
 import ../pathindex { PathIndex, Refusal }
 import ./errors { StoreError }
 
@@ -23,6 +24,31 @@ pub fn encode_record<T: Owned + Bytes<Anywhere>>(path: Str, record: T) -> List<u
   bytes.encode_deep_to(record, edit encoded) catch _ { fail :unwritable_record(path) }
   if bytes.try_decode<T>(encoded) is none { fail :unwritable_record(path) }
   encoded
+}
+
+// A compaction and a start hold one batch in memory at a time.
+const batch_size = 256 * 1024
+
+// Calls `add` with batches of the changes that would build an index from nothing. A walk reaches
+// each folder before what's in it.
+pub fn write_all<T: Owned + Bytes<Anywhere>>(index: PathIndex<T>, add: fn([u8]) fails io.Error)
+    fails StoreError | io.Error {
+  var batch = List<u8>()
+  index.walk("/", (path, entry) => {
+    match entry {
+      :folder => bytes.encode_to(Change.make_folders(path), edit batch)
+      :file(record) => bytes.encode_to(Change.put(path, encode_record(path, record)), edit batch)
+    }
+
+    if batch.size >= batch_size {
+      add(batch)
+      batch.clear()
+    }
+  }) catch Refusal(_) {
+    panic("the root always exists")
+  }
+
+  if not batch.is_empty() { add(batch) }
 }
 
 // Makes each change in a batch. Returns false at anything that the index couldn't have accepted.

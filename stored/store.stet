@@ -2,6 +2,7 @@
 //
 // A batch is added to the log and synced, and only then does the head take it in. So all that a
 // head takes in is on the disk, and any fault in it is damage. The rest can always be cut off.
+// There are two logs, and the one that the head doesn't name is empty until a compaction fills it.
 
 import grants { Writable }
 import io
@@ -82,6 +83,11 @@ fn open_file(edit folder: Writable, name: Str) -> io.File fails StoreError | io.
   }
 }
 
+// The bytes in the store's files, apart from any that a failure has left there for now.
+pub fn Store.size(self) -> Int { heads.file_size + @head.size }
+
+pub fn Store.added_size(self) -> Size { @head.size - @head.compacted_size }
+
 // Adds a batch durably. If this fails, a restart before the next write may still find the batch.
 pub fn Store.append(edit self, batch: [u8]) fails StoreError {
   {
@@ -90,10 +96,33 @@ pub fn Store.append(edit self, batch: [u8]) fails StoreError {
     @commit(logs.write_batch(@logs[@head.log], @head, batch))
     @is_settled = true
   } catch error {
-    // This frees the room that the batch took. If it fails too, the next write tries again.
-    @settle() catch _ {}
-    fail StoreError.disk(error)
+    fail @give_up(StoreError.disk(error))
   }
+}
+
+// Replaces all the batches with those that `fill` adds, which go in the other log. If this fails,
+// the store has either the old batches or the new.
+pub fn Store.replace(edit self, fill: fn(fn([u8]) fails io.Error) fails StoreError | io.Error)
+    fails StoreError {
+  {
+    @settle()
+    @is_settled = false
+    var head = Head { log: 1 - @head.log }
+    fill(batch => head = logs.write_batch(@logs[head.log], head, batch))
+    @commit(Head { ..head, compacted_size: head.size })
+    @settle()
+  } catch failure {
+    fail @give_up(match failure {
+      io.Error(error) => :disk(error)
+      StoreError(error) => error
+    })
+  }
+}
+
+// Frees the room that a failed write took. If that fails too, the next write tries again.
+fn Store.give_up(edit self, take error: StoreError) -> StoreError {
+  @settle() catch _ {}
+  error
 }
 
 fn Store.commit(edit self, head: Head) fails io.Error {
