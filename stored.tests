@@ -1,4 +1,5 @@
 import io
+import random
 import system { FakeDisk }
 
 with Fs, Disk, FileInfo, FileControl = FakeDisk.new()
@@ -14,6 +15,12 @@ fn contents(index: StoredIndex<Text>) -> List<Text> {
 
   expect index.size == found.size
   found
+}
+
+// The same for an index in memory.
+fn listed(index: PathIndex<Text>) -> List<Text> {
+  index.list("/")
+    .map(path => if index.open(path) is some(record) { "{path}={record}" } else { path })
 }
 
 // Returns what a start finds after a power cut that loses all that wasn't synced.
@@ -303,4 +310,102 @@ test "a record that couldn't be read back isn't accepted" {
 
   var evens = StoredIndex<Even>.start(grants.writable("evens"))
   expect evens.put("/f", Even { number: 1 }) fails StoreError.unwritable_record("/f")
+}
+
+// The rest compares a stored index with one in memory, over many runs of a program on one disk.
+// `possible` has what a restart may find: the index of the last commit that succeeded, and of each
+// that has been attempted since.
+fn any_path(edit rng: random.Rng) -> Text {
+  List.filled_by(rng.between(1, 2), _ => "/{rng.below(3)}").join("")
+}
+
+// Some records span several of the disk's blocks, which a power cut keeps or loses separately.
+fn any_record(edit rng: random.Rng) -> Text {
+  "{rng.below(1000)}".pad_start(if rng.chance(0.3) { rng.below(9000) } else { 0 }, '.')
+}
+
+// Returns the record that a change gives back, or its refusal.
+fn answer(change: fn() -> Text? fails Refusal | StoreError) -> Text {
+  (change() else "nothing") catch failure { "{failure}" }
+}
+
+fn change_both(edit index: StoredIndex<Text>, edit plain: PathIndex<Text>, edit rng: random.Rng) {
+  (path, other, record) = (any_path(edit rng), any_path(edit rng), any_record(edit rng))
+  match rng.below(9) {
+    0..=1 =>
+      expect refusal(() => index.make_folders(path)) == refusal(() => plain.make_folders(path))
+    2..=4 => expect answer(() => index.put(path, record)) == answer(() => plain.put(path, record))
+    5 => expect answer(() => index.remove_file(path)) == answer(() => plain.remove_file(path))
+    6 => expect refusal(() => index.remove_tree(path)) == refusal(() => plain.remove_tree(path))
+    7 => expect refusal(() => index.rename(path, other)) == refusal(() => plain.rename(path, other))
+    else => expect refusal(() => index.exchange(path, other))
+      == refusal(() => plain.exchange(path, other))
+  }
+}
+
+fn refusal(change: fn() fails Refusal) -> Refusal? {
+  change() catch found { return found }
+  none
+}
+
+// Faults come close together, so that one often hits the recovery from another.
+fn plan_faults(edit rng: random.Rng) {
+  Disk.failing_changes = List.filled_by(rng.below(4), at => rng.below(if at == 0 { 16 } else { 4 }))
+  if rng.chance(0.1) { Disk.failing_calls = [rng.below(30)] }
+  Disk.false_sync_failures = rng.below(2)
+  Disk.free_bytes = if rng.chance(0.1) { rng.below(5000) } else { 1_000_000 }
+  if rng.chance(0.3) { Disk.snapshot_at = rng.below(20) }
+}
+
+fn end_faults() {
+  (Disk.failing_changes, Disk.failing_calls) = ([], [])
+  (Disk.free_bytes, Disk.snapshot_at) = (1_000_000, -1)
+}
+
+// The program counts as killed once the disk has taken its snapshot, whatever it does afterward.
+fn run_program(edit possible: List<PathIndex<Text>>, edit rng: random.Rng) {
+  if rng.chance(0.5) { plan_faults(edit rng) }
+  var index = started() catch :disk(_) { return }
+  if Disk.has_snapshot() { return }
+
+  // What a start has found is there to stay, since a commit with no changes wouldn't write it.
+  possible.retain(each => listed(each) == contents(index))
+  var plain = possible.first() else panic("no commit had this index: {contents(index)}")
+  for _ in 0..rng.below(4) {
+    for _ in 0..rng.below(6) { change_both(edit index, edit plain, edit rng) }
+    is_healthy = rng.chance(0.4)
+    if is_healthy { end_faults() } else { plan_faults(edit rng) }
+
+    possible.push(plain)
+    is_stored = {
+      if rng.chance(0.3) { index.compact() } else { index.commit() }
+      true
+    } catch :disk(_) {
+      false
+    }
+
+    expect contents(index) == listed(plain) and (is_stored or not is_healthy)
+    if Disk.has_snapshot() { return }
+    if is_stored { possible = [plain] }
+  }
+}
+
+test "through any faults, a restart finds the last commit or a later attempt" (seed: u32) {
+  var disk = FakeDisk.new(), rng = random.new(seed), possible = [PathIndex<Text>.new()].list()
+  disk.garbles_torn_writes = true
+  disk.shows_freed_blocks = rng.chance(0.5)
+  for _ in 0..20 {
+    with Fs, Disk, FileInfo, FileControl = edit disk { run_program(edit possible, edit rng) }
+    disk = disk.at_snapshot()
+    match rng.below(4) {
+      0..=1 => disk.restart(rng.below(1000))
+      2 => disk.drop_cache()
+      else => {}
+    }
+
+    with Fs, Disk, FileInfo, FileControl = edit disk { end_faults() }
+  }
+
+  found = with Fs, Disk, FileInfo, FileControl = edit disk { contents(started()) }
+  expect possible.any(each => listed(each) == found)
 }

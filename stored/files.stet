@@ -3,6 +3,12 @@
 
 import io
 import system { Disk }
+import ./errors { StoreError, damaged }
+
+// Reads bytes that have to be there.
+pub fn read_part(file: io.File, at: Size, size: Size) -> List<u8> fails StoreError | io.Error {
+  file.read_exact(at, size) else fail damaged(file.name, file.size(), :wrong_size)
+}
 
 pub fn sync(file: io.File) fails io.Error {
   if Disk.sync(file.handle, whole: false) is :failed(reason) { fail file.error(reason) }

@@ -43,10 +43,8 @@ pub fn new_file() -> List<u8> {
 }
 
 pub fn HeadFile.read(take file: io.File) -> HeadFile fails StoreError | io.Error {
-  size = file.size()
-  if size != file_size { fail damaged(file.name, min(size, file_size), :wrong_size) }
-
-  contents = file.read_all()
+  // It may be longer, since a cut lengthens a file for a moment, and a crash can come just then.
+  contents = files.read_part(file, 0, file_size)
   copies = [0, block_size]
     .filter_map(at => HeadCopy.decode(contents[at..at + copy_size]) catch _ { none })
     .sorted_by(each => each.turn)

@@ -65,6 +65,13 @@ test "one damaged copy loses nothing, and two are refused" {
   expect reopened() fails StoreError.damaged(Damage { flaw: :bad_checksum, .. })
 }
 
+test "a crash while the file was being cut may have left it longer" {
+  Fs.files["head"].push(0)
+  var heads = reopened()
+  heads.save(heads.head())
+  expect Fs.files["head"] == new_file()
+}
+
 test "what no crash could leave is refused" {
   var heads = reopened()
   heads.save(first)

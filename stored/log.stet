@@ -4,6 +4,7 @@
 import crc
 import io
 import ./errors { StoreError, damaged }
+import ./files
 import ./heads { Head }
 
 const header_size = 12
@@ -23,13 +24,13 @@ pub fn read_batches(file: io.File, head: Head, replay: fn([u8]) -> Bool fails St
     fails StoreError | io.Error {
   var at: Size = 0, checksum = Head {}.checksum
   while at < head.size {
-    header = read_part(file, at, header_size)
+    header = files.read_part(file, at, header_size)
 
     // A damaged size mustn't decide how much memory is taken.
     size = Size.of(header.load_le64(0)) else fail damaged(file.name, at, :bad_checksum)
     if size > head.size - at - header_size { fail damaged(file.name, at, :bad_checksum) }
 
-    batch = read_part(file, at + header_size, size)
+    batch = files.read_part(file, at + header_size, size)
     checksum = next_checksum(checksum, batch)
     if header.load_le32(8) != checksum { fail damaged(file.name, at, :bad_checksum) }
     if not replay(batch) { fail damaged(file.name, at, :bad_contents) }
@@ -37,10 +38,6 @@ pub fn read_batches(file: io.File, head: Head, replay: fn([u8]) -> Bool fails St
   }
 
   if checksum != head.checksum { fail damaged(file.name, 0, :bad_checksum) }
-}
-
-fn read_part(file: io.File, at: Size, size: Size) -> List<u8> fails StoreError | io.Error {
-  file.read_exact(at, size) else fail damaged(file.name, file.size(), :wrong_size)
 }
 
 fn next_checksum(last: u32, batch: [u8]) -> u32 {

@@ -30,8 +30,13 @@ pub unique type Store {
 pub fn Store.start(take folder: Writable, replay: fn([u8]) -> Bool fails StoreError) -> Store
     fails StoreError {
   {
-    create_if_missing(edit folder)
+    folder.make_folders(".")
+    if is_blank(folder) { make_logs(edit folder) }
     lock = take_lock(edit folder)
+
+    // The head comes last, and whole, so a store that has one has had all its files.
+    if is_blank(folder) { folder.save(head_name, heads.new_file()) }
+
     head_file = HeadFile.read(open_file(edit folder, head_name))
     head = head_file.head()
     opened = log_names.map(name => open_file(edit folder, name))
@@ -47,29 +52,21 @@ pub fn Store.start(take folder: Writable, replay: fn([u8]) -> Bool fails StoreEr
   }
 }
 
-// The head comes last, and whole, so a store that has one has all its files.
-fn create_if_missing(edit folder: Writable) fails StoreError | io.Error {
-  folder.make_folders(".")
-
-  // This is asked first, since another program may make the store and commit at any moment.
-  has_batches = log_names.any(name => (folder.readable.stat(name)?.size else 0) > 0)
-  if folder.readable.exists(head_name) { return }
-  if has_batches { fail damaged(head_name, 0, :missing) }
-
-  for name in log_names { files.sync(folder.open(name, :open_or_create, like: none)) }
-  folder.sync_parent(head_name)
-  folder.save_new(head_name, heads.new_file()) catch error {
-    match error.reason {
-      :exists => {}
-      :busy => fail StoreError.in_use
-      else => fail error
-    }
-  }
+// Whether no store has been made here, or a crash came before it was finished.
+fn is_blank(folder: Writable) -> Bool fails io.Error {
+  not folder.readable.exists(head_name)
+    and log_names.all(name => (folder.readable.stat(name)?.size else 0) == 0)
 }
 
-// The lock is on the head, which is never replaced, and lasts until this handle is closed.
+// This does no harm if another program is making them too, or has just done so.
+fn make_logs(edit folder: Writable) fails io.Error {
+  for name in log_names { files.sync(folder.open(name, :open_or_create, like: none)) }
+  folder.sync_parent(log_names[0])
+}
+
+// The lock is on the first log, which is never replaced, and lasts until this handle is closed.
 fn take_lock(edit folder: Writable) -> io.File fails StoreError | io.Error {
-  file = open_file(edit folder, head_name)
+  file = open_file(edit folder, log_names[0])
   match Disk.lock(file.handle, at: 0, count: 1, :exclusive) {
     :done => file
     :failed(:busy) => fail StoreError.in_use

@@ -1,4 +1,5 @@
 import system { FakeDisk }
+import tasks
 import ./errors { Damage }
 
 with Fs, Disk, FileInfo, FileControl = FakeDisk.new()
@@ -98,6 +99,30 @@ test "a store has one holder until that's dropped, even one whose sync has faile
   holder.append("two")
   _ = take holder
   expect stored_batches() == ["two"]
+}
+
+test "a start that fails while it makes the store says so, and the next one finishes it" {
+  Disk.power_loss_after = each(0..12)
+  _ = started() catch :disk(_) {}
+  Disk.restart(each(0..4))
+
+  Disk.failing_calls = [each(0..40)]
+  _ = started() catch :disk(_) {}
+  Disk.failing_calls = []
+  store_each(["one"])
+  expect stored_batches() == ["one"]
+}
+
+test "of several that start on a new folder at once, just one holds it" {
+  outcomes = simulate(only: [], () => tasks.map_index(3, number => {
+    var store = started() catch :in_use { return none }
+    store.append("{number}")
+    _ = tasks.sleep(1h)
+    some("{number}")
+  }))
+
+  holders = outcomes.filter_map(each => each)
+  expect holders.size == 1 and stored_batches() == holders
 }
 
 test "a batch that doesn't fit gives back the room that it took" {
