@@ -119,6 +119,34 @@ test "after refusals, a commit writes nothing" {
   expect contents(again) == second_site
 }
 
+fn bytes_written() -> Int { Disk.write_at.calls.sum(call => call.args.data.size) }
+
+// Returns how much is written to commit a rename, an exchange and a removal of one folder.
+fn costs_of_moves(folder: Path, file_count: Int) -> List<Int> {
+  var index = StoredIndex<Text>.start(grants.writable(folder))
+  index.make_folders("/a")
+  index.make_folders("/c")
+  for n in 0..file_count { index.put("/a/{n}", "record {n}") }
+  index.commit()
+
+  List.filled_by(3, step => {
+    before = bytes_written()
+    match step {
+      0 => index.rename("/a", "/b")
+      1 => index.exchange("/b", "/c")
+      else => index.remove_tree("/c")
+    }
+
+    index.commit()
+    bytes_written() - before
+  })
+}
+
+test "moving or removing a folder writes as much for many files as for one" {
+  costs = costs_of_moves("small", 1)
+  expect costs_of_moves("large", 2000) == costs and costs.all(cost => 0 < cost < 200)
+}
+
 fn bytes_on_disk() -> Int { Fs.files.values().sum(file => file.size) }
 
 fn numbered_record(n: Int) -> Text { "{n}".pad_start(1000, '.') }

@@ -1,0 +1,111 @@
+// Commits, renames, compacts and restarts a million files on the real disk, checks the answers and
+// prints the times.
+
+import grants
+import io
+import pathindex { PathIndex }
+import pathindex/stored { StoredIndex }
+
+const file_count = 1_000_000
+
+fn folder_of(top: Str, file: Int) -> Text {
+  "{top}/srv/www/shop.example.com/static/assets/{file / 10_000}/thumbnails/{file / 100}"
+}
+
+fn path_of(top: Str, file: Int) -> Text { "{folder_of(top, file)}/picture-{file}.webp" }
+
+fn check(is_right: Bool, what: Str) {
+  if not is_right { panic("wrong answer: {what}") }
+}
+
+fn timed<E>(label: Str, work: fn() fails E) -> ignorable Duration fails E {
+  start = Clock.monotonic()
+  work()
+  taken = Clock.monotonic() - start
+  Console.print("{label.pad_end(44)}{taken.micros().with_commas().pad_start(10)} µs")
+  taken
+}
+
+fn started(store: Path) -> StoredIndex<Text> { StoredIndex<Text>.start(grants.writable(store)) }
+
+fn bytes_on_disk(store: Path) -> Int { io.list(store).sum(entry => entry.stat.size) }
+
+fn commit_small_change(edit index: StoredIndex<Text>, store: Path, label: Str) {
+  before = bytes_on_disk(store)
+  timed("commit {label}", () => index.commit())
+  check(0 < bytes_on_disk(store) - before < 100, "the bytes that {label} adds")
+}
+
+fn check_renamed(index: StoredIndex<Text>) {
+  check(index.kind("/a") is none and index.open("/a2/f") == "stays", "what's outside /b")
+  for file in 0..file_count {
+    check(index.open(path_of("/b", file)) == "{file}", "a moved file")
+  }
+}
+
+fn fill_and_rename(store: Path, paths: [Text], folders: [Text]) {
+  var index = started(store)
+  timed("put them in a stored index", () => {
+    for folder in folders { index.make_folders(folder) }
+    for file, path in paths { index.put(path, "{file}") }
+  })
+
+  index.make_folders("/a2")
+  index.put("/a2/f", "stays")
+  timed("commit them", () => index.commit())
+  index.rename("/a", "/b")
+  commit_small_change(edit index, store, "a rename")
+}
+
+fn restart_and_compact(store: Path) {
+  var index = started(store)
+  check_renamed(index)
+  timed("exchange and commit, 100 times", () => {
+    for _ in 0..100 {
+      index.exchange("/b", "/a2")
+      index.commit()
+    }
+  })
+
+  timed("compact", () => index.compact())
+  Console.print("the store takes {index.stored_bytes().with_commas()} bytes")
+  check(index.stored_bytes() == bytes_on_disk(store), "the store's size")
+}
+
+fn restart_and_remove(store: Path) {
+  var index = started(store)
+  check_renamed(index)
+  index.exchange("/b", "/a2")
+  commit_small_change(edit index, store, "an exchange")
+  index.remove_tree("/a2")
+  commit_small_change(edit index, store, "a removal")
+}
+
+// Other scripts run at the same time, so each time is the best of a few.
+fn compare_start(store: Path, paths: [Text], folders: [Text]) {
+  var afresh = forever, from_store = forever
+  for _ in 0..3 {
+    afresh = min(afresh, timed("put them afresh in memory, and drop it", () => {
+      var index = PathIndex<Text>.new()
+      for folder in folders { index.make_folders(folder) }
+      for file, path in paths { index.put(path, "{file}") }
+    }))
+
+    from_store =
+      min(from_store, timed("start once compacted, and drop it", () => _ = started(store)))
+  }
+
+  check(from_store < afresh * 3, "a start is about as quick as putting the files afresh")
+}
+
+fn main() {
+  paths = List.filled_by(file_count, file => path_of("/a", file))
+  folders = List.filled_by(file_count / 100, at => folder_of("/a", at * 100))
+  io.with_temp_folder(store => {
+    fill_and_rename(store, paths, folders)
+    restart_and_compact(store)
+    compare_start(store, paths, folders)
+    restart_and_remove(store)
+    check(started(store).list("/") == ["/b", "/b/f"], "what's left")
+  })
+}
