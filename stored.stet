@@ -24,6 +24,14 @@ pub unique type StoredIndex<T: Owned + Bytes<Anywhere>> {
   store: Store,
 }
 
+// Whether what's waiting to be committed is what was waiting before, and then this one change.
+spec fn StoredIndex.has_noted(self, before: [u8], change: Change) -> Bool {
+  @size == @index.size
+    and @uncommitted.size > before.size
+    and @uncommitted[..before.size] == before
+    and bytes.spells(@uncommitted[before.size..], change)
+}
+
 // Returns the index that was last committed in a folder, or an empty one if there's no store there.
 pub fn StoredIndex.start(take folder: Writable) -> StoredIndex<T> fails StoreError uses files {
   var index = PathIndex<T>.new()
@@ -34,6 +42,14 @@ pub fn StoredIndex.start(take folder: Writable) -> StoredIndex<T> fails StoreErr
 // Makes all the changes since the last commit durable, as one. If it fails, they're kept for the
 // next, and a restart before then finds all of them or none.
 pub fn StoredIndex.commit(edit self) fails StoreError uses files {
+  claim identical(@index, old @index)
+  claim @uncommitted == if succeeds { [] } else { old @uncommitted }
+
+  // It writes the changes and nothing else, and succeeds only if the store has taken them.
+  claim never uses files except [Store.append]
+  claim before Store.append(_, batch) { batch == old @uncommitted and not batch.is_empty() }
+  claim succeeds == ((old @uncommitted).is_empty() or Store.append returned _)
+
   if @uncommitted.is_empty() { return }
   @store.append(@uncommitted)
   @uncommitted = []
@@ -42,6 +58,9 @@ pub fn StoredIndex.commit(edit self) fails StoreError uses files {
 // Commits, and then rewrites the store to hold just what's in the index now. Until it's done, the
 // disk needs room for both. If it fails, the commit may still have succeeded.
 pub fn StoredIndex.compact(edit self) fails StoreError uses files {
+  claim identical(@index, old @index)
+  claim if succeeds { @uncommitted.is_empty() and @bytes_since_compaction() == 0 }
+
   @commit()
   @store.replace(add => changes.write_all(@index, add))
 }
@@ -54,6 +73,8 @@ pub fn StoredIndex.bytes_since_compaction(self) -> Size { @store.added_size() }
 
 pub fn StoredIndex.open(self, path: Str) -> read T? {
   from self
+
+  claim result == @index.record_of(path)
 
   @index.open(path)
 }
@@ -75,6 +96,11 @@ pub fn StoredIndex.children(self, folder: Str) -> List<Text> fails Refusal {
 }
 
 pub fn StoredIndex.make_folders(edit self, path: Str) fails Refusal {
+  claim if fails { identical(self, old self) }
+  claim if succeeds and @index.size != old @size {
+    @has_noted(old @uncommitted, :make_folders(path))
+  }
+
   @index.make_folders(path)
 
   // Callers often ask before each put, when there's nothing to make.
@@ -85,29 +111,47 @@ pub fn StoredIndex.make_folders(edit self, path: Str) fails Refusal {
 // and back.
 pub fn StoredIndex.put(edit self, path: Str, take record: T) -> ignorable T?
     fails Refusal | StoreError {
+  claim if fails { identical(self, old self) }
+  claim if succeeds {
+    any encoded: List<u8> { @has_noted(old @uncommitted, :put(path, encoded)) }
+  }
+
   encoded = changes.encode_record(path, record)
   replaced = @index.put(path, record)
   @note(:put(path, encoded))
+  prove @has_noted(old @uncommitted, :put(path, encoded))
   replaced
 }
 
 pub fn StoredIndex.remove_file(edit self, path: Str) -> ignorable T fails Refusal {
+  claim if fails { identical(self, old self) }
+  claim if succeeds { @has_noted(old @uncommitted, :remove_file(path)) }
+
   record = @index.remove_file(path)
   @note(:remove_file(path))
   record
 }
 
 pub fn StoredIndex.remove_tree(edit self, folder: Str) fails Refusal {
+  claim if fails { identical(self, old self) }
+  claim if succeeds { @has_noted(old @uncommitted, :remove_tree(folder)) }
+
   @index.remove_tree(folder)
   @note(:remove_tree(folder))
 }
 
 pub fn StoredIndex.rename(edit self, from: Str, to: Str) fails Refusal {
+  claim if fails { identical(self, old self) }
+  claim if succeeds { @has_noted(old @uncommitted, :rename(from, to)) }
+
   @index.rename(from, to)
   @note(:rename(from, to))
 }
 
 pub fn StoredIndex.exchange(edit self, first: Str, second: Str) fails Refusal {
+  claim if fails { identical(self, old self) }
+  claim if succeeds { @has_noted(old @uncommitted, :exchange(first, second)) }
+
   @index.exchange(first, second)
   @note(:exchange(first, second))
 }

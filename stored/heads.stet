@@ -9,6 +9,7 @@
 import crc
 import cursor
 import io
+import system { Disk }
 import ./errors { StoreError, damaged }
 import ./files
 
@@ -63,6 +64,15 @@ pub fn HeadFile.is_settled_on(self, head: Head) -> Bool { @is_mirrored and @safe
 
 // If this fails, a restart may find any head that was given to it since it last succeeded.
 pub fn HeadFile.save(edit self, head: Head) fails io.Error {
+  claim if succeeds { @is_settled_on(head) }
+
+  // A copy is never written while the other is waiting to be synced, and nor is one left waiting.
+  claim before io.File.write_at { Disk.sync.calls.size == io.File.write_at.calls.size }
+  claim if succeeds { Disk.sync.calls.size == io.File.write_at.calls.size }
+  claim if succeeds {
+    every Disk.sync(_, _) returned answer { answer is :done }
+  }
+
   if not @is_mirrored { files.cut(edit @file, file_size) }
   while not @is_settled_on(head) {
     next = HeadCopy { turn: @safe.turn + 1, head }

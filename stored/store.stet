@@ -24,6 +24,7 @@ pub unique type Store {
   head: Head,
   is_settled: Bool,
 }
+  claim if @is_settled { @head_file.is_settled_on(@head) }
 
 // Takes hold of the store in a folder, which is made if there's none, and calls `replay` with each
 // of its batches. A store that's there isn't written to until all of it has been read.
@@ -87,6 +88,12 @@ pub fn Store.added_size(self) -> Size { @head.size - @head.compacted_size }
 
 // Adds a batch durably. If this fails, a restart before the next write may still find the batch.
 pub fn Store.append(edit self, batch: [u8]) fails StoreError {
+  claim if succeeds {
+    @head_file.is_settled_on(@head) and @head.size > old @head.size + batch.size
+  }
+
+  claim if fails { @head == old @head }
+
   {
     @settle()
     @is_settled = false
@@ -123,6 +130,9 @@ fn Store.give_up(edit self, take error: StoreError) -> StoreError {
 }
 
 fn Store.commit(edit self, head: Head) fails io.Error {
+  proved require not @is_settled
+  claim before HeadFile.save { last Disk.sync returned :done }
+
   files.sync(@logs[head.log])
   @head_file.save(head)
   @head = head
