@@ -113,6 +113,27 @@ test "a start that fails while it makes the store says so, and the next one fini
   expect stored_batches() == ["one"]
 }
 
+test "a power cut while the store is being made never leaves a head without its logs" {
+  Disk.power_loss_after = each(0..16)
+  _ = started() catch :disk(_) {}
+  Disk.restart(each(0..32))
+  expect stored_batches().is_empty()
+}
+
+test "a replacement that follows a failed one spares the log that a restart may find" {
+  var store = started()
+  store.append("old")
+
+  // The second fault stops the store from settling after the first.
+  Disk.failing_changes = [each(0..7), 0]
+  expect store.replace(add => add("new")) fails :disk(_)
+
+  Disk.power_loss_after = each(0..16)
+  store.replace(add => add("newest")) catch :disk(_) {}
+  Disk.restart(each(0..4))
+  expect stored_batches().join(",") is "old" | "new" | "newest"
+}
+
 test "of several that start on a new folder at once, just one holds it" {
   outcomes = simulate(only: [], () => tasks.map_index(3, number => {
     var store = started() catch :in_use { return none }
