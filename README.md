@@ -1,6 +1,6 @@
 # pathindex
 
-An in-memory file index, as a Stet package. Every file and folder is in one ordered tree, keyed by its whole path. So a deep file opens in one descent, and a folder of a million files is renamed in microseconds.
+A file index, as a Stet package, which lives in memory and can be kept on disk too. Every file and folder is in one ordered tree, keyed by its whole path. So a deep file opens in one descent, and a folder of a million files is renamed in microseconds.
 
 Add it to a program with `stet add DIR local/pathindex`, where DIR is this folder.
 
@@ -38,6 +38,66 @@ A `PathIndex<T>` keeps a T for each file, such as its contents or where they're 
 A path is spelled like `/a/b`, with no slash at its end, no NUL, and no empty, `.` or `..` name. A call that can't be done fails with a `Refusal`, which has a reason and the path at fault.
 
 Names and paths can be any length, so limit the paths that strangers choose. The time that `make_folders` takes grows with the square of the depth: 30 ms for 2,000 new levels, and 13 s for 40,000. A path of 1 MB can take 1 GB of memory.
+
+## Keeping it on disk
+A `StoredIndex<T>` lives in a folder, its store, and comes back after a restart or a crash. To use one, put the line `may use files` below the package's entry in your package.stet. A program that only uses `PathIndex` needs no grant.
+
+```stet
+import grants
+import local/pathindex/stored { StoredIndex }
+
+fn main() {
+  var index = StoredIndex<Text>.start(grants.writable("./site-index"))
+  Console.print(index.open("/www/live/index.html") else "nothing is live yet")
+
+  index.make_folders("/www/live")
+  index.make_folders("/www/next")
+  index.put("/www/next/index.html", "the home page")
+  index.exchange("/www/live", "/www/next")
+  index.remove_tree("/www/next")
+  index.commit()
+
+  if index.bytes_since_compaction() > index.stored_bytes() / 2 { index.compact() }
+}
+```
+
+It prints "nothing is live yet" the first time, and "the home page" after that. A record can be a number, a text, or a type of yours with a line such as `Page is Bytes` (`stet doc BYTES`). What that line skips isn't stored.
+
+A stored index has all the calls above, which work in memory, and these. Its `index` field is the `PathIndex`, for code that only reads.
+
+| Call | What it does |
+|-|-|
+| `start(folder)` | Returns the index that was last committed there, or an empty one. It holds the store until it's dropped, or its program ends. |
+| `commit()` | Makes all the changes since the last commit durable, as one. Until then they're only in memory, and dropping the index loses them. |
+| `compact()` | Commits, and then rewrites the store to hold just what's in the index. The disk needs room for both until it's done. |
+| `stored_bytes()` | Returns how many bytes the store takes. |
+| `bytes_since_compaction()` | Returns how many of those were added since it was last compacted. |
+
+`commit` and `compact` block their core until the disk is done, so a `shared type`'s method can call them. These calls fail with a `StoreError`, and never with a `Refusal`.
+
+| `StoreError` | What happened |
+|-|-|
+| `:disk(error)` | The disk failed, or is full. The index keeps its changes, and the next successful commit stores them all. A restart before then may find the failed commit, but only whole. |
+| `:in_use` | Another index holds the store, in this program or another. |
+| `:damaged(damage)` | It gives the file, the offset and what's wrong. The store is left untouched. |
+| `:unreadable_record(path)` | A stored record isn't a T, even if it has been replaced since the last compaction. The store is left untouched. |
+| `:unwritable_record(path)` | `put` was given a record that can't be turned into bytes and back, such as one that nests over 256 levels deep. Nothing has changed. |
+
+### Crashes and damage
+The store is a log of the changes, and a small *head* that says how much of the log has been committed. A commit syncs its changes, and then each of the head's two copies in turn. A compaction fills a second log, turns the head to it, and empties the first.
+
+**Whatever lies beyond the committed log is taken for a crash's leftovers, and so is one unreadable copy of the head.** A start drops those quietly, so damage there isn't reported, but it loses no successful commit. Any other change to the log or the head is damage, even in the last commit, and so is a file that's missing or cut short. It's found by CRC-32C, which is no defense against someone who means harm. A store that has lost all its data and its head looks new, and one that's restored from a backup looks as it did then.
+
+A start rewrites 41 bytes in place, so that what it found is sure to stay. So it needs a disk that it can write, and a copy-on-write file system may refuse that when it's full.
+
+These are test/stored_million.stet's times for a million files with paths of about 80 bytes, on a disk that syncs in 0.1 ms. Compacted, they take 93 MB. That has every path in full, so the 40,000 levels above would take 1.6 GB.
+
+| | Time |
+|-|-|
+| Commit the million | 0.1 s |
+| Commit a rename, an exchange or a removal of them, which writes about 100 bytes in three syncs | 0.3 to 0.6 ms |
+| Compact | 0.2 s |
+| Start once compacted, or put them afresh in memory | 0.5 s |
 
 ## How it works
 The index is a B+ tree (tree.stet), with up to 512 entries in a leaf and 128 children in a branch. The folder that holds all of a subtree's range is lifted into its parent, and left out of the subtree. A rename cuts the tree at both ends of the folder's range, changes the prefix at the top of the piece, and grafts it in at a third cut. The nodes inside the piece don't hold that prefix, so they stay as they are.
@@ -79,6 +139,11 @@ The claims are in pathindex.stet, and their words for paths are in paths.stet. T
 
 The compiler rules out making a second copy of a record, since the package never asks that T can be copied. A record near a cut may still be moved in memory, while what it owns stays where it is.
 
+Of a stored index, these are proved.
+- **Changes.** One that fails changes nothing, in the index or in what's waiting to be committed. A rename, an exchange or a removal that succeeds adds just its own call to what's waiting, however much it moves. Reads and changes can't reach the disk, which the compiler checks.
+- **Commits.** A commit hands the store exactly what's waiting, and doesn't touch the disk if nothing is. It forgets those changes only if it succeeds. Neither it nor a compaction changes the index.
+- **Syncs.** A new head is only saved right after a sync has succeeded, and each copy that's written is synced before the next.
+
 ### Where the proofs stop
 - They're about calls that return. The tree's indexes and sums, and that a leaf has room, are checked as it runs, so a slip there would panic. That no call panics or loops forever is only tested.
 - Each call is proved for records that are Ints or Texts. The claims compare records with `==`, so they can't be proved for a record that holds a float. The code never compares records, and a program that uses the package needn't prove anything.
@@ -88,3 +153,4 @@ The compiler rules out making a second copy of a record, since the package never
 - That `walk` hands its closure the paths that `list` returns, with their entries. The scan that they share is proved.
 - That the tree stays balanced, with all that each node's range allows lifted out of it. A slip there could make a call slow or make it panic, but couldn't give a wrong answer.
 - That an open reads no node that's off its way, and that a rename or an exchange touches none that's more than two places from a cut or from the tree's left edge. Nor does `children` go through the insides of a subfolder. test/work.py throws all the other nodes away, and finds that each call does exactly the same work.
+- What a stored index finds when it starts: that paths and records come back exactly, that a crash never leaves a mixture, and that damage and a second holder are refused. So is that its calls give `PathIndex`'s answers. It's compared with an index in memory over random runs on a simulated disk, with failed writes and syncs, kills and torn power cuts. test/holders.py kills real programs as they commit and compact. No real power has been cut, and it relies on the disk to keep what it has synced.
