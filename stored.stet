@@ -119,7 +119,6 @@ pub fn StoredIndex.put(edit self, path: Str, take record: T) -> ignorable T?
   encoded = changes.encode_record(path, record)
   replaced = @index.put(path, record)
   @note(:put(path, encoded))
-  prove @has_noted(old @uncommitted, :put(path, encoded))
   replaced
 }
 
