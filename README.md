@@ -86,7 +86,7 @@ A stored index has all the calls above, which work in memory, and these. Its `in
 ### Crashes and damage
 The store is a log of the changes, and a small *head* that says how much of the log has been committed. A commit syncs its changes, and then each of the head's two copies in turn. A compaction fills a second log, turns the head to it, and empties the first.
 
-**Whatever lies beyond the committed log is taken for a crash's leftovers, and so is one unreadable copy of the head.** A start drops those quietly, so damage there isn't reported, but it loses no successful commit. Any other change to the log or the head is damage, even in the last commit, and so is a file that's missing or cut short. It's found by CRC-32C, which is no defense against someone who means harm. A store that has lost all its data and its head looks new, and one that's restored from a backup looks as it did then.
+**Whatever lies beyond the committed log is taken for a crash's leftovers, and so is one unreadable copy of the head.** A start drops those quietly, and doesn't read the gap between the two copies, so damage there isn't reported, but it loses no successful commit. A changed byte in the committed log is damage, even in the last commit. So are two unreadable copies of the head, and a file that's missing or cut short. The checksums are CRC-32C, which is no defense against someone who means harm. A store that has lost all its data and its head looks new, and one that's restored from a backup looks as it did then.
 
 A start rewrites 41 bytes in place, so that what it found is sure to stay. So it needs a disk that it can write, and a copy-on-write file system may refuse that when it's full.
 
