@@ -90,7 +90,7 @@ The store is a log of the changes, and a small *head* that says how much of the 
 
 A start rewrites 41 bytes in place, so that what it found is sure to stay. So it needs a disk that it can write, and a copy-on-write file system may refuse that when it's full.
 
-These are test/stored_million.stet's times for a million files with paths of about 80 bytes, on a disk that syncs in 0.1 ms. Compacted, they take 93 MB. That has every path in full, so the 40,000 levels above would take 1.6 GB.
+These are the times of test/stored_million.stet and slow/start.stet, built by `stet build`, for a million files with paths of about 80 bytes, on a disk that syncs in 0.1 ms. Compacted, they take 93 MB. That has every path in full, so the 40,000 levels above would take 1.6 GB.
 
 | | Time |
 |-|-|

@@ -3,7 +3,6 @@
 
 import grants
 import io
-import pathindex { PathIndex }
 import pathindex/stored { StoredIndex }
 
 const file_count = 1_000_000
@@ -18,12 +17,11 @@ fn check(is_right: Bool, what: Str) {
   if not is_right { panic("wrong answer: {what}") }
 }
 
-fn timed<E>(label: Str, work: fn() fails E) -> ignorable Duration fails E {
+fn timed<E>(label: Str, work: fn() fails E) fails E {
   start = Clock.monotonic()
   work()
   taken = Clock.monotonic() - start
   Console.print("{label.pad_end(44)}{taken.micros().with_commas().pad_start(10)} µs")
-  taken
 }
 
 fn started(store: Path) -> StoredIndex<Text> { StoredIndex<Text>.start(grants.writable(store)) }
@@ -81,30 +79,12 @@ fn restart_and_remove(store: Path) {
   commit_small_change(edit index, store, "a removal")
 }
 
-// Other scripts run at the same time, so each time is the best of a few.
-fn compare_start(store: Path, paths: [Text], folders: [Text]) {
-  var afresh = forever, from_store = forever
-  for _ in 0..3 {
-    afresh = min(afresh, timed("put them afresh in memory, and drop it", () => {
-      var index = PathIndex<Text>.new()
-      for folder in folders { index.make_folders(folder) }
-      for file, path in paths { index.put(path, "{file}") }
-    }))
-
-    from_store =
-      min(from_store, timed("start once compacted, and drop it", () => _ = started(store)))
-  }
-
-  check(from_store < afresh * 3, "a start is about as quick as putting the files afresh")
-}
-
 fn main() {
   paths = List.filled_by(file_count, file => path_of("/a", file))
   folders = List.filled_by(file_count / 100, at => folder_of("/a", at * 100))
   io.with_temp_folder(store => {
     fill_and_rename(store, paths, folders)
     restart_and_compact(store)
-    compare_start(store, paths, folders)
     restart_and_remove(store)
     check(started(store).list("/") == ["/b", "/b/f"], "what's left")
   })

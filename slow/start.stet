@@ -1,0 +1,48 @@
+// Checks that starting from a compacted million files takes about as long as putting them afresh.
+// Run it by `stet build slow/start.stet -o tmp/start && tmp/start`.
+
+import grants
+import io
+import pathindex { PathIndex }
+import pathindex/stored { StoredIndex }
+
+const file_count = 1_000_000
+
+fn folder_of(file: Int) -> Text {
+  "/a/srv/www/shop.example.com/static/assets/{file / 10_000}/thumbnails/{file / 100}"
+}
+
+fn started(store: Path) -> StoredIndex<Text> { StoredIndex<Text>.start(grants.writable(store)) }
+
+fn best_of_three<E>(work: fn() fails E) -> Duration fails E {
+  var best = forever
+  for _ in 0..3 {
+    start = Clock.monotonic()
+    work()
+    best = min(best, Clock.monotonic() - start)
+  }
+
+  best
+}
+
+fn main() {
+  paths = List.filled_by(file_count, file => "{folder_of(file)}/picture-{file}.webp")
+  folders = List.filled_by(file_count / 100, at => folder_of(at * 100))
+  afresh = best_of_three(() => {
+    var index = PathIndex<Text>.new()
+    for folder in folders { index.make_folders(folder) }
+    for file, path in paths { index.put(path, "{file}") }
+  })
+
+  from_store = io.with_temp_folder(store => {
+    var index = started(store)
+    for folder in folders { index.make_folders(folder) }
+    for file, path in paths { index.put(path, "{file}") }
+    index.compact()
+    _ = take index
+    best_of_three(() => _ = started(store))
+  })
+
+  Console.print("putting them afresh takes {afresh}, and a start takes {from_store}")
+  if from_store > afresh * 2 { panic("a start should be about as quick") }
+}
