@@ -1,7 +1,7 @@
 # Notes
 
 ## Open questions about the spec
-- **What should a stored index do with a record that can't be turned into bytes and back?** A type that usually can may have such values, as when a tree nests over 256 levels deep. Committing one would leave a store that never starts. So `put` fails and changes nothing, with a `StoreError` and not a `Refusal`.
+None.
 
 ## Rules that must always hold
 1. Opening a path gives the record that was last put there or moved there, and nothing if there's none. It takes one descent of the tree.
@@ -12,10 +12,12 @@
 6. A change that's refused changes nothing, in memory or in the store.
 7. Whenever the program is killed or the power fails, even while compacting or starting, a restart gives exactly the index of the last successful commit, or of one attempted after it. It's never a mixture.
 8. What a commit writes depends on its changes, and never on the index's size. So committing a rename never writes the moved files' paths or records again, and a commit with no changes writes nothing.
-9. After a commit or a compaction fails, the index still has its changes, and the next successful commit stores them all.
+9. After a commit or a compaction fails, the index still has its changes, and the next successful commit stores all that haven't been discarded.
 10. A store that's damaged, or whose records can't be read as the caller's type, fails to start and is left untouched.
 11. A store has one holder at a time.
 12. Reading never touches the disk, and a program that only uses the index in memory needs no access to it.
+13. A discard undoes all the changes since the last successful commit, and none from before it. Once it has succeeded, no restart finds them, even if they were in a commit that failed.
+14. A discard that fails leaves the index as it was.
 
 ## Other rules
 - Names are compared as bytes, so case and Unicode form matter.
@@ -24,4 +26,5 @@
 - `open` and `kind` return none for a path that's badly spelled, where the other calls refuse it.
 - Starting a stored index makes its folder if that's missing, and leaves other files in it alone.
 - A store reads back every record that was committed since it was last compacted, even one that has since been replaced or removed. So all of those have to be readable as the caller's type.
-- A compaction that fails may still have committed.
+- A compaction that fails may still have committed, and then a discard doesn't undo those changes.
+- A put, a rename or an exchange that's accepted is a change to commit or discard, even if it leaves the index as it was.
