@@ -86,6 +86,17 @@ pub fn Store.size(self) -> Int { heads.file_size + @head.size }
 
 pub fn Store.added_size(self) -> Size { @head.size - @head.compacted_size }
 
+// Calls `replay` with each committed batch, as a start does. If it succeeds, a restart is sure to
+// find just those, and not a batch that failed. Nothing is written until all have been read.
+pub fn Store.reread(edit self, replay: fn([u8]) -> Bool fails StoreError) fails StoreError {
+  {
+    logs.read_batches(@logs[@head.log], @head, replay)
+    @settle()
+  } catch io.Error(error) {
+    fail StoreError.disk(error)
+  }
+}
+
 // Adds a batch durably. If this fails, a restart before the next write may still find the batch.
 pub fn Store.append(edit self, batch: [u8]) fails StoreError {
   claim if succeeds {

@@ -152,3 +152,52 @@ test "a batch that doesn't fit gives back the room that it took" {
   expect store.append("x".repeat(1000)) fails :disk(io.Error { reason: :full, .. })
   expect Fs.files[log_path].is_empty()
 }
+
+fn reread_batches(edit store: Store) -> List<Text> {
+  var found = List<Text>()
+  store.reread(batch => {
+    expect started() fails :in_use
+    found.push(batch.utf8_lossy())
+    true
+  })
+
+  found
+}
+
+test "a holder rereads what's committed, from either log, and keeps its hold" {
+  var store = started()
+  store.append("one")
+  store.append("two")
+  expect reread_batches(edit store) == ["one", "two"]
+
+  store.replace(add => add("both"))
+  store.append("three")
+  expect reread_batches(edit store) == ["both", "three"]
+  expect started() fails :in_use
+}
+
+// The second fault stops the store from settling after the first.
+fn with_failed_batch(changes_before_fault: Int) -> Store {
+  var store = started()
+  store.append("kept")
+  Disk.failing_changes = [changes_before_fault, 0]
+  expect store.append("failed") fails :disk(_)
+  store
+}
+
+test "after a reread, no restart finds a batch that failed" {
+  Disk.false_sync_failures = each(0, 1)
+  var store = with_failed_batch(each(0..7))
+  expect reread_batches(edit store) == ["kept"]
+
+  if each(false, true) { Disk.kill_process() } else { Disk.restart(each(0..4)) }
+  expect stored_batches() == ["kept"]
+}
+
+test "a reread that finds damage leaves the files as they are, even with a failed batch to drop" {
+  var store = with_failed_batch(each(0..7))
+  Fs.files[log_path][12] ^= 1
+  before = copy Fs.files
+  expect store.reread(_ => true) fails damaged("pathindex.0", 0, :bad_checksum)
+  expect Fs.files == before
+}
