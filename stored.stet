@@ -1,5 +1,5 @@
 // A file index that lives in a folder on the disk, its store. It's a PathIndex in memory, and a log
-// of the changes that built it, which are made again when it starts.
+// of the changes that built it, which are made again when it starts or discards.
 //
 // The calls that it shares with PathIndex are described there, and none of them touches the disk.
 
@@ -52,6 +52,17 @@ pub fn StoredIndex.commit(edit self) fails StoreError uses files {
 
   if @uncommitted.is_empty() { return }
   @store.append(@uncommitted)
+  @uncommitted = []
+}
+
+// Undoes all the changes since the last successful commit, by reading the store as a start does.
+// The index is only replaced once the new one is whole, so if this fails, it keeps its changes.
+pub fn StoredIndex.discard(edit self) fails StoreError uses files {
+  if @uncommitted.is_empty() { return }
+  var index = PathIndex<T>.new()
+  @store.reread(batch => changes.replay(edit index, batch))
+  @index = index
+  @size = @index.size
   @uncommitted = []
 }
 
