@@ -374,6 +374,10 @@ test "a discard before any commit empties the index, and leaves nothing to commi
   expect Disk.changes_tried == changes_before
 }
 
+fn byte_counts(index: StoredIndex<Text>) -> (Int, Int) {
+  (index.stored_bytes(), index.bytes_since_compaction())
+}
+
 test "a discard keeps what was compacted and committed, and a second one doesn't touch the disk" {
   var index = started()
   index.put("/f", "1")
@@ -381,13 +385,13 @@ test "a discard keeps what was compacted and committed, and a second one doesn't
   index.compact()
   index.put("/h", "3")
   index.commit()
-  counts = (index.stored_bytes(), index.bytes_since_compaction())
+  counts = byte_counts(index)
   index.put("/f", "9")
   index.remove_file("/g")
   index.rename("/h", "/g")
   index.discard()
   expect contents(index) == ["/f=1", "/g=2", "/h=3"]
-  expect (index.stored_bytes(), index.bytes_since_compaction()) == counts
+  expect byte_counts(index) == counts
 
   // Any call of the disk would fail, and use this up.
   Disk.failing_calls = [0]
@@ -479,7 +483,7 @@ test "a discard doesn't undo what a failed compaction has committed" {
 
 // The rest compares a stored index with one in memory, over many runs of a program on one disk.
 // `possible` has what a restart may find: the index of the last commit that succeeded, and of each
-// that has been attempted since.
+// that has been attempted since and not discarded.
 fn any_path(edit rng: random.Rng) -> Text {
   List.filled_by(rng.between(1, 2), _ => "/{rng.below(3)}").join("")
 }
@@ -527,6 +531,11 @@ fn end_faults() {
   (Disk.free_bytes, Disk.snapshot_at) = (1_000_000, -1)
 }
 
+fn disk_allows(call: fn() fails StoreError) -> Bool {
+  call() catch :disk(_) { return false }
+  true
+}
+
 // The program counts as killed once the disk has taken its snapshot, whatever it does afterward.
 fn run_program(edit possible: List<PathIndex<Text>>, edit rng: random.Rng) {
   if rng.chance(0.5) { plan_faults(edit rng) }
@@ -536,22 +545,30 @@ fn run_program(edit possible: List<PathIndex<Text>>, edit rng: random.Rng) {
   // What a start has found is there to stay, since a commit with no changes wouldn't write it.
   possible.retain(each => listed(each) == contents(index))
   var plain = possible.first() else panic("no commit had this index: {contents(index)}")
-  for _ in 0..rng.below(4) {
+  var committed = plain
+  for _ in 0..rng.below(6) {
     for _ in 0..rng.below(6) { change_both(edit index, edit plain, edit rng) }
     is_healthy = rng.chance(0.4)
     if is_healthy { end_faults() } else { plan_faults(edit rng) }
 
-    possible.push(plain)
-    is_stored = {
-      if rng.chance(0.3) { index.compact() } else { index.commit() }
-      true
-    } catch :disk(_) {
-      false
+    if rng.chance(0.35) {
+      counts = byte_counts(index)
+      is_discarded = disk_allows(() => index.discard())
+      if is_discarded { plain = committed }
+      expect contents(index) == listed(plain) and (is_discarded or not is_healthy)
+      expect byte_counts(index) == counts
+      if Disk.has_snapshot() { return }
+      if is_discarded { possible = [committed] }
+      continue
     }
 
+    possible.push(plain)
+    is_stored = disk_allows(() => if rng.chance(0.3) { index.compact() } else { index.commit() })
     expect contents(index) == listed(plain) and (is_stored or not is_healthy)
     if Disk.has_snapshot() { return }
-    if is_stored { possible = [plain] }
+
+    // A compaction that failed may have got past its commit.
+    if is_stored or index.uncommitted.is_empty() { (committed, possible) = (plain, [plain]) }
   }
 }
 
