@@ -1,5 +1,5 @@
 #!/usr/bin/env python3
-"""Runs real programs on one store, and kills them as they swap a site, commit and compact.
+"""Runs real programs on one store, and kills them as they swap a site, commit, compact and discard.
 
 The program imports the package as a server would: with a grant, and with the index in a shared type.
 Its records hold floats, and it has nothing of the package's to prove.
@@ -17,7 +17,6 @@ import bytes { Bytes }
 import grants
 import local/pathindex { Refusal }
 import local/pathindex/stored { StoreError, StoredIndex }
-import tasks
 
 data Page is Bytes { release: Int, weight: F64 = 0.5 }
 shared type Site { index: StoredIndex<Page> }
@@ -29,6 +28,13 @@ fn Site.deploy(edit self, release: Int) fails Refusal | StoreError {
   @index.exchange("/live", "/next")
   @index.remove_tree("/next")
   if release % 3 == 0 { @index.compact() } else { @index.commit() }
+}
+
+fn Site.abandon_deploy(edit self) fails Refusal | StoreError {
+  @index.make_folders("/next")
+  @index.put("/next/0", Page { release: -1 })
+  @index.exchange("/live", "/next")
+  @index.discard()
 }
 
 fn Site.release(self) -> Int {
@@ -56,8 +62,14 @@ fn main() {
     index.put("/f", "x")
     index.commit()
     _ = StoredIndex<Text>.start(grants.writable("./texts")) catch :in_use { say("held") }
-    _ = tasks.sleep(60s)
-    _ = take index
+
+    // It spends nearly all its time in a discard, while others try to start.
+    start = Clock.monotonic()
+    while Clock.monotonic() - start < 60s {
+      index.put("/f", "y")
+      index.discard()
+    }
+
     return
   }
 
@@ -65,6 +77,7 @@ fn main() {
   for _ in 0..100_000 {
     say("{site.release()}")
     site.deploy(site.release() + 1)
+    site.abandon_deploy()
   }
 }
 """
@@ -103,8 +116,9 @@ class Program:
 def check_one_holder():
     with Program("hold") as first:
         assert (first.line(), first.line()) == ("nothing", "held")
-        with Program("hold") as second:
-            assert second.line() == "in use"
+        for _ in range(50):
+            with Program("hold") as second:
+                assert second.line() == "in use"
     with Program("hold") as second:
         assert second.line() == "x"
 
