@@ -58,6 +58,13 @@ pub fn StoredIndex.commit(edit self) fails StoreError uses files {
 // Undoes all the changes since the last successful commit, by reading the store as a start does.
 // The index is only replaced once the new one is whole, so if this fails, it keeps its changes.
 pub fn StoredIndex.discard(edit self) fails StoreError uses files {
+  claim if fails { identical(self, StoredIndex { ..old self, store: @store }) }
+  claim if succeeds { @uncommitted.is_empty() }
+  claim @stored_bytes() == (old self).stored_bytes()
+  claim @bytes_since_compaction() == (old self).bytes_since_compaction()
+  claim if (old @uncommitted).is_empty() { succeeds and identical(self, old self) }
+  claim never uses files except [Store.reread]
+
   if @uncommitted.is_empty() { return }
   var index = PathIndex<T>.new()
   @store.reread(batch => changes.replay(edit index, batch))

@@ -89,6 +89,10 @@ pub fn Store.added_size(self) -> Size { @head.size - @head.compacted_size }
 // Calls `replay` with each committed batch, as a start does. If it succeeds, a restart is sure to
 // find just those, and not a batch that failed. Nothing is written until all have been read.
 pub fn Store.reread(edit self, replay: fn([u8]) -> Bool fails StoreError) fails StoreError {
+  claim @head == old @head
+  claim if succeeds { @head_file.is_settled_on(@head) }
+  claim before Store.settle { logs.read_batches returned _ }
+
   {
     logs.read_batches(@logs[@head.log], @head, replay)
     @settle()
