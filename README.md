@@ -69,19 +69,30 @@ A stored index has all the calls above, which work in memory, and these. Its `in
 |-|-|
 | `start(folder)` | Returns the index that was last committed there, or an empty one. It holds the store until it's dropped, or its program ends. |
 | `commit()` | Makes all the changes since the last commit durable, as one. Until then they're only in memory, and dropping the index loses them. |
+| `discard()` | Undoes all the changes since the last successful commit, or since the start if there's been none. It keeps its hold on the store. |
 | `compact()` | Commits, and then rewrites the store to hold just what's in the index. The disk needs room for both until it's done. |
 | `stored_bytes()` | Returns how many bytes the store takes. |
 | `bytes_since_compaction()` | Returns how many of those were added since it was last compacted. |
 
-`commit` and `compact` block their core until the disk is done, so a `shared type`'s method can call them. These calls fail with a `StoreError`, and never with a `Refusal`.
+`commit`, `discard` and `compact` block their core until the disk is done, so a `shared type`'s method can call them. These calls fail with a `StoreError`, and never with a `Refusal`.
 
 | `StoreError` | What happened |
 |-|-|
-| `:disk(error)` | The disk failed, or is full. The index keeps its changes, and the next successful commit stores them all. A restart before then may find the failed commit, but only whole. |
+| `:disk(error)` | The disk failed, or is full. The index keeps its changes, and the next successful commit stores them all, unless they're discarded. A restart before either may find the failed commit, but only whole. |
 | `:in_use` | Another index holds the store, in this program or another. |
 | `:damaged(damage)` | It gives the file, the offset and what's wrong. The store is left untouched. |
 | `:unreadable_record(path)` | A stored record isn't a T, even if it has been replaced since the last compaction. The store is left untouched. |
 | `:unwritable_record(path)` | `put` was given a record that can't be turned into bytes and back, such as one that nests over 256 levels deep. Nothing has changed. |
+
+### Discarding
+When a deploy goes wrong halfway, call `discard()`, so that the next commit doesn't store half of it. It undoes every change that's waiting, whichever site it was for, so finish one deploy before you begin another.
+
+It builds the index again from the store, so each record comes back as a start would read it, without any part that isn't stored. The two byte counts stay as they were. A commit that failed is undone too, and no restart will find it, for which a discard may write to the disk as a start does. A compaction that failed may already have committed, and that isn't undone. To know which, call `commit()` first.
+
+If it can't finish, it fails as a start would, with `:disk`, `:damaged` or `:unreadable_record`. The index then keeps all its changes, so **discard again before the next commit.**
+
+- **Time.** With no changes, it returns at once and doesn't touch the disk. Otherwise it takes about as long as a start, however few the changes are, since it reads the whole log. That's about a third of a second for a million files, in test/discard_million.stet, and longer if the log has grown since it was compacted. A `shared type` that holds the index answers nobody meanwhile.
+- **Memory.** Until it's done, it holds both the changed index and the one that it's building, and the bytes of one commit at a time. For the million files below, a program's peak goes from 86 MB to 168 MB once they're compacted, and from 175 MB to 259 MB while they're one commit. Nothing is kept for it between discards, so other calls cost no more.
 
 ### Crashes and damage
 The store is a log of the changes, and a small *head* that says how much of the log has been committed. A commit syncs its changes, and then each of the head's two copies in turn. A compaction fills a second log, turns the head to it, and empties the first.
@@ -142,6 +153,7 @@ The compiler rules out making a second copy of a record, since the package never
 Of a stored index, these are proved.
 - **Changes.** One that fails changes nothing, in the index or in what's waiting to be committed. A rename, an exchange or a removal that succeeds adds just its own call to what's waiting, however much it moves. Reads and changes can't reach the disk, which the compiler checks.
 - **Commits.** A commit hands the store exactly what's waiting, and doesn't touch the disk if nothing is. It forgets those changes only if it succeeds. Neither it nor a compaction changes the index.
+- **Discards.** One that fails leaves the index, and what's waiting to be committed, as they were. One that succeeds leaves nothing waiting. Neither changes the two byte counts. With nothing waiting, it succeeds and changes nothing.
 - **Syncs.** A new head is only saved right after a sync has succeeded, and each copy that's written is synced before the next.
 
 ### Where the proofs stop
@@ -153,4 +165,5 @@ Of a stored index, these are proved.
 - That `walk` hands its closure the paths that `list` returns, with their entries. The scan that they share is proved.
 - That the tree stays balanced, with all that each node's range allows lifted out of it. A slip there could make a call slow or make it panic, but couldn't give a wrong answer.
 - That an open reads no node that's off its way, and that a rename or an exchange touches none that's more than two places from a cut or from the tree's left edge. Nor does `children` go through the insides of a subfolder. test/work.py throws all the other nodes away, and finds that each call does exactly the same work.
-- What a stored index finds when it starts: that paths and records come back exactly, that a crash never leaves a mixture, and that damage and a second holder are refused. So is that its calls give `PathIndex`'s answers. It's compared with an index in memory over random runs on a simulated disk, with failed writes and syncs, kills and torn power cuts. test/holders.py kills real programs as they commit and compact. No real power has been cut, and it relies on the disk to keep what it has synced.
+- That a discard brings back exactly the last commit, that no restart finds what it undid, that it keeps the store, and that it leaves the disk alone when there's nothing to undo. Discards are among the steps of the random runs and the real programs below.
+- What a stored index finds when it starts: that paths and records come back exactly, that a crash never leaves a mixture, and that damage and a second holder are refused. So is that its calls give `PathIndex`'s answers. It's compared with an index in memory over random runs on a simulated disk, with failed writes and syncs, kills and torn power cuts. test/holders.py kills real programs as they commit, compact and discard. No real power has been cut, and it relies on the disk to keep what it has synced.
