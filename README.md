@@ -131,7 +131,7 @@ slow/day.stet plays an edge server's day on a million files, with paths of about
 Those are mostly on nodes that have left the cache. In test/million.stet, an open among 1,000 hot files takes 0.12 µs, a repeated rename 3 to 9 µs, and a walk 14 ns for each path. An open takes two or three times as long where hundreds of neighboring files have the same name, or names that only differ after 64 bytes. A development build runs the vector code a lane at a time, and is over ten times slower.
 
 ## What's proved
-These are proved of the code that runs, down to the vector search of a branch, the comparison of tails, and a leaf's table, salt and stems.
+These are proved of `PathIndex`, the index in memory. The proofs are about the code that runs, including its vector searches and hash tables.
 - **Opening.** `open` returns the record that was last put at a path or moved there, and none if there's none. `kind` says what's there. An open searches at most one branch for each level of the tree and then one leaf, and allocates nothing.
 - **Listing.** `list` returns exactly the paths beneath its folder, and `children` exactly those directly in it, in byte order and each once. They succeed exactly when the folder exists.
 - **Folders.** Everything in the index has a valid path, in folders that exist, so no folder gets inside itself. `size` is the length of the root's listing.
@@ -148,17 +148,17 @@ These are proved of the code that runs, down to the vector search of a branch, t
 
 The claims are in pathindex.stet, and their words for paths are in paths.stet. They rest on a claim that the tree holds a sorted list of keys (tree/rules.stet), none of which has a NUL or the byte 0xff. The lemmas are in proofs/.
 
-The compiler rules out making a second copy of a record, since the package never asks that T can be copied. A record near a cut may still be moved in memory, while what it owns stays where it is.
+A `PathIndex` never copies a record, which the compiler checks. A rename may move a record in memory, but what the record owns stays where it is. A stored index's renames copy nothing either, but its `put` does: it turns the record into bytes, reads them back as a check, and keeps the bytes until they're committed.
 
-Of a stored index, these are proved.
-- **Changes.** One that fails changes nothing, in the index or in what's waiting to be committed. A rename, an exchange or a removal that succeeds adds just its own call to what's waiting, however much it moves. Reads and changes can't reach the disk, which the compiler checks.
-- **Commits.** A commit hands the store exactly what's waiting, and doesn't touch the disk if nothing is. It forgets those changes only if it succeeds. Neither it nor a compaction changes the index.
-- **Discards.** One that fails leaves the index, and what's waiting to be committed, as they were. One that succeeds leaves nothing waiting. Neither changes the two byte counts. With nothing waiting, it succeeds and changes nothing.
-- **Syncs.** A new head is only saved right after a sync has succeeded, and each copy that's written is synced before the next.
+Of a stored index, less is proved. **That a commit survives a restart, and that a discard brings back the last commit, are only tested.** So are the answers of its calls, and its `size`. Below, a change is *waiting* until it's committed or discarded.
+- **Changes.** One that fails changes nothing, in the index or in what's waiting. A rename, an exchange or a removal that succeeds adds just one entry to what's waiting, with the paths that it was given, however much it moves. Reads and changes can't reach the disk, which the compiler checks.
+- **Commits.** A commit hands the store exactly what's waiting, and doesn't touch the disk if nothing is. It forgets those changes only if it succeeds. Neither a commit nor a compaction changes the index.
+- **Discards.** One that fails leaves the index, and what's waiting, as they were. One that succeeds leaves nothing waiting. Neither changes `stored_bytes()` or `bytes_since_compaction()`. With nothing waiting, a discard succeeds and changes nothing.
+- **Syncs.** A commit syncs its changes before it writes the head, and syncs each copy of the head before it writes the other. Just the order of those steps is proved. That every commit takes them, and syncs the right files, is only tested.
 
 ### Where the proofs stop
 - They're about calls that return. The tree's indexes and sums, and that a leaf has room, are checked as it runs, so a slip there would panic. That no call panics or loops forever is only tested.
-- Each call is proved for records that are Ints or Texts. The claims compare records with `==`, so they can't be proved for a record that holds a float. The code never compares records, and a program that uses the package needn't prove anything.
+- Each call is proved for a sample type of record, such as Int or Text, and not for yours. The claims compare records with `==`, so they can't be proved for a record that holds a float. The code never compares records, and a program that uses the package needn't prove anything.
 
 ## What's only tested
 - Which reason and path a refusal gives. Every call is compared with a plain model of a file system over random runs, with tiny nodes and with real ones, and on 60,000 files while real branches split and merge.
