@@ -32,3 +32,29 @@ I read each sentence against its claims, and tried slips in a scratch copy. READ
 - The claims on syncs don't say which file is synced. With a commit syncing the wrong log, every claim was still proved. The tests catch it.
 - No claim covers a stored index's `size` after a discard. With that left stale, every claim was still proved. The tests catch it.
 - "No second copy of a record" is true of `PathIndex` alone. A stored index's `put` of 500 MB peaks at 1.5 GB.
+
+## 2027-01-07, second review, at 1823839
+The code is as the first review found it, so its bug and its questions are still open.
+
+### Bugs
+**1. If the empty pathindex.0 is replaced while in use, the store gets two holders, and a successful commit is lost without warning.**
+
+- **Input.** On a new `StoredIndex<Text>`, put "x" at /f, compact and stop, which leaves pathindex.0 empty. Start program A on the store. Replace that file with a copy of itself: `cp -p store/pathindex.0 t; mv t store/pathindex.0`. Start program B, put "y" at /b, commit and stop. In A, put "x" at /a0, commit and stop. Restart.
+- **Right answer.** B's start fails, or else A's commit does. Rule 11 of NOTES.md gives a store one holder at a time, and README.md says that a commit makes its changes durable. No byte of the store was changed from outside.
+- **What it did.** B starts, and both commits succeed. The restart succeeds too, with /f and /a0, and /b is gone. If B also compacts, A's commit still succeeds, and the restart fails with "pathindex.1 doesn't match its checksum, at byte 0".
+- **How a user gets there.** A cleanup such as `find store -empty -delete` removes the file. B then fails with "pathindex.0 is missing", where it had said "in use". An operator mends that with `touch`, and B starts beside A, with the same loss.
+
+Like the first review, I found no bug in the index in memory, nor in a store whose files are left alone.
+
+### For the owner to decide
+1. **Should a store survive the loss of its empty log?** One of the two is always empty, and README.md doesn't say to keep it. Without it a start fails as damaged, though all the data is there, and `touch` mends that. A running holder goes on committing until it next compacts. From then on every commit, discard and compaction fails, even with the file put back, so its waiting changes can't be saved.
+2. **How should a running store be backed up?** README.md speaks of restoring a backup, but not of making one. With a log of 90 MB and ten commits a second, 16 of 20 backups by `tar --sort=name` failed to start, as damaged. All 20 started when pathindex.head was archived first. No compaction ran meanwhile.
+3. **Is README.md's rule for when to compact enough?** It counts bytes, and an exchange takes few bytes but is slow to replay. On a million files in 500 sites, a discard of one put took 0.5 s once compacted, 2.9 s after 200,000 exchanges, and 35 s after 2.1 million, just before the rule would compact. A shared index answers nobody for that long.
+
+### What I tried
+- 14,500 runs of a built program against a model, with real system calls failed or killed by `strace`, several at a time. Some 9,700 starts, commits, compactions and discards failed, and 990 runs were killed. Every discard and restart gave an index that the rules allow.
+- A first start in folders that don't exist yet, killed or failed at each step, and then a commit and a simulated power cut. Also a first start whose deadline passes during a slow sync.
+- 8 million random steps in a scratch copy, with the tree's balance and lifts checked after each. One million had real nodes and up to 390,000 paths, and the rest had tiny nodes, in trees up to nine levels tall. Another 117,000 ran under valgrind, which has no AVX-512. None panicked or left the tree out of shape.
+- Eight tasks on four cores that deploy, compact and discard through one locked port, half of the time already past their deadline.
+- Records upgraded from an older version inside lists, maps, tuples, boxes and other records. For the last, the outer type needs `is_saved = true`, which README.md doesn't mention. Without it the upgrade is skipped, but the compiler says so once the types have been accepted.
+- README.md's stored example through `stet release`, in a program of its own.
