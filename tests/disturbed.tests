@@ -1,0 +1,50 @@
+// What happens when something else removes, replaces or cuts a store's files.
+
+import grants
+import io
+import system { FakeDisk }
+import pathindex/stored { StoredIndex }
+
+with Fs, Disk, FileInfo, FileControl = FakeDisk.new()
+
+const first_log = "store/pathindex.0"
+
+fn started() -> StoredIndex<Text> { StoredIndex<Text>.start(grants.writable("store")) }
+
+// The data is then in the first log, and the second is empty.
+fn with_one_file() -> StoredIndex<Text> {
+  var index = started()
+  index.put("/f", "x")
+  index.commit()
+  index
+}
+
+// Returns each file that a start finds after a power cut, with its record.
+fn after_a_restart() -> List<Text> {
+  Disk.restart(0)
+  index = started()
+  index.list("/").map(path => "{path}={index.open(path) else "a folder"}")
+}
+
+type Loss = removed | made_again_empty | replaced_by_a_copy
+
+fn lose(file: Path, loss: Loss) {
+  contents = io.read(file)
+  io.remove(file)
+  match loss {
+    :removed => {}
+    :made_again_empty => io.save(file, [])
+    :replaced_by_a_copy => io.save(file, contents)
+  }
+}
+
+test "losing the empty first log doesn't let in a second holder" {
+  with_one_file().compact()
+  var index = started()
+  lose(first_log, each(Loss.all))
+  expect started() fails :in_use
+
+  index.put("/g", "y")
+  index.commit()
+  expect after_a_restart() == ["/f=x", "/g=y"]
+}
