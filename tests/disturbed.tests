@@ -1,5 +1,6 @@
 // What happens when something else removes, replaces or cuts a store's files.
 
+import file_details
 import grants
 import io
 import system { FakeDisk }
@@ -7,7 +8,10 @@ import pathindex/stored { StoredIndex }
 
 with Fs, Disk, FileInfo, FileControl = FakeDisk.new()
 
+const head = "store/pathindex.head"
 const first_log = "store/pathindex.0"
+const second_log = "store/pathindex.1"
+const store_files: List<Path> = [head, first_log, second_log]
 
 fn started() -> StoredIndex<Text> { StoredIndex<Text>.start(grants.writable("store")) }
 
@@ -38,6 +42,14 @@ fn lose(file: Path, loss: Loss) {
   }
 }
 
+// Gives each file a second name, so that it lives on after it has left the store.
+fn take_snapshot() {
+  io.make_folders("snapshot")
+  for name in io.list_names("store") {
+    file_details.make_hard_link("store/{name}", "snapshot/{name}")
+  }
+}
+
 test "losing the empty first log doesn't let in a second holder" {
   with_one_file().compact()
   var index = started()
@@ -47,4 +59,18 @@ test "losing the empty first log doesn't let in a second holder" {
   index.put("/g", "y")
   index.commit()
   expect after_a_restart() == ["/f=x", "/g=y"]
+}
+
+test "a store is in use for as long as any of its holder's files is in place" {
+  var holder = if each(false, true) { with_one_file() } else { started() }
+  if each(false, true) { holder.compact() }
+  if each(false, true) { take_snapshot() }
+
+  kept = each(0..store_files.size)
+  for at, file in store_files {
+    if at != kept and each(false, true) { lose(file, each(Loss.all)) }
+  }
+
+  expect started() fails :in_use
+  _ = take holder
 }
