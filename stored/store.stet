@@ -16,7 +16,6 @@ const head_name = "pathindex.head"
 const log_names: List<Str> = ["pathindex.0", "pathindex.1"]
 
 pub unique type Store {
-  lock: io.File,
   head_file: HeadFile,
   logs: List<io.File>,
 
@@ -33,18 +32,24 @@ pub fn Store.start(take folder: Writable, replay: fn([u8]) -> Bool fails StoreEr
   {
     folder.make_folders(".")
     if is_blank(folder) { make_logs(edit folder) }
-    lock = take_lock(edit folder)
+
+    // No file is called missing until all the others have been tried for a holder.
+    var found = log_names.map(name => hold_if_there(edit folder, name))
 
     // The head comes last, and whole, so a store that has one has had all its files.
     if is_blank(folder) { folder.save(head_name, heads.new_file()) }
 
-    head_file = HeadFile.read(open_file(edit folder, head_name))
+    head_file =
+      HeadFile.read(hold_if_there(edit folder, head_name) else fail damaged(head_name, 0, :missing))
     head = head_file.head()
-    opened = log_names.map(name => open_file(edit folder, name))
+    opened = List.filled_by(found.size, number => {
+      found[number].take() else fail damaged(log_names[number], 0, :missing)
+    })
+
     logs.read_batches(opened[head.log], head, replay)
 
     // The last holder may have been killed before what was just read was safe from a power cut.
-    var store = Store { lock, head_file, logs: opened, head, is_settled: false }
+    var store = Store { head_file, logs: opened, head, is_settled: false }
     folder.sync_parent(head_name)
     store.settle()
     store
@@ -65,19 +70,17 @@ fn make_logs(edit folder: Writable) fails io.Error {
   folder.sync_parent(log_names[0])
 }
 
-// The lock is on the first log, which is never replaced, and lasts until this handle is closed.
-fn take_lock(edit folder: Writable) -> io.File fails StoreError | io.Error {
-  file = open_file(edit folder, log_names[0])
+// Opens a file, and locks it until it's dropped. Each of a store's files is locked, so that any one
+// of them keeps a second holder out after the others have been removed or replaced.
+fn hold_if_there(edit folder: Writable, name: Str) -> io.File? fails StoreError | io.Error {
+  file = folder.open(name, :write, like: none) catch io.Error { reason: :missing, .. } {
+    return none
+  }
+
   match Disk.lock(file.handle, at: 0, count: 1, :exclusive) {
     :done => file
     :failed(:busy) => fail StoreError.in_use
     :failed(reason) => fail file.error(reason)
-  }
-}
-
-fn open_file(edit folder: Writable, name: Str) -> io.File fails StoreError | io.Error {
-  folder.open(name, :write, like: none) catch io.Error { reason: :missing, .. } {
-    fail damaged(name, 0, :missing)
   }
 }
 

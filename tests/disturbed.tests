@@ -74,3 +74,19 @@ test "a store is in use for as long as any of its holder's files is in place" {
   expect started() fails :in_use
   _ = take holder
 }
+
+test "a file stays held through a failure of the disk, and through a failure to recover" {
+  var holder = with_one_file()
+  holder.put("/g", "y")
+  Disk.failing_changes = [each(0..14), each(0..4)]
+  expect holder.compact() fails :disk(_)
+  Disk.failing_changes = []
+
+  kept = each(0..store_files.size)
+  for at, file in store_files {
+    if at != kept { lose(file, :replaced_by_a_copy) }
+  }
+
+  expect started() fails :in_use
+  _ = take holder
+}
