@@ -4,7 +4,7 @@ import file_details
 import grants
 import io
 import system { FakeDisk }
-import pathindex/stored { StoredIndex }
+import pathindex/stored { Damage, StoredIndex }
 
 with Fs, Disk, FileInfo, FileControl = FakeDisk.new()
 
@@ -89,4 +89,21 @@ test "a file stays held through a failure of the disk, and through a failure to 
 
   expect started() fails :in_use
   _ = take holder
+}
+
+test "a store starts and compacts without its empty log" {
+  _ = with_one_file()
+  io.remove(second_log)
+  var index = started()
+  expect index.open("/f") == "x"
+  index.compact()
+  expect after_a_restart() == ["/f=x"]
+}
+
+test "a store doesn't start without the log that has its data" {
+  _ = with_one_file()
+  io.remove(first_log)
+  before = copy Fs.files
+  expect started() fails :damaged(Damage { file: "pathindex.0", flaw: :missing, .. })
+  expect Fs.files == before
 }
