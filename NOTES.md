@@ -13,7 +13,7 @@ None.
 7. Whenever the program is killed or the power fails, even while compacting or starting, a restart gives exactly the index of the last successful commit, or of one attempted after it. It's never a mixture.
 8. What a commit writes depends on its changes, and never on the index's size. So committing a rename never writes the moved files' paths or records again, and a commit with no changes writes nothing.
 9. After a commit or a compaction fails, the index still has its changes, and the next successful commit stores all that haven't been discarded.
-10. A store that's damaged, or whose records can't be read as the caller's type, fails to start and is left untouched.
+10. A store that's damaged, or whose records can't be read as the caller's type, fails to start and is left untouched. A missing log that held nothing committed isn't damage.
 11. A store has one holder at a time. A start fails as in use for as long as any of the holder's files is in place.
 12. Reading never touches the disk, and a program that only uses the index in memory needs no access to it.
 13. A discard undoes all the changes since the last successful commit, and none from before it. Once it has succeeded, no restart finds them, even if they were in a commit that failed.

@@ -6,7 +6,7 @@
 
 import grants { Writable }
 import io
-import system { Disk }
+import system { Disk, OpenMode }
 import ./errors { StoreError, damaged }
 import ./files
 import ./heads { Head, HeadFile }
@@ -31,22 +31,27 @@ pub fn Store.start(take folder: Writable, replay: fn([u8]) -> Bool fails StoreEr
     fails StoreError {
   {
     folder.make_folders(".")
-    if is_blank(folder) { make_logs(edit folder) }
 
-    // No file is called missing until all the others have been tried for a holder.
-    var found = log_names.map(name => hold_if_there(edit folder, name))
+    // No file is called missing until all the others have been tried for a holder. Of those who
+    // find no store, the one that holds its logs makes its head.
+    mode: OpenMode = if is_blank(folder) { :open_or_create } else { :write }
+    var found = log_names.map(name => hold_if_there(edit folder, name, mode))
+    if is_blank(folder) { folder.save_new(head_name, heads.new_file()) }
 
-    // The head comes last, and whole, so a store that has one has had all its files.
-    if is_blank(folder) { folder.save(head_name, heads.new_file()) }
-
-    head_file =
-      HeadFile.read(hold_if_there(edit folder, head_name) else fail damaged(head_name, 0, :missing))
+    head_file = HeadFile.read(
+      hold_if_there(edit folder, head_name, :write) else fail damaged(head_name, 0, :missing)
+    )
     head = head_file.head()
-    opened = List.filled_by(found.size, number => {
-      found[number].take() else fail damaged(log_names[number], 0, :missing)
-    })
+    if found[head.log] is some(log) {
+      logs.read_batches(log, head, replay)
+    } else if head.size > 0 {
+      fail damaged(log_names[head.log], 0, :missing)
+    }
 
-    logs.read_batches(opened[head.log], head, replay)
+    // Any log that's missing held nothing committed, so it's made again.
+    opened = List.filled_by(log_names.size, number => {
+      found[number].take() else hold(edit folder, log_names[number], :open_or_create)
+    })
 
     // The last holder may have been killed before what was just read was safe from a power cut.
     var store = Store { head_file, logs: opened, head, is_settled: false }
@@ -64,24 +69,20 @@ fn is_blank(folder: Writable) -> Bool fails io.Error {
     and log_names.all(name => (folder.readable.stat(name)?.size else 0) == 0)
 }
 
-// This does no harm if another program is making them too, or has just done so.
-fn make_logs(edit folder: Writable) fails io.Error {
-  for name in log_names { files.sync(folder.open(name, :open_or_create, like: none)) }
-  folder.sync_parent(log_names[0])
-}
-
 // Opens a file, and locks it until it's dropped. Each of a store's files is locked, so that any one
 // of them keeps a second holder out after the others have been removed or replaced.
-fn hold_if_there(edit folder: Writable, name: Str) -> io.File? fails StoreError | io.Error {
-  file = folder.open(name, :write, like: none) catch io.Error { reason: :missing, .. } {
-    return none
-  }
-
+fn hold(edit folder: Writable, name: Str, mode: OpenMode) -> io.File fails StoreError | io.Error {
+  file = folder.open(name, mode, like: none)
   match Disk.lock(file.handle, at: 0, count: 1, :exclusive) {
     :done => file
     :failed(:busy) => fail StoreError.in_use
     :failed(reason) => fail file.error(reason)
   }
+}
+
+fn hold_if_there(edit folder: Writable, name: Str, mode: OpenMode) -> io.File?
+    fails StoreError | io.Error {
+  hold(edit folder, name, mode) catch io.Error { reason: :missing, .. } { return none }
 }
 
 // The bytes in the store's files, apart from any that a failure has left there for now.

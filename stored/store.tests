@@ -65,9 +65,9 @@ test "so is a log that's been cut short, even between batches" {
   expect damage() == Damage { file: "pathindex.0", at, flaw: :wrong_size }
 }
 
-test "so is a missing file" {
+test "so is a missing file, unless it's an empty log" {
   store_each(["one"])
-  file = each("pathindex.head", "pathindex.0", "pathindex.1")
+  file = each("pathindex.head", "pathindex.0")
   io.remove("store/{file}")
   expect damage() == Damage { file, at: 0, flaw: :missing }
 }
@@ -113,7 +113,7 @@ test "a start that fails while it makes the store says so, and the next one fini
   expect stored_batches() == ["one"]
 }
 
-test "a power cut while the store is being made never leaves a head without its logs" {
+test "a power cut while the store is being made leaves one that starts" {
   Disk.power_loss_after = each(0..16)
   _ = started() catch :disk(_) {}
   Disk.restart(each(0..32))
