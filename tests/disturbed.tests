@@ -23,11 +23,14 @@ fn with_one_file() -> StoredIndex<Text> {
   index
 }
 
-// Returns each file that a start finds after a power cut, with its record.
+fn contents(index: StoredIndex<Text>) -> List<Text> {
+  index.list("/").map(path => "{path}={index.open(path) else "a folder"}")
+}
+
+// Returns what a start finds after a power cut that loses all that wasn't synced.
 fn after_a_restart() -> List<Text> {
   Disk.restart(0)
-  index = started()
-  index.list("/").map(path => "{path}={index.open(path) else "a folder"}")
+  contents(started())
 }
 
 type Loss = removed | made_again_empty | replaced_by_a_copy
@@ -167,4 +170,32 @@ test "a start that fails as it makes a log again leaves that for the next" {
 
   started().compact()
   expect after_a_restart() == ["/f=x"]
+}
+
+test "a commit fails on a log that's been cut short, and a compaction saves everything" {
+  var index = with_one_file()
+  Fs.files["store/pathindex.0"].truncate(10)
+  index.put("/g", "y")
+  expect index.commit() fails :damaged(Damage { file: "pathindex.0", at: 10, flaw: :wrong_size })
+  expect index.open("/g") == "y"
+
+  index.compact()
+  index.put("/h", "z")
+  index.commit()
+  expect after_a_restart() == ["/f=x", "/g=y", "/h=z"]
+}
+
+test "a commit fails once a discard has found damage, until a discard succeeds" {
+  var index = with_one_file()
+  Fs.files["store/pathindex.0"][12] ^= 1
+  index.put("/g", "y")
+  expect index.discard() fails :damaged(_)
+  expect index.commit() fails :damaged(_)
+
+  Fs.files["store/pathindex.0"][12] ^= 1
+  index.discard()
+  expect index.open("/g") is none
+  index.put("/h", "z")
+  index.commit()
+  expect after_a_restart() == ["/f=x", "/h=z"]
 }
