@@ -3,8 +3,8 @@
 import file_details
 import grants
 import io
-import system { FakeDisk }
-import pathindex/stored { Damage, StoredIndex }
+import system { Disk, FakeDisk, OpenFile }
+import pathindex/stored { Damage, StoreError, StoredIndex }
 
 with Fs, Disk, FileInfo, FileControl = FakeDisk.new()
 
@@ -198,4 +198,169 @@ test "a commit fails once a discard has found damage, until a discard succeeds" 
   index.put("/h", "z")
   index.commit()
   expect after_a_restart() == ["/f=x", "/h=z"]
+}
+
+fn is_refused_as_damaged(call: fn() fails StoreError) -> Bool {
+  call() catch :damaged(_) { return true }
+  false
+}
+
+type Step = put | commit | discard | compact | flip_a_bit | cut(u8) | put_back_what_was_cut
+
+test "a commit fails just while its log is cut short or known to be damaged" (steps: List<Step>) {
+  var index = with_one_file(), committed = contents(index), log: Text = "store/pathindex.0"
+  var is_flipped = false, cut_off = List<u8>(), has_reported = false
+  for number, step in steps {
+    before = contents(index)
+    has_changes = before != committed
+    match step {
+      :put => _ = index.put("/{number}", "x")
+      :commit => {
+        is_refused = is_refused_as_damaged(() => index.commit())
+        expect is_refused == (has_changes and (has_reported or not cut_off.is_empty()))
+        expect contents(index) == before
+        if is_refused { has_reported = true } else { committed = before }
+      }
+      :discard => {
+        has_reported = is_refused_as_damaged(() => index.discard())
+        expect has_reported == (has_changes and (is_flipped or not cut_off.is_empty()))
+        expect contents(index) == if has_reported { before } else { committed }
+      }
+      :compact => {
+        index.compact()
+        log = if log == "store/pathindex.0" { "store/pathindex.1" } else { "store/pathindex.0" }
+        (committed, is_flipped, cut_off, has_reported) = (before, false, [], false)
+      }
+      :flip_a_bit => {
+        Fs.files[log][0] ^= 1
+        is_flipped = not is_flipped
+      }
+      :cut(count) => {
+        size = max(1, Fs.files[log].size - Int(count))
+        cut_off = Fs.files[log].split_off(size) + cut_off
+      }
+      :put_back_what_was_cut => Fs.files[log].append(replace(edit cut_off, []))
+    }
+  }
+
+  if not is_flipped and cut_off.is_empty() { expect after_a_restart() == committed }
+}
+
+test "a compaction that fails while it mends a store loses no change, and stores none twice" {
+  var index = with_one_file()
+  Fs.files["store/pathindex.0"].truncate(10)
+  index.rename("/f", "/g")
+  expect index.commit() fails :damaged(_)
+  Disk.failing_changes = [each(0..9), each(0, 1, 100)]
+  expect index.compact() fails :disk(_)
+  Disk.failing_changes = []
+
+  if each(false, true) {
+    index.rename("/g", "/h")
+    expect index.commit() fails :damaged(_)
+    index.compact()
+    expect after_a_restart() == ["/h=x"]
+  } else if not is_refused_as_damaged(() => index.discard()) {
+    // The compaction had got as far as its new log.
+    index.rename("/g", "/i")
+    index.commit()
+    expect after_a_restart() == ["/i=x"]
+  }
+}
+
+type Disturbance = cut_by(Int)
+
+// Disturbs a file in the middle of a call, just before one of its writes or syncs.
+type Meddler { steps_to_wait: Int, file: Path, disturbance: Disturbance }
+
+fn Meddler.step(edit self) {
+  if @steps_to_wait == 0 {
+    disturb(@file, @disturbance) catch error { panic("the test's own call failed: {error}") }
+  }
+
+  @steps_to_wait -= 1
+}
+
+Meddler is Disk {
+  fn write_at(edit self, f: OpenFile, at: Int, data: [u8]) -> Disk.write_at {
+    @step()
+    Disk.write_at(f, at, data)
+  }
+
+  fn sync(edit self, f: OpenFile, whole: Bool) -> Disk.sync {
+    @step()
+    Disk.sync(f, whole)
+  }
+
+  forward open,
+    open_like,
+    open_to_change,
+    open_above,
+    save_target,
+    draft,
+    draft_in_turn,
+    draft_like,
+    create_to_replace,
+    publish,
+    copy_range,
+    read_at,
+    read_at_yielding,
+    sync_yielding,
+    resize,
+    reserve,
+    truncate_and_reopen,
+    size,
+    stat_file,
+    lock,
+    is_locked,
+    sync_parent,
+    unlink,
+    keep_open,
+    free_space,
+    close,
+    real_path
+}
+
+// A meddler can't wait, as most of io's calls do.
+fn open_to_edit(file: Path) -> io.File {
+  :ok(handle) = Disk.open(:path(file), :open_or_create, :private) else panic("it can be opened")
+  io.File.of(handle, "")
+}
+
+fn disturb(file: Path, disturbance: Disturbance) {
+  match disturbance {
+    :cut_by(count) => {
+      opened = open_to_edit(file)
+      opened.resize(max(0, opened.size() - count))
+      _ = Disk.sync(opened.handle, whole: false)
+    }
+  }
+}
+
+// Returns whether a commit or a compaction succeeds.
+fn saves(edit index: StoredIndex<Text>, is_compaction: Bool) -> Bool {
+  (if is_compaction { index.compact() } else { index.commit() }) catch _ { return false }
+  true
+}
+
+// The records end in zeros, as does the gap that a write leaves after a cut.
+test "a log that's cut during a commit or a compaction doesn't lose it unnoticed" {
+  var index = started()
+  index.put("/f", "x" + "\0".repeat(each(0, 100)))
+  index.commit()
+  index.put("/g", "y" + "\0".repeat(100))
+  wanted = contents(index)
+
+  is_compaction = each(false, true)
+  var meddler = Meddler {
+    steps_to_wait: each(0..if is_compaction { 14 } else { 7 }),
+    file: each(first_log, second_log),
+    disturbance: :cut_by(each(1, 101, 1000)),
+  }
+
+  has_failed = with Disk = edit meddler { not saves(edit index, is_compaction) }
+
+  expect meddler.steps_to_wait < 0
+  if has_failed { index.compact() }
+  expect after_a_restart() == wanted
 }
