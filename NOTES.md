@@ -18,6 +18,7 @@ None.
 12. Reading never touches the disk, and a program that only uses the index in memory needs no access to it.
 13. A discard undoes all the changes since the last successful commit, and none from before it. Once it has succeeded, no restart finds them, even if they were in a commit that failed.
 14. A discard that fails leaves the index as it was.
+15. A commit or a compaction never reports success for changes written to a log that's cut short or known to be damaged. Once the index has reported damage, every commit with changes fails as damaged until a compaction or a discard succeeds.
 
 ## Other rules
 - Names are compared as bytes, so case and Unicode form matter.

@@ -40,7 +40,8 @@ pub fn StoredIndex.start(take folder: Writable) -> StoredIndex<T> fails StoreErr
 }
 
 // Makes all the changes since the last commit durable, as one. If it fails, they're kept for the
-// next, and a restart before then finds all of them or none.
+// next, and a restart before then finds all of them or none. Once any call has found damage, it
+// fails until a compaction or a discard succeeds.
 pub fn StoredIndex.commit(edit self) fails StoreError uses files {
   claim identical(@index, old @index)
   claim @uncommitted == if succeeds { [] } else { old @uncommitted }
@@ -62,10 +63,14 @@ pub fn StoredIndex.discard(edit self) fails StoreError uses files {
   claim if succeeds { @uncommitted.is_empty() }
   claim @stored_bytes() == (old self).stored_bytes()
   claim @bytes_since_compaction() == (old self).bytes_since_compaction()
-  claim if (old @uncommitted).is_empty() { succeeds and identical(self, old self) }
+  claim if (old @uncommitted).is_empty() and old @store.damage is none {
+    succeeds and identical(self, old self)
+  }
+
   claim never uses files except [Store.reread]
 
-  if @uncommitted.is_empty() { return }
+  // Only reading the store can show that its damage has gone.
+  if @uncommitted.is_empty() and @store.damage is none { return }
   var index = PathIndex<T>.new()
   @store.reread(batch => changes.replay(edit index, batch))
   @index = index
@@ -74,13 +79,21 @@ pub fn StoredIndex.discard(edit self) fails StoreError uses files {
 }
 
 // Commits, and then rewrites the store to hold just what's in the index now. Until it's done, the
-// disk needs room for both. If it fails, the commit may still have succeeded.
+// disk needs room for both. If it fails, the commit may still have succeeded. It also mends a
+// damaged log, and then it's the rewriting that commits.
 pub fn StoredIndex.compact(edit self) fails StoreError uses files {
   claim identical(@index, old @index)
   claim if succeeds { @uncommitted.is_empty() and @bytes_since_compaction() == 0 }
 
-  @commit()
-  @store.replace(add => changes.write_all(@index, add))
+  @commit() catch :damaged(_) {}
+  old_log = @store.head.log
+  @store.replace(add => changes.write_all(@index, add)) catch error {
+    // If the new log counts, it has the changes, and they mustn't be made twice.
+    if @store.head.log != old_log { @uncommitted = [] }
+    fail error
+  }
+
+  @uncommitted = []
 }
 
 // How many bytes the store takes. Changes don't count until they're committed.

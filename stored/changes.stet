@@ -31,8 +31,10 @@ const batch_size = 256 * 1024
 
 // Calls `add` with batches of the changes that would build an index from nothing. A walk reaches
 // each folder before what's in it.
-pub fn write_all<T: Owned + Bytes<Anywhere>>(index: PathIndex<T>, add: fn([u8]) fails io.Error)
-    fails StoreError | io.Error {
+pub fn write_all<T: Owned + Bytes<Anywhere>>(
+  index: PathIndex<T>,
+  add: fn([u8]) fails StoreError | io.Error,
+) fails StoreError | io.Error {
   var batch = List<u8>()
   index.walk("/", (path, entry) => {
     match entry {

@@ -10,12 +10,36 @@ import ./heads { Head }
 const header_size = 12
 
 // Writes a batch where `head` ends, and returns the head that takes it in. It doesn't sync.
-pub fn write_batch(file: io.File, head: Head, batch: [u8]) -> Head fails io.Error {
+pub fn write_batch(file: io.File, head: Head, batch: [u8]) -> Head fails StoreError | io.Error {
   size = u64(batch.size)
   checksum = next_checksum(head.checksum, batch)
-  file.write_at(head.size, concat([size.le_bytes(), checksum.le_bytes()]))
-  file.write_at(head.size + header_size, batch)
+  write_at_end(file, head.size, concat([size.le_bytes(), checksum.le_bytes()]))
+  write_at_end(file, head.size + header_size, batch)
   Head { ..head, size: head.size + header_size + batch.size, checksum }
+}
+
+// Fails if the file has been cut short of `end`. A write just after a cut fills the gap with zeros,
+// so the size can't show that. But if the cut took anything else, it took the last byte that
+// isn't 0.
+fn write_at_end(file: io.File, end: Size, contents: [u8]) fails StoreError | io.Error {
+  witness = find_last_nonzero(file, end)
+  file.write_at(end, contents)
+  if witness is some(at) and files.read_part(file, at, 1)[0] == 0 {
+    fail damaged(file.name, at, :wrong_size)
+  }
+}
+
+fn find_last_nonzero(file: io.File, end: Size) -> Size? fails StoreError | io.Error {
+  var at = end
+  while at > 0 {
+    size = min(at, max(header_size, end - at))
+    at -= size
+    if files.read_part(file, at, size).find_last_where(byte => byte != 0) is some(offset) {
+      return at + offset
+    }
+  }
+
+  none
 }
 
 // Calls `replay` with each batch that `head` takes in, once its checksum has passed. `replay`

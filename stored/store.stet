@@ -7,7 +7,7 @@
 import grants { Writable }
 import io
 import system { Disk, OpenMode }
-import ./errors { StoreError, damaged }
+import ./errors { Damage, StoreError, damaged }
 import ./files
 import ./heads { Head, HeadFile }
 import ./log as logs
@@ -20,8 +20,11 @@ pub unique type Store {
   logs: List<io.File>,
 
   // What's been committed. After a failure, the files may hold more until they're settled.
-  head: Head,
+  pub readonly head: Head,
   is_settled: Bool,
+
+  // What was last found wrong, until a reread or a replacement succeeds.
+  pub readonly damage: Damage? = none,
 }
   claim if @is_settled { @head_file.is_settled_on(@head) }
 
@@ -97,11 +100,12 @@ pub fn Store.reread(edit self, replay: fn([u8]) -> Bool fails StoreError) fails 
   claim if succeeds { @head_file.is_settled_on(@head) }
   claim before Store.settle { logs.read_batches returned _ }
 
-  {
+  on_disk(() => {
     logs.read_batches(@logs[@head.log], @head, replay)
     @settle()
-  } catch io.Error(error) {
-    fail StoreError.disk(error)
+    @damage = none
+  }) catch failure {
+    fail @noted(failure)
   }
 }
 
@@ -113,48 +117,76 @@ pub fn Store.append(edit self, batch: [u8]) fails StoreError {
 
   claim if fails { @head == old @head }
 
-  {
+  if @damage is some(known) { fail StoreError.damaged(known) }
+  on_disk(() => {
+    @check(@head)
     @settle()
     @is_settled = false
     @commit(logs.write_batch(@logs[@head.log], @head, batch))
     @is_settled = true
-  } catch error {
-    fail @give_up(StoreError.disk(error))
+  }) catch failure {
+    fail @give_up(failure)
   }
 }
 
-// Replaces all the batches with those that `fill` adds, which go in the other log. If this fails,
-// the store has either the old batches or the new.
-pub fn Store.replace(edit self, fill: fn(fn([u8]) fails io.Error) fails StoreError | io.Error)
-    fails StoreError {
-  {
+// Replaces all the batches with those that `fill` adds, which go in the other log. So it mends any
+// damage to this one. If it fails, the store has either the old batches or the new.
+pub fn Store.replace(
+  edit self,
+  fill: fn(fn([u8]) fails StoreError | io.Error) fails StoreError | io.Error,
+) fails StoreError {
+  var head = Head { log: 1 - @head.log }
+  on_disk(() => {
     @settle()
     @is_settled = false
-    var head = Head { log: 1 - @head.log }
     fill(batch => head = logs.write_batch(@logs[head.log], head, batch))
     @commit(Head { ..head, compacted_size: head.size })
     @settle()
-  } catch failure {
+    @damage = none
+  }) catch failure {
     fail @give_up(match failure {
-      io.Error(error) => :disk(error)
-      StoreError(error) => error
+      // Nothing in the other log had been committed, so the store isn't damaged.
+      :damaged(Damage { file, .. }) if file == log_names[head.log] =>
+        :disk(io.Error { path: file, reason: :changed })
+      error => error
     })
   }
+}
+
+// Turns a failure of the disk into a StoreError.
+fn on_disk(work: fn() fails StoreError | io.Error) fails StoreError {
+  work() catch io.Error(error) { fail StoreError.disk(error) }
+}
+
+// Every failure of a running store passes through here, so that damage isn't forgotten.
+fn Store.noted(edit self, take error: StoreError) -> StoreError {
+  if error is :damaged(found) { @damage = found }
+  error
 }
 
 // Frees the room that a failed write took. If that fails too, the next write tries again.
 fn Store.give_up(edit self, take error: StoreError) -> StoreError {
   @settle() catch _ {}
-  error
+  @noted(error)
 }
 
-fn Store.commit(edit self, head: Head) fails io.Error {
+// The log is checked before the head is saved, so that a crash can't leave a head without its
+// batches, and again after, so that success means that they're still there.
+fn Store.commit(edit self, head: Head) fails StoreError | io.Error {
   proved require not @is_settled
   claim before HeadFile.save { last Disk.sync returned :done }
 
   files.sync(@logs[head.log])
+  @check(head)
   @head_file.save(head)
+  @check(head)
   @head = head
+}
+
+// Fails if the log is too short for this head.
+fn Store.check(self, head: Head) fails StoreError | io.Error {
+  size = @logs[head.log].size()
+  if size < head.size { fail damaged(log_names[head.log], size, :wrong_size) }
 }
 
 // Leaves the files with just what's been committed. The head goes first, since until then a restart
@@ -163,7 +195,7 @@ fn Store.settle(edit self) fails io.Error {
   if @is_settled { return }
   @head_file.save(@head)
   for number, edit log in @logs {
-    files.cut(edit log, if number == @head.log { @head.size } else { 0 })
+    files.cut(edit log, if number == @head.log { min(@head.size, log.size()) } else { 0 })
   }
 
   @is_settled = true
