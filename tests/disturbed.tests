@@ -8,9 +8,9 @@ import pathindex/stored { Damage, StoreError, StoredIndex }
 
 with Fs, Disk, FileInfo, FileControl = FakeDisk.new()
 
-const head = "store/pathindex.head"
-const first_log = "store/pathindex.0"
-const second_log = "store/pathindex.1"
+const head: Path = "store/pathindex.head"
+const first_log: Path = "store/pathindex.0"
+const second_log: Path = "store/pathindex.1"
 const store_files: List<Path> = [head, first_log, second_log]
 
 fn started() -> StoredIndex<Text> { StoredIndex<Text>.start(grants.writable("store")) }
@@ -363,4 +363,40 @@ test "a log that's cut during a commit or a compaction doesn't lose it unnoticed
   expect meddler.steps_to_wait < 0
   if has_failed { index.compact() }
   expect after_a_restart() == wanted
+}
+
+test "a write to a file that's been replaced, and lives on in a snapshot, isn't lost" {
+  var index = with_one_file()
+  (file, is_compaction) = each((first_log, false), (head, false), (second_log, true))
+  take_snapshot()
+  lose(file, :replaced_by_a_copy)
+  index.put("/g", "y")
+  is_saved = saves(edit index, is_compaction)
+
+  found = after_a_restart()
+  expect found == ["/f=x", "/g=y"] or (found == ["/f=x"] and not is_saved)
+}
+
+fn contents_of(folder: Path) -> List<Text> {
+  contents(StoredIndex<Text>.start(grants.writable(folder)))
+}
+
+test "a store goes with its folder, even if a copy takes its place" {
+  var index = with_one_file()
+  io.rename("store", "moved")
+  has_copy = each(false, true)
+  if has_copy {
+    io.make_folders("store")
+    for name in io.list_names("moved") { io.copy_file("moved/{name}", "store/{name}") }
+  }
+
+  index.put("/g", "y")
+  index.compact()
+  index.put("/h", "z")
+  index.discard()
+  index.put("/i", "w")
+  index.commit()
+  Disk.restart(0)
+  expect contents_of("moved") == ["/f=x", "/g=y", "/i=w"]
+  if has_copy { expect contents_of("store") == ["/f=x"] }
 }
