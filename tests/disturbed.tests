@@ -35,14 +35,23 @@ fn after_a_restart() -> List<Text> {
 
 type Loss = removed | made_again_empty | replaced_by_a_copy
 
+// This and `lose` don't wait, as most of io's calls do, so they can run inside a call of the disk.
+fn open_to_edit(file: Path) -> io.File {
+  :ok(handle) = Disk.open(:path(file), :open_or_create, :private) else panic("it can be opened")
+  io.File.of(handle, "")
+}
+
 fn lose(file: Path, loss: Loss) {
-  contents = io.read(file)
-  io.remove(file)
-  match loss {
-    :removed => {}
-    :made_again_empty => io.save(file, [])
-    :replaced_by_a_copy => io.save(file, contents)
+  draft = open_to_edit("draft")
+  if loss is :replaced_by_a_copy {
+    original = io.open(file)
+    draft.write_at(0, original.read_exact(0, original.size()) else panic("it has that size"))
   }
+
+  expect Disk.sync(draft.handle, whole: false) is :done
+  expect Fs.rename(:path("draft"), :path(file)) is :done
+  if loss is :removed { expect Fs.rename(:path(file), :path("bin")) is :done }
+  expect Disk.sync_parent(file) is :done and Disk.sync_parent("draft") is :done
 }
 
 // Gives each file a second name, so that it lives on after it has left the store.
@@ -268,7 +277,7 @@ test "a compaction that fails while it mends a store loses no change, and stores
   }
 }
 
-type Disturbance = cut_by(Int)
+type Disturbance = cut_by(Int) | lost(Loss)
 
 // Disturbs a file in the middle of a call, just before one of its writes or syncs.
 type Meddler { steps_to_wait: Int, file: Path, disturbance: Disturbance }
@@ -321,19 +330,14 @@ Meddler is Disk {
     real_path
 }
 
-// A meddler can't wait, as most of io's calls do.
-fn open_to_edit(file: Path) -> io.File {
-  :ok(handle) = Disk.open(:path(file), :open_or_create, :private) else panic("it can be opened")
-  io.File.of(handle, "")
-}
-
 fn disturb(file: Path, disturbance: Disturbance) {
   match disturbance {
     :cut_by(count) => {
       opened = open_to_edit(file)
       opened.resize(max(0, opened.size() - count))
-      _ = Disk.sync(opened.handle, whole: false)
+      expect Disk.sync(opened.handle, whole: false) is :done
     }
+    :lost(loss) => lose(file, loss)
   }
 }
 
@@ -399,4 +403,66 @@ test "a store goes with its folder, even if a copy takes its place" {
   Disk.restart(0)
   expect contents_of("moved") == ["/f=x", "/g=y", "/i=w"]
   if has_copy { expect contents_of("store") == ["/f=x"] }
+}
+
+type FolderMove = stays | before_the_loss | after_the_loss
+
+test "whichever file has left the store, a restart finds whatever has succeeded" {
+  var index = with_one_file()
+  if each(false, true) { index.compact() }
+  if each(false, true) { take_snapshot() }
+
+  (name, loss) = (each(io.list_names("store")), each(Loss.all))
+  held_nothing = io.read("store/{name}").is_empty()
+  move = each(FolderMove.all)
+  folder: Path = if move is :stays { "store" } else { "moved" }
+  if move is not :before_the_loss { lose("store/{name}", loss) }
+  if move is not :stays { io.rename("store", folder) }
+  if move is :before_the_loss { lose("moved/{name}", loss) }
+
+  index.put("/g", "y")
+  is_saved = saves(edit index, each(false, true))
+  expect contents(index) == ["/f=x", "/g=y"]
+
+  Disk.restart(0)
+  if is_saved {
+    expect contents_of(folder) == ["/f=x", "/g=y"]
+  } else if held_nothing or loss is :replaced_by_a_copy {
+    expect contents_of(folder).join(" ") is "/f=x" | "/f=x /g=y"
+  }
+}
+
+test "nor is anything lost if a file is replaced during a commit or a compaction" {
+  var index = with_one_file()
+  if each(false, true) { take_snapshot() }
+  index.put("/g", "y")
+
+  is_compaction = each(false, true)
+  var meddler = Meddler {
+    steps_to_wait: each(0..if is_compaction { 14 } else { 7 }),
+    file: store_files[each(0..3)],
+    disturbance: :lost(:replaced_by_a_copy),
+  }
+
+  is_saved = with Disk = edit meddler { saves(edit index, is_compaction) }
+  expect meddler.steps_to_wait < 0
+  index.put("/h", "z")
+  is_saved_later = saves(edit index, each(false, true))
+
+  found = after_a_restart().join(" ")
+  expect found == "/f=x /g=y /h=z"
+    or (not is_saved_later and (found == "/f=x /g=y" or (found == "/f=x" and not is_saved)))
+}
+
+test "once all its files have been replaced, a holder can't commit beside the next" {
+  var first = with_one_file()
+  if each(false, true) { take_snapshot() }
+  for file in store_files { lose(file, :replaced_by_a_copy) }
+
+  var second = started()
+  second.put("/b", "y")
+  second.commit()
+  first.put("/a", "z")
+  expect not saves(edit first, each(false, true))
+  expect after_a_restart() == ["/b=y", "/f=x"]
 }
