@@ -466,3 +466,16 @@ test "once all its files have been replaced, a holder can't commit beside the ne
   expect not saves(edit first, each(false, true))
   expect after_a_restart() == ["/b=y", "/f=x"]
 }
+
+test "a running index goes on without its empty log" {
+  var index = with_one_file()
+  lose(second_log, each(Loss.all))
+  index.put("/g", "y")
+  index.commit()
+  index.compact() catch :disk(_) {}
+  index.put("/h", "z")
+  index.discard()
+  index.put("/i", "w")
+  index.commit()
+  expect after_a_restart() == ["/f=x", "/g=y", "/i=w"]
+}
