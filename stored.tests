@@ -536,6 +536,17 @@ fn disk_allows(call: fn() fails StoreError) -> Bool {
   true
 }
 
+// Removes the log that isn't being added to, as a cleanup of empty files would, and may make it
+// again. Returns whether it did.
+fn clean_up(index: StoredIndex<Text>, edit rng: random.Rng) -> Bool {
+  end_faults()
+  spare: Path = "store/pathindex.{1 - index.store.head.log}"
+  if io.stat(spare)?.size != 0 { return false }
+  io.remove(spare)
+  if rng.chance(0.5) { io.save(spare, []) }
+  true
+}
+
 // The program counts as killed once the disk has taken its snapshot, whatever it does afterward.
 fn run_program(edit possible: List<PathIndex<Text>>, edit rng: random.Rng) {
   if rng.chance(0.5) { plan_faults(edit rng) }
@@ -545,9 +556,10 @@ fn run_program(edit possible: List<PathIndex<Text>>, edit rng: random.Rng) {
   // What a start has found is there to stay, since a commit with no changes wouldn't write it.
   possible.retain(each => listed(each) == contents(index))
   var plain = possible.first() else panic("no commit had this index: {contents(index)}")
-  var committed = plain
+  var committed = plain, has_lost_a_log = false
   for _ in 0..rng.below(6) {
     for _ in 0..rng.below(6) { change_both(edit index, edit plain, edit rng) }
+    if rng.chance(0.1) and clean_up(index, edit rng) { has_lost_a_log = true }
     is_healthy = rng.chance(0.4)
     if is_healthy { end_faults() } else { plan_faults(edit rng) }
 
@@ -563,8 +575,10 @@ fn run_program(edit possible: List<PathIndex<Text>>, edit rng: random.Rng) {
     }
 
     possible.push(plain)
-    is_stored = disk_allows(() => if rng.chance(0.3) { index.compact() } else { index.commit() })
-    expect contents(index) == listed(plain) and (is_stored or not is_healthy)
+    is_compaction = rng.chance(0.3)
+    is_stored = disk_allows(() => if is_compaction { index.compact() } else { index.commit() })
+    expect contents(index) == listed(plain)
+    expect is_stored or not is_healthy or (is_compaction and has_lost_a_log)
     if Disk.has_snapshot() { return }
 
     // A compaction that failed may have got past its commit.

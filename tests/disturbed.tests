@@ -479,3 +479,20 @@ test "a running index goes on without its empty log" {
   index.commit()
   expect after_a_restart() == ["/f=x", "/g=y", "/i=w"]
 }
+
+test "it goes on too if the other log is lost as a compaction fills it" {
+  var index = with_one_file()
+  if each(false, true) { take_snapshot() }
+  var meddler = Meddler {
+    steps_to_wait: each(0..7),
+    file: second_log,
+    disturbance: :lost(each(Loss.all)),
+  }
+
+  with Disk = edit meddler { expect index.compact() fails :disk(_) }
+  index.put("/g", "y")
+  index.commit()
+  index.put("/h", "z")
+  index.discard()
+  expect after_a_restart() == ["/f=x", "/g=y"]
+}
