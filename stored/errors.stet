@@ -17,6 +17,7 @@ pub table Flaw | message: Str {
   wrong_size   | "ends in the wrong place"
   bad_checksum | "doesn't match its checksum"
   bad_contents | "holds something that doesn't belong there"
+  replaced     | "was replaced while it was in use"
 }
 
 StoreError is Shown {
@@ -25,7 +26,7 @@ StoreError is Shown {
       :disk(error) => "the store's disk failed: {error}"
       :in_use => "the store is in use by another index"
       :damaged(Damage { file, at, flaw }) => {
-        place: Text = if flaw is :missing { "" } else { ", at byte {at}" }
+        place: Text = if flaw is :missing | :replaced { "" } else { ", at byte {at}" }
         "the store is damaged: {file} {flaw.message}{place}"
       }
       :unreadable_record(path) => "the stored record of {path} can't be read as this type"

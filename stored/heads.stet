@@ -29,7 +29,7 @@ const block_size = 4096
 pub const file_size = block_size + copy_size
 
 pub unique type HeadFile {
-  file: io.File,
+  pub readonly file: io.File,
   safe: HeadCopy,
 
   // Whether the other copy is known to be on the disk too, with the same head.

@@ -9,6 +9,7 @@ import io
 import system { Disk, OpenMode }
 import ./errors { Damage, StoreError, damaged }
 import ./files
+import ./folder { Folder }
 import ./heads { Head, HeadFile }
 import ./log as logs
 
@@ -16,6 +17,7 @@ const head_name = "pathindex.head"
 const log_names: List<Str> = ["pathindex.0", "pathindex.1"]
 
 pub unique type Store {
+  folder: Folder,
   head_file: HeadFile,
   logs: List<io.File>,
 
@@ -57,8 +59,15 @@ pub fn Store.start(take folder: Writable, replay: fn([u8]) -> Bool fails StoreEr
     })
 
     // The last holder may have been killed before what was just read was safe from a power cut.
-    var store = Store { head_file, logs: opened, head, is_settled: false }
     folder.sync_parent(head_name)
+    var store = Store {
+      folder: Folder.open(folder, log_names.map(name => name.text()) + [head_name]),
+      head_file,
+      logs: opened,
+      head,
+      is_settled: false,
+    }
+
     store.settle()
     store
   } catch io.Error(error) {
@@ -102,6 +111,7 @@ pub fn Store.reread(edit self, replay: fn([u8]) -> Bool fails StoreError) fails 
 
   on_disk(() => {
     logs.read_batches(@logs[@head.log], @head, replay)
+    @check(@head)
     @settle()
     @damage = none
   }) catch failure {
@@ -137,6 +147,7 @@ pub fn Store.replace(
 ) fails StoreError {
   var head = Head { log: 1 - @head.log }
   on_disk(() => {
+    @check(head)
     @settle()
     @is_settled = false
     fill(batch => head = logs.write_batch(@logs[head.log], head, batch))
@@ -146,8 +157,8 @@ pub fn Store.replace(
   }) catch failure {
     fail @give_up(match failure {
       // Nothing in the other log had been committed, so the store isn't damaged.
-      :damaged(Damage { file, .. }) if file == log_names[head.log] =>
-        :disk(io.Error { path: file, reason: :changed })
+      :damaged(Damage { file, flaw, .. }) if file == log_names[head.log] =>
+        :disk(io.Error { path: file, reason: if flaw is :missing { :missing } else { :changed } })
       error => error
     })
   }
@@ -170,8 +181,8 @@ fn Store.give_up(edit self, take error: StoreError) -> StoreError {
   @noted(error)
 }
 
-// The log is checked before the head is saved, so that a crash can't leave a head without its
-// batches, and again after, so that success means that they're still there.
+// The files are checked before the head is saved, so that a crash can't leave a head without its
+// batches, and again after, so that success means that a restart will find them.
 fn Store.commit(edit self, head: Head) fails StoreError | io.Error {
   proved require not @is_settled
   claim before HeadFile.save { last Disk.sync returned :done }
@@ -183,18 +194,29 @@ fn Store.commit(edit self, head: Head) fails StoreError | io.Error {
   @head = head
 }
 
-// Fails if the log is too short for this head.
-fn Store.check(self, head: Head) fails StoreError | io.Error {
+// Fails unless the head file and this head's log are in the folder, and the log is long enough.
+fn Store.check(edit self, head: Head) fails StoreError | io.Error {
+  @folder.look()
+  check_in_place(@folder, @head_file.file)
+  check_in_place(@folder, @logs[head.log])
   size = @logs[head.log].size()
   if size < head.size { fail damaged(log_names[head.log], size, :wrong_size) }
 }
 
+fn check_in_place(folder: Folder, file: io.File) fails StoreError | io.Error {
+  if folder.flaw_of(file) is some(flaw) { fail damaged(file.name, 0, flaw) }
+}
+
 // Leaves the files with just what's been committed. The head goes first, since until then a restart
-// could find one that needs the rest.
-fn Store.settle(edit self) fails io.Error {
+// could find one that needs the rest. So could a restart after the head file has been replaced.
+fn Store.settle(edit self) fails StoreError | io.Error {
   if @is_settled { return }
   @head_file.save(@head)
+  @folder.look()
+  check_in_place(@folder, @head_file.file)
   for number, edit log in @logs {
+    // A log that has left may be someone's snapshot, and the next start deals with its stand-in.
+    if @folder.flaw_of(log) is not none { continue }
     files.cut(edit log, if number == @head.log { min(@head.size, log.size()) } else { 0 })
   }
 

@@ -4,7 +4,7 @@ import file_details
 import grants
 import io
 import system { Disk, FakeDisk, OpenFile }
-import pathindex/stored { Damage, StoreError, StoredIndex }
+import pathindex/stored { Damage, Flaw, StoreError, StoredIndex }
 
 with Fs, Disk, FileInfo, FileControl = FakeDisk.new()
 
@@ -495,4 +495,61 @@ test "it goes on too if the other log is lost as a compaction fills it" {
   index.put("/h", "z")
   index.discard()
   expect after_a_restart() == ["/f=x", "/g=y"]
+}
+
+test "a log that has left is damage, which a compaction mends without touching the snapshot" {
+  var index = with_one_file()
+  take_snapshot()
+  (loss, flaw) = each((Loss.removed, Flaw.missing), (Loss.replaced_by_a_copy, Flaw.replaced))
+  lose(first_log, loss)
+  before = io.read("snapshot/pathindex.0")
+  index.put("/g", "y")
+  error = StoreError.damaged(Damage { file: "pathindex.0", at: 0, flaw })
+  expect index.commit() fails error
+  expect index.discard() fails error
+
+  index.compact()
+  index.put("/h", "z")
+  index.commit()
+  expect io.read("snapshot/pathindex.0") == before
+  expect after_a_restart() == ["/f=x", "/g=y", "/h=z"]
+}
+
+test "a head that has left is damage, and a discard with no changes finds out that it's back" {
+  var index = with_one_file()
+  io.rename(head, "elsewhere")
+  expect index.compact() fails :damaged(Damage { file: "pathindex.head", flaw: :missing, .. })
+  io.rename("elsewhere", head)
+  index.discard()
+  index.put("/g", "y")
+  index.commit()
+  expect after_a_restart() == ["/f=x", "/g=y"]
+}
+
+test "a folder that has both moved and changed takes no commit until it's moved back" {
+  var index = with_one_file()
+  io.rename("store", "moved")
+  io.save("moved/notes", "")
+  index.put("/g", "y")
+  expect index.commit() fails :disk(io.Error { reason: :changed, .. })
+
+  io.rename("moved", "store")
+  index.commit()
+  io.rename("store", "moved")
+  io.save("store", "a file in its place")
+  index.compact()
+  Disk.restart(0)
+  expect contents_of("moved") == ["/f=x", "/g=y"]
+}
+
+test "a store's file can be a link to another in its folder" {
+  _ = with_one_file()
+  name = each(io.list_names("store"))
+  io.rename("store/{name}", "store/target")
+  file_details.make_symlink("target", "store/{name}")
+  var index = started()
+  index.put("/g", "y")
+  index.compact()
+  _ = take index
+  expect contents(started()) == ["/f=x", "/g=y"]
 }
