@@ -32,6 +32,8 @@ spec fn StoredIndex.has_noted(self, before: [u8], change: Change) -> Bool {
     and bytes.spells(@uncommitted[before.size..], change)
 }
 
+spec fn StoredIndex.knows_damage(self) -> Bool { @store.damage is not none }
+
 // Returns the index that was last committed in a folder, or an empty one if there's no store there.
 pub fn StoredIndex.start(take folder: Writable) -> StoredIndex<T> fails StoreError uses files {
   var index = PathIndex<T>.new()
@@ -51,6 +53,12 @@ pub fn StoredIndex.commit(edit self) fails StoreError uses files {
   claim before Store.append(_, batch) { batch == old @uncommitted and not batch.is_empty() }
   claim succeeds == ((old @uncommitted).is_empty() or Store.append returned _)
 
+  // Damage that's been reported is remembered, and stops every commit that has changes.
+  claim if fails :damaged(_) { @knows_damage() }
+  claim if (old self).knows_damage() {
+    @knows_damage() and ((old @uncommitted).is_empty() or fails :damaged(_))
+  }
+
   if @uncommitted.is_empty() { return }
   @store.append(@uncommitted)
   @uncommitted = []
@@ -63,11 +71,13 @@ pub fn StoredIndex.discard(edit self) fails StoreError uses files {
   claim if succeeds { @uncommitted.is_empty() }
   claim @stored_bytes() == (old self).stored_bytes()
   claim @bytes_since_compaction() == (old self).bytes_since_compaction()
-  claim if (old @uncommitted).is_empty() and old @store.damage is none {
+  claim if (old @uncommitted).is_empty() and not (old self).knows_damage() {
     succeeds and identical(self, old self)
   }
 
   claim never uses files except [Store.reread]
+  claim if fails :damaged(_) { @knows_damage() }
+  claim if (old self).knows_damage() or succeeds { @knows_damage() == fails }
 
   // Only reading the store can show that its damage has gone.
   if @uncommitted.is_empty() and @store.damage is none { return }
@@ -84,6 +94,11 @@ pub fn StoredIndex.discard(edit self) fails StoreError uses files {
 pub fn StoredIndex.compact(edit self) fails StoreError uses files {
   claim identical(@index, old @index)
   claim if succeeds { @uncommitted.is_empty() and @bytes_since_compaction() == 0 }
+  claim if fails :damaged(_) { @knows_damage() }
+  claim if (old self).knows_damage() or succeeds { @knows_damage() == fails }
+
+  // The changes go on waiting unless the store has taken them, so none is lost or stored twice.
+  claim @uncommitted == if @store.head == old @store.head { old @uncommitted } else { [] }
 
   @commit() catch :damaged(_) {}
   old_log = @store.head.log

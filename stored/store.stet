@@ -108,6 +108,9 @@ pub fn Store.reread(edit self, replay: fn([u8]) -> Bool fails StoreError) fails 
   claim @head == old @head
   claim if succeeds { @head_file.is_settled_on(@head) }
   claim before Store.settle { logs.read_batches returned _ }
+  claim if succeeds { @damage is none and logs.read_batches returned _ }
+  claim if fails :damaged(_) { @damage is not none }
+  claim if fails and old @damage is not none { @damage is not none }
 
   on_disk(() => {
     logs.read_batches(@logs[@head.log], @head, replay)
@@ -126,6 +129,8 @@ pub fn Store.append(edit self, batch: [u8]) fails StoreError {
   }
 
   claim if fails { @head == old @head }
+  claim if old @damage is not none { fails :damaged(_) and identical(self, old self) }
+  claim if fails :damaged(_) { @damage is not none }
 
   if @damage is some(known) { fail StoreError.damaged(known) }
   on_disk(() => {
@@ -145,19 +150,25 @@ pub fn Store.replace(
   edit self,
   fill: fn(fn([u8]) fails StoreError | io.Error) fails StoreError | io.Error,
 ) fails StoreError {
-  var head = Head { log: 1 - @head.log }
+  claim if succeeds { @damage is none and @head.log != old @head.log }
+  claim if @head.log == old @head.log { @head == old @head }
+  claim if fails :damaged(_) { @damage is not none }
+  claim if fails and old @damage is not none { @damage is not none }
+
+  other = 1 - @head.log
   on_disk(() => {
-    @check(head)
+    @check(Head { log: other })
     @settle()
     @is_settled = false
-    fill(batch => head = logs.write_batch(@logs[head.log], head, batch))
-    @commit(Head { ..head, compacted_size: head.size })
+    var head = Head {}
+    fill(batch => head = logs.write_batch(@logs[other], head, batch))
+    @commit(Head { ..head, log: other, compacted_size: head.size })
     @settle()
     @damage = none
   }) catch failure {
     fail @give_up(match failure {
       // Nothing in the other log had been committed, so the store isn't damaged.
-      :damaged(Damage { file, flaw, .. }) if file == log_names[head.log] =>
+      :damaged(Damage { file, flaw, .. }) if file == log_names[other] =>
         :disk(io.Error { path: file, reason: if flaw is :missing { :missing } else { :changed } })
       error => error
     })
@@ -186,6 +197,8 @@ fn Store.give_up(edit self, take error: StoreError) -> StoreError {
 fn Store.commit(edit self, head: Head) fails StoreError | io.Error {
   proved require not @is_settled
   claim before HeadFile.save { last Disk.sync returned :done }
+  claim before HeadFile.save { Store.check returned _ }
+  claim after HeadFile.save returned _ { Store.check called }
 
   files.sync(@logs[head.log])
   @check(head)
