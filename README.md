@@ -110,6 +110,26 @@ These are the times of test/stored_million.stet and slow/start.stet, built by `s
 | Compact | 0.2 s |
 | Start once compacted, or put them afresh in memory | 0.5 s |
 
+### Backing up and restoring
+To back up a running store, **copy its head first,** and then its logs, into a new folder. In name order the head comes last, and by then it counts commits that the copied log lacks.
+
+```sh
+mkdir backup
+cp store/pathindex.head backup
+cp store/pathindex.[01] backup
+```
+
+The backup starts as one whole commit, no older than the last that succeeded before the backup began. A compaction during the copying can spoil it. So, rarely, can a commit that comes while the head is half read. Its start then refuses it as `:damaged`, so start an index on each backup to check it, and make another if that fails. Hard links are no backup, since the store changes its files in place.
+
+To restore one, stop the program that holds the store, and then:
+
+```sh
+mv store store.old
+cp -R backup store
+```
+
+**Restore a store's files together, with no holder.** Restoring an old head alone erases the later commits.
+
 ## How it works
 The index is a B+ tree (tree.stet), with up to 512 entries in a leaf and 128 children in a branch. The folder that holds all of a subtree's range is lifted into its parent, and left out of the subtree. A rename cuts the tree at both ends of the folder's range, changes the prefix at the top of the piece, and grafts it in at a third cut. The nodes inside the piece don't hold that prefix, so they stay as they are.
 
