@@ -164,11 +164,14 @@ pub fn Store.replace(
     fill(batch => head = logs.write_batch(@logs[other], head, batch))
     @commit(Head { ..head, log: other, compacted_size: head.size })
     @settle()
+
+    // Emptying a long log is slow, and now the new one has the only copy.
+    @check(@head)
     @damage = none
   }) catch failure {
     fail @give_up(match failure {
-      // Nothing in the other log had been committed, so the store isn't damaged.
-      :damaged(Damage { file, flaw, .. }) if file == log_names[other] =>
+      // Nothing is committed in the log that the head doesn't name, so the store isn't damaged.
+      :damaged(Damage { file, flaw, .. }) if file == log_names[1 - @head.log] =>
         :disk(io.Error { path: file, reason: if flaw is :missing { :missing } else { :changed } })
       error => error
     })
@@ -228,7 +231,7 @@ fn Store.settle(edit self) fails StoreError | io.Error {
   @folder.look()
   check_in_place(@folder, @head_file.file)
   for number, edit log in @logs {
-    // A log that has left may be someone's snapshot, and the next start deals with its stand-in.
+    // A log that has left may be in a snapshot. The next start cuts whatever has taken its name.
     if @folder.flaw_of(log) is not none { continue }
     files.cut(edit log, if number == @head.log { min(@head.size, log.size()) } else { 0 })
   }

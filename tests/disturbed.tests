@@ -279,7 +279,7 @@ test "a compaction that fails while it mends a store loses no change, and stores
 
 type Disturbance = cut_by(Int) | lost(Loss)
 
-// Disturbs a file in the middle of a call, just before one of its writes or syncs.
+// Disturbs a file in the middle of a call, just before one of its writes, syncs or cuts.
 type Meddler { steps_to_wait: Int, file: Path, disturbance: Disturbance }
 
 fn Meddler.step(edit self) {
@@ -301,6 +301,11 @@ Meddler is Disk {
     Disk.sync(f, whole)
   }
 
+  fn truncate_and_reopen(edit self, f: OpenFile, size: Int) -> Disk.truncate_and_reopen {
+    @step()
+    Disk.truncate_and_reopen(f, size)
+  }
+
   forward open,
     open_like,
     open_to_change,
@@ -317,7 +322,6 @@ Meddler is Disk {
     sync_yielding,
     resize,
     reserve,
-    truncate_and_reopen,
     size,
     stat_file,
     lock,
@@ -351,13 +355,13 @@ fn saves(edit index: StoredIndex<Text>, is_compaction: Bool) -> Bool {
 test "a log that's cut during a commit or a compaction doesn't lose it unnoticed" {
   var index = started()
   index.put("/f", "x" + "\0".repeat(each(0, 100)))
-  index.commit()
+  if each(false, true) { index.compact() } else { index.commit() }
   index.put("/g", "y" + "\0".repeat(100))
   wanted = contents(index)
 
   is_compaction = each(false, true)
   var meddler = Meddler {
-    steps_to_wait: each(0..if is_compaction { 14 } else { 7 }),
+    steps_to_wait: each(0..if is_compaction { 16 } else { 7 }),
     file: each(first_log, second_log),
     disturbance: :cut_by(each(1, 101, 1000)),
   }
@@ -439,7 +443,7 @@ test "nor is anything lost if a file is replaced during a commit or a compaction
 
   is_compaction = each(false, true)
   var meddler = Meddler {
-    steps_to_wait: each(0..if is_compaction { 14 } else { 7 }),
+    steps_to_wait: each(0..if is_compaction { 16 } else { 7 }),
     file: store_files[each(0..3)],
     disturbance: :lost(:replaced_by_a_copy),
   }
