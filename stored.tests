@@ -1,3 +1,4 @@
+import codec
 import io
 import random
 import system { FakeDisk }
@@ -147,6 +148,20 @@ test "moving or removing a folder writes as much for many files as for one" {
   expect costs_of_moves("large", 2000) == costs and costs.all(cost => 0 < cost < 200)
 }
 
+fn disk_calls_of_a_commit(folder: Path, file_count: Int) -> (Int, Int) {
+  var index = StoredIndex<Text>.start(grants.writable(folder))
+  for n in 0..file_count { index.put("/{n}", "record {n}") }
+  index.compact()
+  index.put("/f", "x")
+  (reads_before, changes_before) = (Disk.read_at.calls.size, Disk.changes_tried)
+  index.commit()
+  (Disk.read_at.calls.size - reads_before, Disk.changes_tried - changes_before)
+}
+
+test "a commit reads and syncs as often in a large index as in a small one" {
+  expect disk_calls_of_a_commit("large", 2000) == disk_calls_of_a_commit("small", 1)
+}
+
 fn bytes_on_disk() -> Int { Fs.files.values().sum(file => file.size) }
 
 fn numbered_record(n: Int) -> Text { "{n}".pad_start(1000, '.') }
@@ -253,6 +268,20 @@ test "a commit that finds the disk full is made up for by the next" {
   index.put("/h", "y")
   index.commit()
   expect after_a_restart() == ["/g=x", "/h=y"]
+}
+
+fn from_hex(digits: Str) -> List<u8> { codec.from_hex(digits) else panic("it's hex") }
+
+test "a store that an earlier version wrote still starts" {
+  var head =
+    from_hex("060000000000000070617468696478310115000000000000002a0000000000000033a6f6c05d7e60cb")
+  head.grow_to(4096, 0)
+  Fs.files["store/pathindex.head"] = head
+    + from_hex("070000000000000070617468696478310115000000000000002a0000000000000033a6f6c0ff0f0534")
+  Fs.files["store/pathindex.0"] = []
+  Fs.files["store/pathindex.1"] =
+    from_hex("0900000000000000886d4d92c29cf0422f66424178090000000000000033a6f6c0c29cf0422f67424179")
+  expect contents(started()) == ["/f=x", "/g=y"]
 }
 
 test "a store starts on a full disk" {
