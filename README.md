@@ -37,7 +37,7 @@ A `PathIndex<T>` keeps a T for each file, such as its contents or where they're 
 
 A path is spelled like `/a/b`, with no slash at its end, no NUL, and no empty, `.` or `..` name. A call that can't be done fails with a `Refusal`, which has a reason and the path at fault.
 
-Names and paths can be any length, so limit the paths that strangers choose. The time that `make_folders` takes grows with the square of the depth: 30 ms for 2,000 new levels, and 13 s for 40,000. A path of 1 MB can take 1 GB of memory.
+Names and paths can be any length, so limit the paths that strangers choose. The time that `make_folders` takes grows with the square of the depth: 30 ms for 2,000 new levels, and 13 s for 40,000. A path of 1 MB can take 1 GB of memory. Renames can lengthen paths without limit, even with short arguments.
 
 ## Keeping it on disk
 A `StoredIndex<T>` lives in a folder, its store, and comes back after a restart or a crash. To use one, put the line `may use files` below the package's entry in your package.stet. A program that only uses `PathIndex` needs no grant.
@@ -78,9 +78,9 @@ A stored index has all the calls above, which work in memory, and these. Its `in
 
 | `StoreError` | What happened |
 |-|-|
-| `:disk(error)` | The disk failed, or is full. The index keeps its changes, and the next successful commit stores them all, unless they're discarded. A restart before either may find the failed commit, but only whole. |
+| `:disk(error)` | The disk failed or is full, or the store is [disturbed](#when-its-files-are-disturbed) in a way that isn't damage. The index keeps its changes, and the next successful commit stores them all, unless they're discarded. A restart before either may find the failed commit, but only whole. |
 | `:in_use` | Another index holds the store, in this program or another. |
-| `:damaged(damage)` | It gives the file, the offset and what's wrong. The store is left untouched. |
+| `:damaged(damage)` | It gives the file, the offset and what's wrong. A start leaves the store untouched. A running index keeps its changes, and every commit of them fails until a compaction or a discard succeeds. |
 | `:unreadable_record(path)` | A stored record isn't a T, even if it has been replaced since the last compaction. The store is left untouched. |
 | `:unwritable_record(path)` | `put` was given a record that can't be turned into bytes and back, such as one that nests over 256 levels deep. Nothing has changed. |
 
@@ -91,13 +91,13 @@ It builds the index again from the store, so each record comes back as a start w
 
 If it can't finish, it fails as a start would, with `:disk`, `:damaged` or `:unreadable_record`. The index then keeps all its changes, so **discard again before the next commit.**
 
-- **Time.** With no changes, it returns at once and doesn't touch the disk. Otherwise it takes about as long as a start, however few the changes are, since it reads the whole log. That's about a third of a second for a million files, in test/discard_million.stet, and longer if the log has grown since it was compacted. A `shared type` that holds the index answers nobody meanwhile.
+- **Time.** With no changes, it returns at once and doesn't touch the disk, unless damage has been found. Otherwise it takes about as long as a start, however few the changes are, since it reads the whole log. That's about a third of a second for a million files, in test/discard_million.stet, and longer if the log has grown since it was compacted. A `shared type` that holds the index answers nobody meanwhile. A start or a discard repeats every slow call since the last compaction, so very many renames or exchanges are a reason to compact, however few bytes they take.
 - **Memory.** Until it's done, it holds both the changed index and the one that it's building, and the bytes of one commit at a time. For the million files below, a program's peak goes from 86 MB to 168 MB once they're compacted, and from 175 MB to 259 MB while they're one commit. Nothing is kept for it between discards, so other calls cost no more.
 
 ### Crashes and damage
 The store is a log of the changes, and a small *head* that says how much of the log has been committed. A commit syncs its changes, and then each of the head's two copies in turn. A compaction fills a second log, turns the head to it, and empties the first.
 
-**Whatever lies beyond the committed log is taken for a crash's leftovers, and so is one unreadable copy of the head.** A start drops those quietly, and doesn't read the gap between the two copies, so damage there isn't reported, but it loses no successful commit. A changed byte in the committed log is damage, even in the last commit. So are two unreadable copies of the head, and a file that's missing or cut short. The checksums are CRC-32C, which is no defense against someone who means harm. A store that has lost all its data and its head looks new, and one that's restored from a backup looks as it did then.
+**Whatever lies beyond the committed log is taken for a crash's leftovers, and so is one unreadable copy of the head.** A start drops those quietly, and doesn't read the gap between the two copies, so damage there isn't reported, but it loses no successful commit. A changed byte in the committed log is damage, even in the last commit. So are two unreadable copies of the head, and a file that's missing or cut short, except for a missing log that held nothing committed, which a start makes again. The checksums are CRC-32C, which is no defense against someone who means harm. A store that has lost all its data and its head looks new, and one that's restored from a backup looks as it did then.
 
 A start rewrites 41 bytes in place, so that what it found is sure to stay. So it needs a disk that it can write, and a copy-on-write file system may refuse that when it's full.
 
@@ -106,9 +106,25 @@ These are the times of test/stored_million.stet and slow/start.stet, built by `s
 | | Time |
 |-|-|
 | Commit the million | 0.1 s |
-| Commit a rename, an exchange or a removal of them, which writes about 100 bytes in three syncs | 0.3 to 0.6 ms |
+| Commit a rename, an exchange or a removal of them, which writes about 100 bytes in three syncs | 0.4 to 0.8 ms |
 | Compact | 0.2 s |
 | Start once compacted, or put them afresh in memory | 0.5 s |
+
+### When its files are disturbed
+A store's files are pathindex.head, and the two logs pathindex.0 and pathindex.1. A start fails with `:in_use` for as long as any of the holder's three is still in place. This is what a running index does if something else changes them.
+
+| What happened | Commits and discards | Compactions |
+|-|-|-|
+| The log in use is cut short, removed or replaced, even by a copy. | Fail with `:damaged`. | Mend the store, from the index in memory. |
+| The other log, which is empty, is removed or replaced. | Go on. | Fail with `:disk` until the next start, and harm nothing. |
+| The head is removed or replaced. | Fail with `:damaged`. | Fail with `:damaged`, so start again. |
+| The whole folder is moved. | Go with it. | Go with it. |
+| The folder is moved, and any name in it has been added, removed or replaced since the index last wrote there. | Fail with `:disk` until it's moved back, or the next start. | The same. |
+
+- **A commit doesn't read the log through,** so other damage can go unnoticed until a discard or a start reads it.
+- **A compaction that mends damage also commits whatever is waiting,** even half a deploy.
+- Both logs are empty until the first commit. If a cleanup removes both, the index can't save anything until it's started again.
+- A package can't look inside a folder that has moved, so it goes by the folder's time of modification. It misses a change there that leaves that time as it was.
 
 ### Backing up and restoring
 To back up a running store, **copy its head first,** and then its logs, into a new folder. In name order the head comes last, and by then it counts commits that the copied log lacks.
@@ -172,8 +188,9 @@ A `PathIndex` never copies a record, which the compiler checks. A rename may mov
 
 Of a stored index, less is proved. **That a commit survives a restart, and that a discard brings back the last commit, are only tested.** So are the answers of its calls, and its `size`. Below, a change is *waiting* until it's committed or discarded.
 - **Changes.** One that fails changes nothing, in the index or in what's waiting. A rename, an exchange or a removal that succeeds adds just one entry to what's waiting, with the paths that it was given, however much it moves. Reads and changes can't reach the disk, which the compiler checks.
-- **Commits.** A commit hands the store exactly what's waiting, and doesn't touch the disk if nothing is. It forgets those changes only if it succeeds. Neither a commit nor a compaction changes the index.
-- **Discards.** One that fails leaves the index, and what's waiting, as they were. One that succeeds leaves nothing waiting. Neither changes `stored_bytes()` or `bytes_since_compaction()`. With nothing waiting, a discard succeeds and changes nothing.
+- **Commits.** A commit hands the store exactly what's waiting, and doesn't touch the disk if nothing is. It forgets those changes only if it succeeds. Neither a commit nor a compaction changes the index. A compaction forgets what's waiting just when the store has taken a commit or a new log, even if it then fails.
+- **Discards.** One that fails leaves the index, and what's waiting, as they were. One that succeeds leaves nothing waiting. Neither changes `stored_bytes()` or `bytes_since_compaction()`. With nothing waiting and no damage found, a discard succeeds and changes nothing.
+- **Damage.** Once a commit, a discard or a compaction has failed with `:damaged`, every commit with changes fails that way too, until a discard or a compaction succeeds. Finding the damage is only tested.
 - **Syncs.** A commit syncs its changes before it writes the head, and syncs each copy of the head before it writes the other. Just the order of those steps is proved. That every commit takes them, and syncs the right files, is only tested.
 
 ### Where the proofs stop
@@ -187,3 +204,5 @@ Of a stored index, less is proved. **That a commit survives a restart, and that 
 - That an open reads no node that's off its way, and that a rename or an exchange touches none that's more than two places from a cut or from the tree's left edge. Nor does `children` go through the insides of a subfolder. test/work.py throws all the other nodes away, and finds that each call does exactly the same work.
 - That a discard brings back exactly the last commit, that no restart finds what it undid, that it keeps the store, and that it leaves the disk alone when there's nothing to undo. Discards are among the steps of the random runs and the real programs below.
 - What a stored index finds when it starts: that paths and records come back exactly, that a crash never leaves a mixture, and that damage and a second holder are refused. So is that its calls give `PathIndex`'s answers. It's compared with an index in memory over random runs on a simulated disk, with failed writes and syncs, kills and torn power cuts. test/holders.py kills real programs as they commit, compact and discard. No real power has been cut, and it relies on the disk to keep what it has synced.
+- What happens when a store's files are disturbed. Each is removed or replaced, and each log is cut, between calls and in the middle of them, on a simulated disk. test/disturbed.stet replaces them on a real one.
+- That a backup starts as one recent commit or is refused. test/backups.py runs the commands above beside a real program, and tests/backups.tests tries other timings.

@@ -1,5 +1,7 @@
 # Reviews
 
+The bugs in both reviews have been fixed, and their questions are settled as README.md describes.
+
 ## 2027-01-07, at 918ebdd
 
 ### Bugs
