@@ -19,7 +19,7 @@
 13. A discard undoes all the changes since the last successful commit, and none from before it. Once it has succeeded, no restart finds them, even if they were in a commit that failed.
 14. A discard that fails leaves the index as it was.
 15. A commit or a compaction never reports success for changes written to a log that's cut short or known to be damaged, or to a file that has left the store. Once the index has reported damage, every commit with changes fails as damaged until a compaction or a discard succeeds.
-16. A running index goes on committing and discarding when the log that it isn't adding to is missing or replaced. Its compactions may then fail, but harm nothing.
+16. A running index goes on committing and discarding when the log that it isn't adding to is missing or replaced. Its compactions may then fail, but harm nothing. Rule 15 comes first in a folder that has moved, as the open question says.
 17. A backup that's made as README.md says either starts as one whole commit, no older than the last that succeeded before it began, or is refused as damaged.
 
 ## Other rules

@@ -69,7 +69,7 @@ def check_backups(counter, command):
 
 
 with tempfile.TemporaryDirectory() as app:
-    subprocess.run(["stet", "build", "test/backups/counter.stet", "-o", f"{app}/counter"], check=True)
+    subprocess.run(["stet", "build", "tests/counter.stet", "-o", f"{app}/counter"], check=True)
     os.chdir(app)
     check_backups(f"{app}/counter", "count")
     check_backups(f"{app}/counter", "compact")
