@@ -121,7 +121,7 @@ A store's files are pathindex.head, and the two logs pathindex.0 and pathindex.1
 | The whole folder is moved. | Go with it. | Go with it. |
 | The folder is moved, and any name in it has been added, removed or replaced since the index last wrote there. | Fail with `:disk` until it's moved back, or the next start. | The same. |
 
-- **A commit doesn't read the log through,** so other damage can go unnoticed until a discard or a start reads it.
+- **A commit doesn't read the log through,** so other damage can go unnoticed until a discard or a start reads it. It only reads back from the end to the last byte that isn't zero, which is slow just once after a record that ends in very many zeros.
 - **A compaction that mends damage also commits whatever is waiting,** even half a deploy.
 - Both logs are empty until the first commit. If a cleanup removes both, the index can't save anything until it's started again.
 - A package can't look inside a folder that has moved, so it goes by the folder's time of modification. It misses a change there that leaves that time as it was.

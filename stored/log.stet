@@ -29,10 +29,13 @@ fn write_at_end(file: io.File, end: Size, contents: [u8]) fails StoreError | io.
   }
 }
 
+const largest_read = 64 * 1024
+
+// The first read nearly always finds it, but a record can end in any number of zeros.
 fn find_last_nonzero(file: io.File, end: Size) -> Size? fails StoreError | io.Error {
   var at = end
   while at > 0 {
-    size = min(at, max(header_size, end - at))
+    size = min(at, (end - at).clamp(header_size, largest_read))
     at -= size
     if files.read_part(file, at, size).find_last_where(byte => byte != 0) is some(offset) {
       return at + offset
