@@ -2,10 +2,9 @@ import codec
 import io
 import random
 import system { FakeDisk }
+import /test/support/common { failure_of, started }
 
 with Fs, Disk, FileInfo, FileControl = FakeDisk.new()
-
-fn started() -> StoredIndex<Text> { StoredIndex<Text>.start(grants.writable("store")) }
 
 // Returns every path in order, and after each file's, an equals sign and its record.
 fn contents(index: StoredIndex<Text>) -> List<Text> {
@@ -124,7 +123,7 @@ fn bytes_written() -> Int { Disk.write_at.calls.sum(call => call.args.data.size)
 
 // Returns how much is written to commit a rename, an exchange and a removal of one folder.
 fn costs_of_moves(folder: Path, file_count: Int) -> List<Int> {
-  var index = StoredIndex<Text>.start(grants.writable(folder))
+  var index = started(folder)
   index.make_folders("/a")
   index.make_folders("/c")
   for n in 0..file_count { index.put("/a/{n}", "record {n}") }
@@ -149,7 +148,7 @@ test "moving or removing a folder writes as much for many files as for one" {
 }
 
 fn disk_calls_of_a_commit(folder: Path, file_count: Int) -> (Int, Int) {
-  var index = StoredIndex<Text>.start(grants.writable(folder))
+  var index = started(folder)
   for n in 0..file_count { index.put("/{n}", "record {n}") }
   index.compact()
   index.put("/f", "x")
@@ -228,7 +227,7 @@ test "a compacted store's size doesn't depend on how the index came about" {
   swap_sites(edit index)
   index.compact()
 
-  var direct = StoredIndex<Text>.start(grants.writable("direct"))
+  var direct = started("direct")
   direct.make_folders("/www/live/empty")
   direct.put("/www/live/b.css", "new")
   direct.put("/www/live.txt", "two")
@@ -530,20 +529,17 @@ fn answer(change: fn() -> Text? fails Refusal | StoreError) -> Text {
 fn change_both(edit index: StoredIndex<Text>, edit plain: PathIndex<Text>, edit rng: random.Rng) {
   (path, other, record) = (any_path(edit rng), any_path(edit rng), any_record(edit rng))
   match rng.below(9) {
-    0..=1 =>
-      expect refusal(() => index.make_folders(path)) == refusal(() => plain.make_folders(path))
+    0..=1 => expect failure_of(() => index.make_folders(path))
+      == failure_of(() => plain.make_folders(path))
     2..=4 => expect answer(() => index.put(path, record)) == answer(() => plain.put(path, record))
     5 => expect answer(() => index.remove_file(path)) == answer(() => plain.remove_file(path))
-    6 => expect refusal(() => index.remove_tree(path)) == refusal(() => plain.remove_tree(path))
-    7 => expect refusal(() => index.rename(path, other)) == refusal(() => plain.rename(path, other))
-    else => expect refusal(() => index.exchange(path, other))
-      == refusal(() => plain.exchange(path, other))
+    6 => expect failure_of(() => index.remove_tree(path))
+      == failure_of(() => plain.remove_tree(path))
+    7 => expect failure_of(() => index.rename(path, other))
+      == failure_of(() => plain.rename(path, other))
+    else => expect failure_of(() => index.exchange(path, other))
+      == failure_of(() => plain.exchange(path, other))
   }
-}
-
-fn refusal(change: fn() fails Refusal) -> Refusal? {
-  change() catch found { return found }
-  none
 }
 
 // Faults come close together, so that one often hits the recovery from another.
@@ -558,11 +554,6 @@ fn plan_faults(edit rng: random.Rng) {
 fn end_faults() {
   (Disk.failing_changes, Disk.failing_calls) = ([], [])
   (Disk.free_bytes, Disk.snapshot_at) = (1_000_000, -1)
-}
-
-fn disk_allows(call: fn() fails StoreError) -> Bool {
-  call() catch :disk(_) { return false }
-  true
 }
 
 // Removes the log that isn't being added to, as a cleanup of empty files would, and may make it
@@ -594,7 +585,9 @@ fn run_program(edit possible: List<PathIndex<Text>>, edit rng: random.Rng) {
 
     if rng.chance(0.35) {
       counts = byte_counts(index)
-      is_discarded = disk_allows(() => index.discard())
+      failure = failure_of(() => index.discard())
+      expect failure is none | some(:disk(_))
+      is_discarded = failure is none
       if is_discarded { plain = committed }
       expect contents(index) == listed(plain) and (is_discarded or not is_healthy)
       expect byte_counts(index) == counts
@@ -605,7 +598,9 @@ fn run_program(edit possible: List<PathIndex<Text>>, edit rng: random.Rng) {
 
     possible.push(plain)
     is_compaction = rng.chance(0.3)
-    is_stored = disk_allows(() => if is_compaction { index.compact() } else { index.commit() })
+    failure = failure_of(() => if is_compaction { index.compact() } else { index.commit() })
+    expect failure is none | some(:disk(_))
+    is_stored = failure is none
     expect contents(index) == listed(plain)
     expect is_stored or not is_healthy or (is_compaction and has_lost_a_log)
     if Disk.has_snapshot() { return }

@@ -5,6 +5,7 @@
 
 import pathindex { PathIndex }
 import random
+import /test/support/common { check }
 
 const folder_words = [
   "assets", "static", "images", "v2", "en-US", "thumbnails", "2027", "vendor", "js", "css",
@@ -269,10 +270,6 @@ fn Step.job(self) -> Job {
     :put(_) | :remove(_) => :edits
     :list(_, _) | :walk(_, _) | :children(_, _) => :listings
   }
-}
-
-fn check(is_right: Bool, what: Str) {
-  if not is_right { panic("wrong answer: {what}") }
 }
 
 fn store(edit index: PathIndex<Record>, upload: Upload) {

@@ -1,18 +1,15 @@
 // Checks that starting from a compacted million files takes about as long as putting them afresh.
 // Run it by `stet build slow/start.stet -o tmp/start && tmp/start`.
 
-import grants
 import io
 import pathindex { PathIndex }
-import pathindex/stored { StoredIndex }
+import /test/support/common { started }
 
 const file_count = 1_000_000
 
 fn folder_of(file: Int) -> Text {
   "/a/srv/www/shop.example.com/static/assets/{file / 10_000}/thumbnails/{file / 100}"
 }
-
-fn started(store: Path) -> StoredIndex<Text> { StoredIndex<Text>.start(grants.writable(store)) }
 
 fn best_of_three<E>(work: fn() fails E) -> Duration fails E {
   var best = forever

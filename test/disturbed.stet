@@ -2,23 +2,12 @@
 // there. tests/disturbed.tests has many more cases, on a simulated disk.
 
 import file_details
-import grants
 import io
 import tasks
-import pathindex/stored { StoreError, StoredIndex }
+import pathindex/stored { StoredIndex }
+import ./support/common { check, failure_of, started }
 
 const names: List<Str> = ["pathindex.head", "pathindex.0", "pathindex.1"]
-
-fn check(is_right: Bool, what: Str) {
-  if not is_right { panic("wrong answer: {what}") }
-}
-
-fn started(store: Path) -> StoredIndex<Text> { StoredIndex<Text>.start(grants.writable(store)) }
-
-fn succeeds_in(call: fn() fails StoreError) -> Bool {
-  call() catch _ { return false }
-  true
-}
 
 // /f is committed, /g is waiting, and each of the store's files has a second name.
 fn with_snapshot(top: Path) -> StoredIndex<Text> {
@@ -46,9 +35,9 @@ fn check_replaced(top: Path, name: Str, is_moved: Bool) {
   if is_moved { io.rename("{top}/store", store) }
   replace_with_copy(store, name)
 
-  is_committed = succeeds_in(() => index.commit())
+  is_committed = failure_of(() => index.commit()) is none
   check(is_committed == (name == "pathindex.1" and not is_moved), "a commit without {name}")
-  is_compacted = succeeds_in(() => index.compact())
+  is_compacted = failure_of(() => index.compact()) is none
   check(is_compacted == (name == "pathindex.0" and not is_moved), "a compaction without {name}")
 
   _ = take index

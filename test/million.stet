@@ -3,6 +3,7 @@
 
 import pathindex { PathIndex }
 import random
+import ./support/common { check }
 
 const file_count = 1_000_000
 const words = ["assets", "static", "images", "v2", "en-US", "thumbnails", "2027", "vendor", "js"]
@@ -21,10 +22,6 @@ fn folder_of(file: Int) -> Text {
 }
 
 fn path_of(file: Int) -> Text { "{folder_of(file)}/file-{file}.html" }
-
-fn check(is_right: Bool, what: Str) {
-  if not is_right { panic("wrong answer: {what}") }
-}
 
 // Returns the nanoseconds that `work` took for each of its `count` items.
 fn timed<E>(label: Str, count: Int, work: fn() fails E) -> ignorable Int fails E {

@@ -1,9 +1,9 @@
 // Commits, renames, compacts and restarts a million files on the real disk, checks the answers and
 // prints the times.
 
-import grants
 import io
 import pathindex/stored { StoredIndex }
+import ./support/common { check, started }
 
 const file_count = 1_000_000
 
@@ -13,18 +13,12 @@ fn folder_of(top: Str, file: Int) -> Text {
 
 fn path_of(top: Str, file: Int) -> Text { "{folder_of(top, file)}/picture-{file}.webp" }
 
-fn check(is_right: Bool, what: Str) {
-  if not is_right { panic("wrong answer: {what}") }
-}
-
 fn timed<E>(label: Str, work: fn() fails E) fails E {
   start = Clock.monotonic()
   work()
   taken = Clock.monotonic() - start
   Console.print("{label.pad_end(44)}{taken.micros().with_commas().pad_start(10)} µs")
 }
-
-fn started(store: Path) -> StoredIndex<Text> { StoredIndex<Text>.start(grants.writable(store)) }
 
 fn bytes_on_disk(store: Path) -> Int { io.list(store).sum(entry => entry.stat.size) }
 

@@ -1,11 +1,8 @@
 // A backup copies the head and then the logs, while the store goes on changing. test/backups.py
 // does that with README.md's commands, and this tries the timings that a real run seldom meets.
 
-import grants
 import system { FakeDisk }
-import pathindex/stored { StoredIndex }
-
-fn started() -> StoredIndex<Text> { StoredIndex<Text>.start(grants.writable("store")) }
+import /test/support/common { started }
 
 // The store's files at one instant. `calls` commits and compactions had succeeded by then.
 data Instant { files: Map<Text, List<u8>>, calls: Int }

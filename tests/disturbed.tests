@@ -5,6 +5,7 @@ import grants
 import io
 import system { Disk, FakeDisk, OpenFile }
 import pathindex/stored { Damage, Flaw, StoreError, StoredIndex }
+import /test/support/common { failure_of, started }
 
 with Fs, Disk, FileInfo, FileControl = FakeDisk.new()
 
@@ -12,8 +13,6 @@ const head: Path = "store/pathindex.head"
 const first_log: Path = "store/pathindex.0"
 const second_log: Path = "store/pathindex.1"
 const store_files: List<Path> = [head, first_log, second_log]
-
-fn started() -> StoredIndex<Text> { StoredIndex<Text>.start(grants.writable("store")) }
 
 // The data is then in the first log, and the second is empty.
 fn with_one_file() -> StoredIndex<Text> {
@@ -148,7 +147,7 @@ test "a start refuses a store only if a missing file held something, and then ma
   } else {
     var index = started()
     index.put("/g", "y")
-    if each(false, true) { index.compact() } else { index.commit() }
+    save(edit index, each(false, true))
     expect started() fails :in_use
     expect after_a_restart() == committed + ["/g=y"]
   }
@@ -209,11 +208,6 @@ test "a commit fails once a discard has found damage, until a discard succeeds" 
   expect after_a_restart() == ["/f=x", "/h=z"]
 }
 
-fn is_refused_as_damaged(call: fn() fails StoreError) -> Bool {
-  call() catch :damaged(_) { return true }
-  false
-}
-
 type Step = put | commit | discard | compact | flip_a_bit | cut(u8) | put_back_what_was_cut
 
 test "a commit fails just while its log is cut short or known to be damaged" (steps: List<Step>) {
@@ -225,13 +219,17 @@ test "a commit fails just while its log is cut short or known to be damaged" (st
     match step {
       :put => _ = index.put("/{number}", "x")
       :commit => {
-        is_refused = is_refused_as_damaged(() => index.commit())
+        failure = failure_of(() => index.commit())
+        expect failure is none | some(:damaged(_))
+        is_refused = failure is not none
         expect is_refused == (has_changes and (has_reported or not cut_off.is_empty()))
         expect contents(index) == before
         if is_refused { has_reported = true } else { committed = before }
       }
       :discard => {
-        has_reported = is_refused_as_damaged(() => index.discard())
+        failure = failure_of(() => index.discard())
+        expect failure is none | some(:damaged(_))
+        has_reported = failure is not none
         expect has_reported == (has_changes and (is_flipped or not cut_off.is_empty()))
         expect contents(index) == if has_reported { before } else { committed }
       }
@@ -269,7 +267,9 @@ test "a compaction that fails while it mends a store loses no change, and stores
     expect index.commit() fails :damaged(_)
     index.compact()
     expect after_a_restart() == ["/h=x"]
-  } else if not is_refused_as_damaged(() => index.discard()) {
+  } else {
+    index.discard() catch :damaged(_) { return }
+
     // The compaction had got as far as its new log.
     index.rename("/g", "/i")
     index.commit()
@@ -345,17 +345,15 @@ fn disturb(file: Path, disturbance: Disturbance) {
   }
 }
 
-// Returns whether a commit or a compaction succeeds.
-fn saves(edit index: StoredIndex<Text>, is_compaction: Bool) -> Bool {
-  (if is_compaction { index.compact() } else { index.commit() }) catch _ { return false }
-  true
+fn save(edit index: StoredIndex<Text>, is_compaction: Bool) {
+  if is_compaction { index.compact() } else { index.commit() }
 }
 
 // The records end in zeros, as does the gap that a write leaves after a cut.
 test "a log that's cut during a commit or a compaction doesn't lose it unnoticed" {
   var index = started()
   index.put("/f", "x" + "\0".repeat(each(0, 100)))
-  if each(false, true) { index.compact() } else { index.commit() }
+  save(edit index, each(false, true))
   index.put("/g", "y" + "\0".repeat(100))
   wanted = contents(index)
 
@@ -366,7 +364,9 @@ test "a log that's cut during a commit or a compaction doesn't lose it unnoticed
     disturbance: :cut_by(each(1, 101, 1000)),
   }
 
-  has_failed = with Disk = edit meddler { not saves(edit index, is_compaction) }
+  has_failed = with Disk = edit meddler {
+    failure_of(() => save(edit index, is_compaction)) is not none
+  }
 
   expect meddler.steps_to_wait < 0
   if has_failed { index.compact() }
@@ -379,15 +379,13 @@ test "a write to a file that's been replaced, and lives on in a snapshot, isn't 
   take_snapshot()
   lose(file, :replaced_by_a_copy)
   index.put("/g", "y")
-  is_saved = saves(edit index, is_compaction)
+  is_saved = failure_of(() => save(edit index, is_compaction)) is none
 
   found = after_a_restart()
   expect found == ["/f=x", "/g=y"] or (found == ["/f=x"] and not is_saved)
 }
 
-fn contents_of(folder: Path) -> List<Text> {
-  contents(StoredIndex<Text>.start(grants.writable(folder)))
-}
+fn contents_of(folder: Path) -> List<Text> { contents(started(folder)) }
 
 test "a store goes with its folder, even if a copy takes its place" {
   var index = with_one_file()
@@ -425,7 +423,7 @@ test "whichever file has left the store, a restart finds whatever has succeeded"
   if move is :before_the_loss { lose("moved/{name}", loss) }
 
   index.put("/g", "y")
-  is_saved = saves(edit index, each(false, true))
+  is_saved = failure_of(() => save(edit index, each(false, true))) is none
   expect contents(index) == ["/f=x", "/g=y"]
 
   Disk.restart(0)
@@ -448,10 +446,10 @@ test "nor is anything lost if a file is replaced during a commit or a compaction
     disturbance: :lost(:replaced_by_a_copy),
   }
 
-  is_saved = with Disk = edit meddler { saves(edit index, is_compaction) }
+  is_saved = with Disk = edit meddler { failure_of(() => save(edit index, is_compaction)) is none }
   expect meddler.steps_to_wait < 0
   index.put("/h", "z")
-  is_saved_later = saves(edit index, each(false, true))
+  is_saved_later = failure_of(() => save(edit index, each(false, true))) is none
 
   found = after_a_restart().join(" ")
   expect found == "/f=x /g=y /h=z"
@@ -467,7 +465,7 @@ test "once all its files have been replaced, a holder can't commit beside the ne
   second.put("/b", "y")
   second.commit()
   first.put("/a", "z")
-  expect not saves(edit first, each(false, true))
+  expect failure_of(() => save(edit first, each(false, true))) is not none
   expect after_a_restart() == ["/b=y", "/f=x"]
 }
 
