@@ -4,12 +4,7 @@
 import io
 import pathindex { PathIndex }
 import /test/support/common { started }
-
-const file_count = 1_000_000
-
-fn folder_of(file: Int) -> Text {
-  "/a/srv/www/shop.example.com/static/assets/{file / 10_000}/thumbnails/{file / 100}"
-}
+import /test/support/million_files { MillionFiles }
 
 fn best_of_three<E>(work: fn() fails E) -> Duration fails E {
   var best = forever
@@ -23,18 +18,16 @@ fn best_of_three<E>(work: fn() fails E) -> Duration fails E {
 }
 
 fn main() {
-  paths = List.filled_by(file_count, file => "{folder_of(file)}/picture-{file}.webp")
-  folders = List.filled_by(file_count / 100, at => folder_of(at * 100))
+  files = MillionFiles.nested_in("/a")
   afresh = best_of_three(() => {
     var index = PathIndex<Text>.new()
-    for folder in folders { index.make_folders(folder) }
-    for file, path in paths { index.put(path, "{file}") }
+    for folder in files.folders { index.make_folders(folder) }
+    for file, path in files.paths { index.put(path, "{file}") }
   })
 
   from_store = io.with_temp_folder(store => {
     var index = started(store)
-    for folder in folders { index.make_folders(folder) }
-    for file, path in paths { index.put(path, "{file}") }
+    files.put_in(edit index)
     index.compact()
     _ = take index
     best_of_three(() => _ = started(store))

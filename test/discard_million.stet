@@ -1,17 +1,15 @@
 // Discards the removal of a million files on the real disk, checks that they're back and prints
 // the time.
 
-import grants
 import io
-import pathindex/stored { StoredIndex }
-
-const file_count = 1_000_000
+import ./support/common { check, started }
+import ./support/million_files { MillionFiles }
 
 fn main() {
+  files = MillionFiles.directly_in("/a")
   io.with_temp_folder(store => {
-    var index = StoredIndex<Text>.start(grants.writable(store))
-    index.make_folders("/a")
-    for file in 0..file_count { index.put("/a/{file}", "record {file}") }
+    var index = started(store)
+    files.put_in(edit index)
     index.commit()
     index.remove_tree("/a")
 
@@ -19,9 +17,7 @@ fn main() {
     index.discard()
     Console.print("the discard took {Clock.monotonic() - start}")
 
-    if index.size != file_count + 1 { panic("the size is wrong") }
-    for file in 0..file_count {
-      if index.open("/a/{file}") != "record {file}" { panic("a file isn't back") }
-    }
+    check(index.size == 1_000_001, "the size")
+    files.check_in(index)
   })
 }

@@ -4,14 +4,7 @@
 import io
 import pathindex/stored { StoredIndex }
 import ./support/common { check, started }
-
-const file_count = 1_000_000
-
-fn folder_of(top: Str, file: Int) -> Text {
-  "{top}/srv/www/shop.example.com/static/assets/{file / 10_000}/thumbnails/{file / 100}"
-}
-
-fn path_of(top: Str, file: Int) -> Text { "{folder_of(top, file)}/picture-{file}.webp" }
+import ./support/million_files { MillionFiles }
 
 fn timed<E>(label: Str, work: fn() fails E) fails E {
   start = Clock.monotonic()
@@ -30,18 +23,12 @@ fn commit_small_change(edit index: StoredIndex<Text>, store: Path, label: Str) {
 
 fn check_renamed(index: StoredIndex<Text>) {
   check(index.kind("/a") is none and index.open("/a2/f") == "stays", "what's outside /b")
-  for file in 0..file_count {
-    check(index.open(path_of("/b", file)) == "{file}", "a moved file")
-  }
+  MillionFiles.nested_in("/b").check_in(index)
 }
 
-fn fill_and_rename(store: Path, paths: [Text], folders: [Text]) {
+fn fill_and_rename(store: Path, files: MillionFiles) {
   var index = started(store)
-  timed("put them in a stored index", () => {
-    for folder in folders { index.make_folders(folder) }
-    for file, path in paths { index.put(path, "{file}") }
-  })
-
+  timed("put them in a stored index", () => files.put_in(edit index))
   index.make_folders("/a2")
   index.put("/a2/f", "stays")
   timed("commit them", () => index.commit())
@@ -74,10 +61,8 @@ fn restart_and_remove(store: Path) {
 }
 
 fn main() {
-  paths = List.filled_by(file_count, file => path_of("/a", file))
-  folders = List.filled_by(file_count / 100, at => folder_of("/a", at * 100))
   io.with_temp_folder(store => {
-    fill_and_rename(store, paths, folders)
+    fill_and_rename(store, MillionFiles.nested_in("/a"))
     restart_and_compact(store)
     restart_and_remove(store)
     check(started(store).list("/") == ["/b", "/b/f"], "what's left")
