@@ -5,8 +5,40 @@ import os
 import re
 import shutil
 import subprocess
-import tempfile
 import time
+
+from support.importing import importing_program, stet
+
+# `count` and `compact` commit one number after another at both /a and /b, and print each once it's
+# committed. `read` prints what's at those paths.
+COUNTER = """
+import grants
+import local/pathindex/stored { StoredIndex }
+
+fn main() {
+  [command] = Env.args() else panic("give one of count, compact and read")
+  var index = StoredIndex<Text>.start(grants.writable("./store")) catch :damaged(_) {
+    return Console.print("damaged")
+  }
+
+  if command == "read" {
+    return Console.print("{index.open("/a") else "none"} {index.open("/b") else "none"}")
+  }
+
+  // This makes a log take long enough to copy that many commits come meanwhile.
+  index.put("/large", "x".repeat(10_000_000))
+  start = Clock.monotonic()
+  var number = 0
+  while Clock.monotonic() - start < 120s {
+    number += 1
+    index.put("/a", "{number}")
+    index.put("/b", "{number}")
+    if command == "compact" and number % 100 == 0 { index.compact() } else { index.commit() }
+    Console.print("{number}")
+    _ = Stdout.flush()
+  }
+}
+"""
 
 with open("README.md") as readme:
     commands = re.findall(r"```sh\n(.*?)```", readme.read(), re.DOTALL)
@@ -25,11 +57,11 @@ def last_committed():
     raise AssertionError("nothing was committed")
 
 
-def make_backups(counter, command):
+def make_backups(command):
     """Returns the folder of each backup, and the last number committed before it began."""
     backups = []
     with open("committed", "w") as committed:
-        running = subprocess.Popen([counter, command], stdout=committed)
+        running = subprocess.Popen(["./counter", command], stdout=committed)
     try:
         for number in range(20):
             oldest_allowed = last_committed()
@@ -51,12 +83,12 @@ def has_torn_head(folder):
     return second_turn - first_turn > 1
 
 
-def check_backups(counter, command):
+def check_backups(command):
     refused = 0
-    for folder, oldest_allowed in make_backups(counter, command):
+    for folder, oldest_allowed in make_backups(command):
         os.rename(folder, "backup")
         subprocess.run(["sh", "-e", "-c", restore], check=True)
-        found = subprocess.check_output([counter, "read"], text=True).split()
+        found = subprocess.check_output(["./counter", "read"], text=True).split()
         if found == ["damaged"] and (command == "compact" or has_torn_head("backup")):
             refused += 1
         else:
@@ -68,8 +100,7 @@ def check_backups(counter, command):
     print(f"{command}: {refused} of 20 backups were refused")
 
 
-with tempfile.TemporaryDirectory() as app:
-    subprocess.run(["stet", "build", "tests/counter.stet", "-o", f"{app}/counter"], check=True)
-    os.chdir(app)
-    check_backups(f"{app}/counter", "count")
-    check_backups(f"{app}/counter", "compact")
+with importing_program(COUNTER, stores=["./store"]):
+    stet("build", "src/main.stet", "-o", "counter")
+    check_backups("count")
+    check_backups("compact")

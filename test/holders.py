@@ -5,12 +5,11 @@ The program imports the package as a server would: with a grant, and with the in
 Its records hold floats, and it has nothing of the package's to prove.
 """
 
-import os
 import random
-import shutil
 import subprocess
-import tempfile
 import time
+
+from support.importing import importing_program, stet
 
 PROGRAM = """
 import bytes { Bytes }
@@ -83,18 +82,6 @@ fn main() {
 """
 
 
-def build(package):
-    shutil.copy(f"{package}/package.stet", ".")
-    subprocess.run(["stet", "add", package, "local/pathindex"], check=True)
-    with open("package.stet", "a") as grants:
-        grants.write("  may use files\n\nlimits src/main.stet\n  may edit ./site, ./texts\n")
-    os.mkdir("src")
-    with open("src/main.stet", "w") as source:
-        source.write(PROGRAM)
-    subprocess.run(["stet", "prove", "--time-limit", "120"], check=True)
-    subprocess.run(["stet", "build", "src/main.stet", "-o", "program"], check=True)
-
-
 class Program:
     """It's killed at the end of its `with` block, and `unread` then has the rest of its lines."""
 
@@ -135,9 +122,8 @@ def check_kills():
     print(f"{committed} releases went live through 100 kills")
 
 
-package = os.getcwd()
-with tempfile.TemporaryDirectory() as app:
-    os.chdir(app)
-    build(package)
+with importing_program(PROGRAM, stores=["./site", "./texts"]):
+    stet("prove", "--time-limit", "120")
+    stet("build", "src/main.stet", "-o", "program")
     check_one_holder()
     check_kills()
