@@ -3,31 +3,9 @@ import io
 import random
 import system { FakeDisk }
 import /test/support/common { failure_of, started }
+import ./stored/simulated/helpers { after_a_restart, contents, listed, save, with_one_file }
 
 with Fs, Disk, FileInfo, FileControl = FakeDisk.new()
-
-// Returns every path in order, and after each file's, an equals sign and its record.
-fn contents(index: StoredIndex<Text>) -> List<Text> {
-  var found = List<Text>()
-  index.walk("/", (path, entry) => {
-    found.push(if entry is :file(record) { "{path}={record}" } else { path })
-  })
-
-  expect index.size == found.size
-  found
-}
-
-// The same for an index in memory.
-fn listed(index: PathIndex<Text>) -> List<Text> {
-  index.list("/")
-    .map(path => if index.open(path) is some(record) { "{path}={record}" } else { path })
-}
-
-// Returns what a start finds after a power cut that loses all that wasn't synced.
-fn after_a_restart() -> List<Text> {
-  Disk.restart(0)
-  contents(started())
-}
 
 const first_site: List<Text> = [
   "/www", "/www/live", "/www/live.txt=two", "/www/live/css", "/www/live/css/a.css=one",
@@ -429,9 +407,7 @@ test "a discard keeps what was compacted and committed, and a second one doesn't
 
 // /f has been committed as "x", and is now "y".
 fn with_changed_file() -> StoredIndex<Text> {
-  var index = started()
-  index.put("/f", "x")
-  index.commit()
+  var index = with_one_file()
   index.put("/f", "y")
   index
 }
@@ -598,7 +574,7 @@ fn run_program(edit possible: List<PathIndex<Text>>, edit rng: random.Rng) {
 
     possible.push(plain)
     is_compaction = rng.chance(0.3)
-    failure = failure_of(() => if is_compaction { index.compact() } else { index.commit() })
+    failure = failure_of(() => save(edit index, is_compaction))
     expect failure is none | some(:disk(_))
     is_stored = failure is none
     expect contents(index) == listed(plain)

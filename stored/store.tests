@@ -6,7 +6,7 @@ with Fs, Disk, FileInfo, FileControl = FakeDisk.new()
 
 const log_path = "store/pathindex.0"
 
-fn started() -> Store { Store.start(grants.writable("store"), _ => true) }
+fn held_store() -> Store { Store.start(grants.writable("store"), _ => true) }
 
 fn stored_batches() -> List<Text> {
   var found = List<Text>()
@@ -19,14 +19,14 @@ fn stored_batches() -> List<Text> {
 }
 
 fn store_each(batches: [Str]) {
-  var store = started()
+  var store = held_store()
   for batch in batches { store.append(batch) }
 }
 
 // Returns the damage that stops a start, which has to leave every byte as it was.
 fn damage() -> Damage? {
   before = copy Fs.files
-  _ = started() catch :damaged(found) {
+  _ = held_store() catch :damaged(found) {
     expect Fs.files == before
     return found
   }
@@ -89,12 +89,12 @@ test "so is a batch that makes no sense" {
 }
 
 test "a store has one holder until that's dropped, even one whose sync has failed" {
-  var holder = started()
-  expect started() fails :in_use
+  var holder = held_store()
+  expect held_store() fails :in_use
 
   Fs.failing_changes = [each(0..7)]
   expect holder.append("one") fails :disk(_)
-  expect started() fails :in_use
+  expect held_store() fails :in_use
 
   holder.append("two")
   _ = take holder
@@ -103,11 +103,11 @@ test "a store has one holder until that's dropped, even one whose sync has faile
 
 test "a start that fails while it makes the store says so, and the next one finishes it" {
   Disk.power_loss_after = each(0..12)
-  _ = started() catch :disk(_) {}
+  _ = held_store() catch :disk(_) {}
   Disk.restart(each(0..4))
 
   Disk.failing_calls = [each(0..40)]
-  _ = started() catch :disk(_) {}
+  _ = held_store() catch :disk(_) {}
   Disk.failing_calls = []
   store_each(["one"])
   expect stored_batches() == ["one"]
@@ -115,13 +115,13 @@ test "a start that fails while it makes the store says so, and the next one fini
 
 test "a power cut while the store is being made leaves one that starts" {
   Disk.power_loss_after = each(0..16)
-  _ = started() catch :disk(_) {}
+  _ = held_store() catch :disk(_) {}
   Disk.restart(each(0..32))
   expect stored_batches().is_empty()
 }
 
 test "a replacement that follows a failed one spares the log that a restart may find" {
-  var store = started()
+  var store = held_store()
   store.append("old")
 
   // The second fault stops the store from settling after the first.
@@ -136,7 +136,7 @@ test "a replacement that follows a failed one spares the log that a restart may 
 
 test "of several that start on a new folder at once, just one holds it" {
   outcomes = simulate(only: [], () => tasks.map_index(3, number => {
-    var store = started() catch :in_use { return none }
+    var store = held_store() catch :in_use { return none }
     store.append("{number}")
     _ = tasks.sleep(1h)
     some("{number}")
@@ -147,7 +147,7 @@ test "of several that start on a new folder at once, just one holds it" {
 }
 
 test "a batch that doesn't fit gives back the room that it took" {
-  var store = started()
+  var store = held_store()
   Fs.free_bytes = 100
   expect store.append("x".repeat(1000)) fails :disk(io.Error { reason: :full, .. })
   expect Fs.files[log_path].is_empty()
@@ -156,7 +156,7 @@ test "a batch that doesn't fit gives back the room that it took" {
 fn reread_batches(edit store: Store) -> List<Text> {
   var found = List<Text>()
   store.reread(batch => {
-    expect started() fails :in_use
+    expect held_store() fails :in_use
     found.push(batch.utf8_lossy())
     true
   })
@@ -165,7 +165,7 @@ fn reread_batches(edit store: Store) -> List<Text> {
 }
 
 test "a holder rereads what's committed, from either log, and keeps its hold" {
-  var store = started()
+  var store = held_store()
   store.append("one")
   store.append("two")
   expect reread_batches(edit store) == ["one", "two"]
@@ -173,12 +173,12 @@ test "a holder rereads what's committed, from either log, and keeps its hold" {
   store.replace(add => add("both"))
   store.append("three")
   expect reread_batches(edit store) == ["both", "three"]
-  expect started() fails :in_use
+  expect held_store() fails :in_use
 }
 
 // The second fault stops the store from settling after the first.
 fn with_failed_batch(changes_before_fault: Int) -> Store {
-  var store = started()
+  var store = held_store()
   store.append("kept")
   Disk.failing_changes = [changes_before_fault, 0]
   expect store.append("failed") fails :disk(_)

@@ -1,5 +1,5 @@
 // The store relies on how a real disk identifies, locks and dates its files, so this disturbs one
-// there. tests/disturbed.tests has many more cases, on a simulated disk.
+// there. stored/simulated/ has many more cases, on a simulated disk.
 
 import file_details
 import io

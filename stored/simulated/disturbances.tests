@@ -6,6 +6,7 @@ import io
 import system { Disk, FakeDisk, OpenFile }
 import pathindex/stored { Damage, Flaw, StoreError, StoredIndex }
 import /test/support/common { failure_of, started }
+import ./helpers { after_a_restart, contents, save, with_one_file }
 
 with Fs, Disk, FileInfo, FileControl = FakeDisk.new()
 
@@ -13,24 +14,6 @@ const head: Path = "store/pathindex.head"
 const first_log: Path = "store/pathindex.0"
 const second_log: Path = "store/pathindex.1"
 const store_files: List<Path> = [head, first_log, second_log]
-
-// The data is then in the first log, and the second is empty.
-fn with_one_file() -> StoredIndex<Text> {
-  var index = started()
-  index.put("/f", "x")
-  index.commit()
-  index
-}
-
-fn contents(index: StoredIndex<Text>) -> List<Text> {
-  index.list("/").map(path => "{path}={index.open(path) else "a folder"}")
-}
-
-// Returns what a start finds after a power cut that loses all that wasn't synced.
-fn after_a_restart() -> List<Text> {
-  Disk.restart(0)
-  contents(started())
-}
 
 type Loss = removed | made_again_empty | replaced_by_a_copy
 
@@ -345,10 +328,6 @@ fn disturb(file: Path, disturbance: Disturbance) {
   }
 }
 
-fn save(edit index: StoredIndex<Text>, is_compaction: Bool) {
-  if is_compaction { index.compact() } else { index.commit() }
-}
-
 // The records end in zeros, as does the gap that a write leaves after a cut.
 test "a log that's cut during a commit or a compaction doesn't lose it unnoticed" {
   var index = started()
@@ -385,8 +364,6 @@ test "a write to a file that's been replaced, and lives on in a snapshot, isn't 
   expect found == ["/f=x", "/g=y"] or (found == ["/f=x"] and not is_saved)
 }
 
-fn contents_of(folder: Path) -> List<Text> { contents(started(folder)) }
-
 test "a store goes with its folder, even if a copy takes its place" {
   var index = with_one_file()
   io.rename("store", "moved")
@@ -402,9 +379,8 @@ test "a store goes with its folder, even if a copy takes its place" {
   index.discard()
   index.put("/i", "w")
   index.commit()
-  Disk.restart(0)
-  expect contents_of("moved") == ["/f=x", "/g=y", "/i=w"]
-  if has_copy { expect contents_of("store") == ["/f=x"] }
+  expect after_a_restart("moved") == ["/f=x", "/g=y", "/i=w"]
+  if has_copy { expect after_a_restart() == ["/f=x"] }
 }
 
 type FolderMove = stays | before_the_loss | after_the_loss
@@ -426,11 +402,10 @@ test "whichever file has left the store, a restart finds whatever has succeeded"
   is_saved = failure_of(() => save(edit index, each(false, true))) is none
   expect contents(index) == ["/f=x", "/g=y"]
 
-  Disk.restart(0)
   if is_saved {
-    expect contents_of(folder) == ["/f=x", "/g=y"]
+    expect after_a_restart(folder) == ["/f=x", "/g=y"]
   } else if held_nothing or loss is :replaced_by_a_copy {
-    expect contents_of(folder).join(" ") is "/f=x" | "/f=x /g=y"
+    expect after_a_restart(folder).join(" ") is "/f=x" | "/f=x /g=y"
   }
 }
 
@@ -540,8 +515,7 @@ test "a folder that has both moved and changed takes no commit until it's moved 
   io.rename("store", "moved")
   io.save("store", "a file in its place")
   index.compact()
-  Disk.restart(0)
-  expect contents_of("moved") == ["/f=x", "/g=y"]
+  expect after_a_restart("moved") == ["/f=x", "/g=y"]
 }
 
 test "a store's file can be a link to another in its folder" {
