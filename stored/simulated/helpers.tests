@@ -41,3 +41,32 @@ pub fn with_one_file() -> StoredIndex<Text> {
 pub fn save(edit index: StoredIndex<Text>, is_compaction: Bool) {
   if is_compaction { index.compact() } else { index.commit() }
 }
+
+pub fn byte_counts(index: StoredIndex<Text>) -> (Int, Int) {
+  (index.stored_bytes(), index.bytes_since_compaction())
+}
+
+pub const first_site: List<Text> = [
+  "/www", "/www/live", "/www/live.txt=two", "/www/live/css", "/www/live/css/a.css=one",
+]
+
+pub const second_site: List<Text> = [
+  "/www", "/www/live", "/www/live.txt=two", "/www/live/b.css=new", "/www/live/empty",
+]
+
+pub fn with_first_site() -> StoredIndex<Text> {
+  var index = started()
+  index.make_folders("/www/live/css")
+  index.put("/www/live/css/a.css", "one")
+  index.put("/www/live.txt", "two")
+  index.commit()
+  index
+}
+
+pub fn swap_sites(edit index: StoredIndex<Text>) {
+  index.make_folders("/www/next/empty")
+  index.put("/www/next/b.css", "new")
+  index.exchange("/www/live", "/www/next")
+  index.remove_tree("/www/next")
+  index.commit()
+}

@@ -1,0 +1,52 @@
+// Which records can be stored, and how they come back.
+
+import bytes { Anywhere, Bytes }
+import grants
+import system { FakeDisk }
+import pathindex/stored { StoreError, StoredIndex, has_waiting_changes }
+
+with Fs, Disk, FileInfo, FileControl = FakeDisk.new()
+
+fn expect_comes_back<T: Owned + Bytes<Anywhere> + Equal + Copy>(folder: Path, record: T) {
+  var index = StoredIndex<T>.start(grants.writable(folder))
+  index.put("/f", record)
+  index.commit()
+  _ = take index
+  expect StoredIndex<T>.start(grants.writable(folder)).open("/f") == some(record)
+}
+
+data Asset is Bytes { etag: [u8; 4], headers: Map<Text, Text>, expires: Moment? }
+
+test "any record that has bytes comes back" (number: Int, text: Text, asset: Asset, maybe: u8?) {
+  expect_comes_back("numbers", number)
+  expect_comes_back("texts", text)
+  expect_comes_back("assets", asset)
+  expect_comes_back("optionals", maybe)
+}
+
+type Nest = empty | holding(Nest)
+Nest is Bytes
+
+fn nest(depth: Int) -> Nest {
+  if depth == 0 { :empty } else { :holding(nest(depth - 1)) }
+}
+
+// It writes any number, but only reads an even one.
+type Even { number: Int }
+
+Even is StandIn {
+  fn stand_in(self) -> Int { @number }
+  fn from_stand_in(take number: Int) -> Even? {
+    if number % 2 == 0 { Even { number } } else { none }
+  }
+}
+
+test "a record that couldn't be read back isn't accepted" {
+  expect_comes_back("shallow", nest(100))
+  var nests = StoredIndex<Nest>.start(grants.writable("deep"))
+  expect nests.put("/f", nest(300)) fails StoreError.unwritable_record("/f")
+  expect nests.size == 0 and nests.open("/f") is none and not has_waiting_changes(nests)
+
+  var evens = StoredIndex<Even>.start(grants.writable("evens"))
+  expect evens.put("/f", Even { number: 1 }) fails StoreError.unwritable_record("/f")
+}
