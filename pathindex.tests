@@ -338,7 +338,7 @@ fn expect_agrees(index: PathIndex<Int>, model: Model, probe: Names) {
   expect walked(index, path) == model.walk(probe)
 }
 
-test "it behaves like a plain file system" (seed: u32) {
+test "an index behaves like a plain file system" (seed: u32) {
   // Small nodes make a deep tree out of a few dozen paths.
   tiny = Fill { least: 2, most: 4 }
   var index = PathIndex<Int> { tree: Tree.new(Shape { leaves: tiny, branches: tiny }), size: 0 }
@@ -350,7 +350,7 @@ test "it behaves like a plain file system" (seed: u32) {
   }
 }
 
-test "it does so with nodes of their real size, and paths like a site's" {
+test "an index behaves like a file system with nodes of their real size, and paths like a site's" {
   set_time_limit(120s)
   var index = PathIndex<Int>.new(), model = Model {}, rng = random.new(each(1, 2))
   for site in ["shop.example.com", "blog.example.com", "docs.example.com"] {
@@ -381,7 +381,7 @@ test "it does so with nodes of their real size, and paths like a site's" {
 fn lowest_branches(index: PathIndex<Int>) -> Int { tree.level_sizes(index.tree).reversed()[1] }
 
 // A branch of the real size only splits once it has 129 leaves, so this takes 60,000 files.
-test "it does so while branches of their real size split and merge" {
+test "an index behaves like a file system while branches of their real size split and merge" {
   set_time_limit(300s)
   var index = PathIndex<Int>.new(), model = Model {}, rng = random.new(1), docs = List<Names>()
   for site in ["blog", "docs", "shop"] {

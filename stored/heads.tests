@@ -65,14 +65,14 @@ test "one damaged copy loses nothing, and two are refused" {
   expect reopened() fails StoreError.damaged(Damage { flaw: :bad_checksum, .. })
 }
 
-test "a crash while the file was being cut may have left it longer" {
+test "a head file that a crash has left too long is read, and cut back" {
   Fs.files["head"].push(0)
   var heads = reopened()
   heads.save(heads.head())
   expect Fs.files["head"] == new_file()
 }
 
-test "what no crash could leave is refused" {
+test "a head file that no crash could leave is refused" {
   var heads = reopened()
   heads.save(first)
   heads.save(second)

@@ -58,28 +58,28 @@ test "a change to any committed byte is damage, even in the last batch" {
   expect damage() == Damage { file: "pathindex.0", at: at / 15 * 15, flaw: :bad_checksum }
 }
 
-test "so is a log that's been cut short, even between batches" {
+test "a log that's been cut short is damage, even between batches" {
   store_each(["one", "two", "six"])
   at = each(0..45)
   Fs.files[log_path].truncate(at)
   expect damage() == Damage { file: "pathindex.0", at, flaw: :wrong_size }
 }
 
-test "so is a missing file, unless it's an empty log" {
+test "a missing file is damage, unless it's an empty log" {
   store_each(["one"])
   file = each("pathindex.head", "pathindex.0")
   io.remove("store/{file}")
   expect damage() == Damage { file, at: 0, flaw: :missing }
 }
 
-test "so is another store's log" {
+test "another store's log is damage" {
   store_each(["one"])
   Store.start(grants.writable("other"), _ => true).append("two")
   Fs.files[log_path] = Fs.files["other/pathindex.0"]
   expect damage() is some(Damage { flaw: :bad_checksum, .. })
 }
 
-test "so is a batch that makes no sense" {
+test "a batch that makes no sense is damage" {
   store_each(["one", "two"])
   expect Store.start(grants.writable("store"), batch => batch == "one") fails :damaged(Damage {
     at: 15,

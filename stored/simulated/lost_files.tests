@@ -47,7 +47,7 @@ test "whichever file has left the store, a restart finds whatever has succeeded"
   }
 }
 
-test "nor is anything lost if a file is replaced during a commit or a compaction" {
+test "nothing is lost if a file is replaced during a commit or a compaction" {
   var index = with_one_file()
   if each(false, true) { take_snapshot() }
   index.put("/g", "y")
@@ -82,7 +82,7 @@ test "a running index goes on without its empty log" {
   expect after_a_restart() == ["/f=x", "/g=y", "/i=w"]
 }
 
-test "it goes on too if the other log is lost as a compaction fills it" {
+test "a running index goes on if the spare log is lost as a compaction fills it" {
   var index = with_one_file()
   if each(false, true) { take_snapshot() }
   var meddler = Meddler {

@@ -53,7 +53,7 @@ test "a changed record stops the start, and is left as it is" {
   expect "{error}" == "the store is damaged: pathindex.0 doesn't match its checksum, at byte 0"
 }
 
-test "so does a change that's intact, but that no index would have accepted" {
+test "a change that's intact, but that no index would have accepted, stops the start" {
   batch = each(bytes.encode(Change.remove_tree("/missing")), [u8(0xff)].list())
   var store = Store.start(grants.writable("store"), _ => true)
   store.append(batch)
@@ -61,7 +61,7 @@ test "so does a change that's intact, but that no index would have accepted" {
   expect started() fails :damaged(Damage { flaw: :bad_contents, .. })
 }
 
-test "so does a record of another type, even with a crash's leftovers to drop" {
+test "a record of another type stops the start, even with a crash's leftovers to drop" {
   _ = with_first_site()
   Fs.files["store/pathindex.0"].extend("half a batch")
   before = copy Fs.files
