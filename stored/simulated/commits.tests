@@ -3,7 +3,7 @@
 import io
 import pathindex { Refusal }
 import system { Disk, FakeDisk }
-import pathindex/stored { StoreError }
+import pathindex/stored { StoreError, StoredIndex }
 import /test/support/common { started }
 import ./helpers { after_a_restart, contents, first_site, second_site, swap_sites, with_first_site }
 
@@ -128,4 +128,27 @@ test "a commit that finds the disk full is made up for by the next" {
   index.put("/h", "y")
   index.commit()
   expect after_a_restart() == ["/g=x", "/h=y"]
+}
+
+fn bytes_added_by_commit(edit index: StoredIndex<Text>) -> Int {
+  before = index.stored_bytes()
+  index.commit()
+  index.stored_bytes() - before
+}
+
+test "a put, a rename or an exchange is stored even if it changes nothing, and make_folders isn't" {
+  var index = started()
+  index.make_folders("/d")
+  index.put("/f", "x")
+  index.commit()
+
+  index.make_folders("/d")
+  expect bytes_added_by_commit(edit index) == 0
+  index.put("/f", "x")
+  expect bytes_added_by_commit(edit index) > 0
+  index.rename("/f", "/f")
+  expect bytes_added_by_commit(edit index) > 0
+  index.exchange("/", "/")
+  expect bytes_added_by_commit(edit index) > 0
+  expect index.list("/") == ["/d", "/f"]
 }

@@ -101,3 +101,16 @@ test "a compaction with no room gives it back, and leaves nothing to commit" {
   index.commit()
   expect Disk.changes_tried == changes_before and after_a_restart() == first_site
 }
+
+test "names that differ only in case or Unicode form stay apart, through a compaction too" {
+  var index = started()
+  index.put("/a", "1")
+  index.put("/A", "2")
+  index.put("/\u{e9}", "3")
+  index.put("/e\u{301}", "4")
+  wanted: List<Text> = ["/A=2", "/a=1", "/e\u{301}=4", "/\u{e9}=3"]
+  expect index.size == 4 and contents(index) == wanted
+
+  index.compact()
+  expect after_a_restart() == wanted
+}

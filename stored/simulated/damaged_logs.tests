@@ -128,3 +128,13 @@ test "a log that's cut during a commit or a compaction doesn't lose it unnoticed
   if has_failed { index.compact() }
   expect after_a_restart() == wanted
 }
+
+test "junk that's added to the end of a running index's log does no harm" {
+  var index = with_one_file()
+  Fs.files["store/pathindex.0"].extend("junk".repeat(10))
+  index.put("/g", "y")
+  index.commit()
+  index.put("/h", "z")
+  index.discard()
+  expect after_a_restart() == ["/f=x", "/g=y"]
+}

@@ -3,7 +3,7 @@
 import io
 import system { Disk, FakeDisk }
 import pathindex/stored { Damage, Flaw, StoreError }
-import /test/support/common { failure_of }
+import /test/support/common { failure_of, started }
 import ./helpers { after_a_restart, contents, save, with_one_file }
 import ./meddling { Loss, Meddler, first_log, head, lose, second_log, store_files, take_snapshot }
 
@@ -160,4 +160,34 @@ test "a folder that has both moved and changed takes no commit until it's moved 
   io.save("store", "a file in its place")
   index.compact()
   expect after_a_restart("moved") == ["/f=x", "/g=y"]
+}
+
+fn message_of(call: fn() fails StoreError) -> Text? { failure_of(call).map(error => "{error}") }
+
+test "an index that loses both logs before its first commit saves nothing until it restarts" {
+  var index = started()
+  for log in [first_log, second_log] { lose(log, :removed) }
+  index.put("/f", "x")
+  expect message_of(() => index.commit()) == "the store is damaged: pathindex.0 is missing"
+  expect index.compact() fails :disk(_)
+  expect index.open("/f") == "x"
+
+  _ = take index
+  var again = started()
+  expect again.size == 0
+  again.put("/g", "y")
+  again.commit()
+  expect after_a_restart() == ["/g=y"]
+}
+
+test "a head that's replaced by a copy stops commits, discards and compactions" {
+  var index = with_one_file()
+  lose(head, :replaced_by_a_copy)
+  index.put("/g", "y")
+  message = "the store is damaged: pathindex.head was replaced while it was in use"
+  expect message_of(() => index.commit()) == message
+  expect message_of(() => index.discard()) == message
+  expect message_of(() => index.compact()) == message
+  expect index.open("/g") == "y"
+  expect after_a_restart() == ["/f=x"]
 }

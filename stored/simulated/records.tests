@@ -4,6 +4,8 @@ import bytes { Anywhere, Bytes }
 import grants
 import system { FakeDisk }
 import pathindex/stored { StoreError, StoredIndex, has_waiting_changes }
+import /test/support/common { failure_of, started }
+import ./helpers { with_one_file }
 
 with Fs, Disk, FileInfo, FileControl = FakeDisk.new()
 
@@ -49,4 +51,33 @@ test "a record that couldn't be read back isn't accepted" {
 
   var evens = StoredIndex<Even>.start(grants.writable("evens"))
   expect evens.put("/f", Even { number: 1 }) fails StoreError.unwritable_record("/f")
+}
+
+fn started_with_numbers() -> StoredIndex<Int> { StoredIndex<Int>.start(grants.writable("store")) }
+
+test "a record that's been removed has to be readable until the next compaction" {
+  var index = with_one_file()
+  index.remove_file("/f")
+  index.commit()
+  _ = take index
+  failure = failure_of(() => _ = started_with_numbers()) else panic("a text isn't an Int")
+  expect "{failure}" == "the stored record of /f can't be read as this type"
+
+  started().compact()
+  expect started_with_numbers().size == 0
+}
+
+data Page { title: Text, hits: Int = 0 }
+Page is Bytes { skip hits }
+
+test "a discard resets what a record doesn't store, unless it has nothing to undo" {
+  var index = StoredIndex<Page>.start(grants.writable("store"))
+  index.put("/f", Page { title: "home", hits: 7 })
+  index.commit()
+  index.discard()
+  expect index.open("/f") == Page { title: "home", hits: 7 }
+
+  index.make_folders("/d")
+  index.discard()
+  expect index.open("/f") == Page { title: "home", hits: 0 }
 }
