@@ -15,27 +15,31 @@ pub unique type Folder {
   names: List<Text>,
 
   // What those names led to when they could last be looked up, and the folder's time just before.
-  found: Map<Text, io.Stat> = Map(),
+  last_seen: Sighting = Sighting {},
   modified: FileTime? = none,
 }
+
+// What a store's names led to. Other modules can only get one by taking a look.
+pub type Sighting { found: Map<Text, io.Stat> = Map() }
 
 pub fn Folder.open(take grant: Writable, take names: List<Text>) -> Folder fails io.Error {
   Folder { opened: grant.open(".", :read, like: none), grant, names }
 }
 
-// Brings `flaw_of` up to date. It fails if the folder can't be looked in, and has changed since it
-// last could, because any of the files may then have left.
-pub fn Folder.look(edit self) fails io.Error {
+// Returns what the names lead to now. It fails if the folder can't be looked in, and has changed
+// since it last could, because any of the files may then have left.
+pub fn Folder.look(edit self) -> edit Sighting fails io.Error {
   own = @opened.stat()
-  @found = @look_by_path(own) catch error {
-    if @modified == own.modified { return }
+  @last_seen = @look_by_path(own) catch error {
+    if @modified == own.modified { return @last_seen }
     fail error
   }
 
   @modified = own.modified
+  @last_seen
 }
 
-fn Folder.look_by_path(edit self, own: io.Stat) -> Map<Text, io.Stat> fails io.Error {
+fn Folder.look_by_path(edit self, own: io.Stat) -> Sighting fails io.Error {
   var found = Map<Text, io.Stat>()
   for name in @names {
     stat = @grant.readable.stat(name) else continue
@@ -43,7 +47,10 @@ fn Folder.look_by_path(edit self, own: io.Stat) -> Map<Text, io.Stat> fails io.E
   }
 
   // This comes last, so that a folder that moves meanwhile doesn't seem to have lost its files.
-  if @grant.readable.stat(".") is some(at_path) and at_path.is_same_file(own) { return found }
+  if @grant.readable.stat(".") is some(at_path) and at_path.is_same_file(own) {
+    return Sighting { found }
+  }
+
   fail @opened.error(:changed)
 }
 
@@ -52,8 +59,8 @@ fn follow(edit grant: Writable, name: Str) -> io.Stat? {
   grant.open(name, :read, like: none).stat() catch _ { return none }
 }
 
-// Returns none if the file's name led to it at the last look.
-pub fn Folder.flaw_of(self, file: io.File) -> Flaw? fails io.Error {
+// Returns none if the file's name leads to it.
+pub fn Sighting.flaw_of(self, file: io.File) -> Flaw? fails io.Error {
   named = @found.get(file.name) else return :missing
   if named.is_same_file(file.stat()) { none } else { :replaced }
 }

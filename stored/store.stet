@@ -9,7 +9,7 @@ import io
 import system { Disk, OpenMode }
 import ./errors { Damage, StoreError, damaged }
 import ./files
-import ./folder { Folder }
+import ./folder { Folder, Sighting }
 import ./heads { Head, HeadFile }
 import ./log as logs
 
@@ -212,15 +212,15 @@ fn Store.commit(edit self, head: Head) fails StoreError | io.Error {
 
 // Fails unless the head file and this head's log are in the folder, and the log is long enough.
 fn Store.check(edit self, head: Head) fails StoreError | io.Error {
-  @folder.look()
-  check_in_place(@folder, @head_file.file)
-  check_in_place(@folder, @logs[head.log])
+  seen = @folder.look()
+  check_in_place(seen, @head_file.file)
+  check_in_place(seen, @logs[head.log])
   size = @logs[head.log].size()
   if size < head.size { fail damaged(log_names[head.log], size, :wrong_size) }
 }
 
-fn check_in_place(folder: Folder, file: io.File) fails StoreError | io.Error {
-  if folder.flaw_of(file) is some(flaw) { fail damaged(file.name, 0, flaw) }
+fn check_in_place(seen: Sighting, file: io.File) fails StoreError | io.Error {
+  if seen.flaw_of(file) is some(flaw) { fail damaged(file.name, 0, flaw) }
 }
 
 // Leaves the files with just what's been committed. The head goes first, since until then a restart
@@ -228,11 +228,11 @@ fn check_in_place(folder: Folder, file: io.File) fails StoreError | io.Error {
 fn Store.settle(edit self) fails StoreError | io.Error {
   if @is_settled { return }
   @head_file.save(@head)
-  @folder.look()
-  check_in_place(@folder, @head_file.file)
+  seen = @folder.look()
+  check_in_place(seen, @head_file.file)
   for number, edit log in @logs {
     // A log that has left may be in a snapshot. The next start cuts whatever has taken its name.
-    if @folder.flaw_of(log) is not none { continue }
+    if seen.flaw_of(log) is not none { continue }
     files.cut(edit log, if number == @head.log { min(@head.size, log.size()) } else { 0 })
   }
 
