@@ -9,8 +9,11 @@ import ./heads { Head }
 
 const header_size = 12
 
+// A write found that its log had been cut. Only the store knows whether that lost anything.
+pub data CutShort { at: Size }
+
 // Writes a batch where `head` ends, and returns the head that takes it in. It doesn't sync.
-pub fn write_batch(file: io.File, head: Head, batch: [u8]) -> Head fails StoreError | io.Error {
+pub fn write_batch(file: io.File, head: Head, batch: [u8]) -> Head fails CutShort | io.Error {
   size = u64(batch.size)
   checksum = next_checksum(head.checksum, batch)
   write_at_end(file, head.size, concat([size.le_bytes(), checksum.le_bytes()]))
@@ -21,23 +24,25 @@ pub fn write_batch(file: io.File, head: Head, batch: [u8]) -> Head fails StoreEr
 // Fails if the file has been cut short of `end`. A write just after a cut fills the gap with zeros,
 // so the size can't show that. But if the cut took anything else, it took the last byte that
 // isn't 0.
-fn write_at_end(file: io.File, end: Size, contents: [u8]) fails StoreError | io.Error {
+fn write_at_end(file: io.File, end: Size, contents: [u8]) fails CutShort | io.Error {
   witness = find_last_nonzero(file, end)
   file.write_at(end, contents)
-  if witness is some(at) and files.read_part(file, at, 1)[0] == 0 {
-    fail damaged(file.name, at, :wrong_size)
-  }
+  if witness is some(at) and read_back(file, at, 1)[0] == 0 { fail CutShort { at } }
+}
+
+fn read_back(file: io.File, at: Size, size: Size) -> List<u8> fails CutShort | io.Error {
+  file.read_exact(at, size) else fail CutShort { at: file.size() }
 }
 
 const largest_read = 64 * 1024
 
 // The first read nearly always finds it, but a record can end in any number of zeros.
-fn find_last_nonzero(file: io.File, end: Size) -> Size? fails StoreError | io.Error {
+fn find_last_nonzero(file: io.File, end: Size) -> Size? fails CutShort | io.Error {
   var at = end
   while at > 0 {
     size = min(at, (end - at).clamp(header_size, largest_read))
     at -= size
-    if files.read_part(file, at, size).find_last_where(byte => byte != 0) is some(offset) {
+    if read_back(file, at, size).find_last_where(byte => byte != 0) is some(offset) {
       return at + offset
     }
   }

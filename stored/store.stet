@@ -2,16 +2,17 @@
 //
 // A batch is added to the log and synced, and only then does the head take it in. So all that a
 // head takes in is on the disk, and any fault in it is damage. The rest can always be cut off.
-// There are two logs, and the one that the head doesn't name is empty until a compaction fills it.
+// There are two logs. The one that the head doesn't name, the spare, is empty until a compaction
+// fills it.
 
 import grants { Writable }
 import io
 import system { Disk, OpenMode }
-import ./errors { Damage, StoreError, damaged }
+import ./errors { Damage, Flaw, StoreError, damaged }
 import ./files
 import ./folder { Folder, Sighting }
-import ./heads { Head, HeadFile }
-import ./log as logs
+import ./heads { Head, HeadFile, LogNumber }
+import ./log as logs { CutShort }
 
 const head_name = "pathindex.head"
 const log_names: List<Str> = ["pathindex.0", "pathindex.1"]
@@ -114,7 +115,7 @@ pub fn Store.reread(edit self, replay: fn([u8]) -> Bool fails StoreError) fails 
 
   on_disk(() => {
     logs.read_batches(@logs[@head.log], @head, replay)
-    @check(@head)
+    @check(@head.log, @head.size)
     @settle()
     @damage = none
   }) catch failure {
@@ -134,18 +135,18 @@ pub fn Store.append(edit self, batch: [u8]) fails StoreError {
 
   if @damage is some(known) { fail StoreError.damaged(known) }
   on_disk(() => {
-    @check(@head)
+    @check(@head.log, @head.size)
     @settle()
     @is_settled = false
-    @commit(logs.write_batch(@logs[@head.log], @head, batch))
+    @advance_head(@write_batch(@head.log, @head, batch))
     @is_settled = true
   }) catch failure {
     fail @give_up(failure)
   }
 }
 
-// Replaces all the batches with those that `fill` adds, which go in the other log. So it mends any
-// damage to this one. If it fails, the store has either the old batches or the new.
+// Replaces all the batches with those that `fill` adds, which go in the spare log. So it mends any
+// damage to the log in use. If it fails, the store has either the old batches or the new.
 pub fn Store.replace(
   edit self,
   fill: fn(fn([u8]) fails StoreError | io.Error) fails StoreError | io.Error,
@@ -155,26 +156,21 @@ pub fn Store.replace(
   claim if fails :damaged(_) { @damage is not none }
   claim if fails and old @damage is not none { @damage is not none }
 
-  other = 1 - @head.log
+  spare = 1 - @head.log
   on_disk(() => {
-    @check(Head { log: other })
+    @check(spare, 0)
     @settle()
     @is_settled = false
     var head = Head {}
-    fill(batch => head = logs.write_batch(@logs[other], head, batch))
-    @commit(Head { ..head, log: other, compacted_size: head.size })
+    fill(batch => head = @write_batch(spare, head, batch))
+    @advance_head(Head { ..head, log: spare, compacted_size: head.size })
     @settle()
 
     // Emptying a long log is slow, and now the new one has the only copy.
-    @check(@head)
+    @check(@head.log, @head.size)
     @damage = none
   }) catch failure {
-    fail @give_up(match failure {
-      // Nothing is committed in the log that the head doesn't name, so the store isn't damaged.
-      :damaged(Damage { file, flaw, .. }) if file == log_names[1 - @head.log] =>
-        :disk(io.Error { path: file, reason: if flaw is :missing { :missing } else { :changed } })
-      error => error
-    })
+    fail @give_up(failure)
   }
 }
 
@@ -195,32 +191,49 @@ fn Store.give_up(edit self, take error: StoreError) -> StoreError {
   @noted(error)
 }
 
+// Writes a batch to a log, where `head` ends, and returns the head that would take it in.
+fn Store.write_batch(self, log: LogNumber, head: Head, batch: [u8]) -> Head
+    fails StoreError | io.Error {
+  logs.write_batch(@logs[log], head, batch) catch CutShort { at } {
+    fail @failure_of_log(log, at, :wrong_size)
+  }
+}
+
+// Makes the batches that have been written count, by saving a head that takes them in.
+//
 // The files are checked before the head is saved, so that a crash can't leave a head without its
 // batches, and again after, so that success means that a restart will find them.
-fn Store.commit(edit self, head: Head) fails StoreError | io.Error {
+fn Store.advance_head(edit self, head: Head) fails StoreError | io.Error {
   proved require not @is_settled
   claim before HeadFile.save { last Disk.sync returned :done }
   claim before HeadFile.save { Store.check returned _ }
   claim after HeadFile.save returned _ { Store.check called }
 
   files.sync(@logs[head.log])
-  @check(head)
+  @check(head.log, head.size)
   @head_file.save(head)
-  @check(head)
+  @check(head.log, head.size)
   @head = head
 }
 
-// Fails unless the head file and this head's log are in the folder, and the log is long enough.
-fn Store.check(edit self, head: Head) fails StoreError | io.Error {
+// Fails unless the head file and this log are in the folder, and the log is long enough.
+fn Store.check(edit self, log: LogNumber, least_size: Size) fails StoreError | io.Error {
   seen = @folder.look()
-  check_in_place(seen, @head_file.file)
-  check_in_place(seen, @logs[head.log])
-  size = @logs[head.log].size()
-  if size < head.size { fail damaged(log_names[head.log], size, :wrong_size) }
+  check_head_file(seen, @head_file)
+  if seen.flaw_of(@logs[log]) is some(flaw) { fail @failure_of_log(log, 0, flaw) }
+  size = @logs[log].size()
+  if size < least_size { fail @failure_of_log(log, size, :wrong_size) }
 }
 
-fn check_in_place(seen: Sighting, file: io.File) fails StoreError | io.Error {
-  if seen.flaw_of(file) is some(flaw) { fail damaged(file.name, 0, flaw) }
+fn check_head_file(seen: Sighting, head_file: HeadFile) fails StoreError | io.Error {
+  if seen.flaw_of(head_file.file) is some(flaw) { fail damaged(head_name, 0, flaw) }
+}
+
+// Nothing is committed in the spare log, so a flaw there stops a write but isn't damage.
+fn Store.failure_of_log(self, log: LogNumber, at: Size, flaw: Flaw) -> StoreError {
+  name = log_names[log]
+  if log == @head.log { return damaged(name, at, flaw) }
+  :disk(io.Error { path: name, reason: if flaw is :missing { :missing } else { :changed } })
 }
 
 // Leaves the files with just what's been committed. The head goes first, since until then a restart
@@ -229,7 +242,7 @@ fn Store.settle(edit self) fails StoreError | io.Error {
   if @is_settled { return }
   @head_file.save(@head)
   seen = @folder.look()
-  check_in_place(seen, @head_file.file)
+  check_head_file(seen, @head_file)
   for number, edit log in @logs {
     // A log that has left may be in a snapshot. The next start cuts whatever has taken its name.
     if seen.flaw_of(log) is not none { continue }
