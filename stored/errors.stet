@@ -38,3 +38,8 @@ StoreError is Shown {
 pub fn damaged(file: Str, at: Size, flaw: Flaw) -> StoreError {
   :damaged(Damage { file, at, flaw })
 }
+
+// Runs some work, and turns a failure of the disk into a StoreError.
+pub fn on_disk<R>(work: fn() -> R fails StoreError | io.Error) -> R fails StoreError {
+  work() catch io.Error(error) { fail StoreError.disk(error) }
+}

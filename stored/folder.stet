@@ -7,7 +7,7 @@
 import grants { Writable }
 import io
 import system { FileTime }
-import ./errors { Flaw }
+import ./errors { Flaw, StoreError, on_disk }
 
 pub unique type Folder {
   grant: Writable,
@@ -22,8 +22,8 @@ pub unique type Folder {
 // What a store's names led to. Other modules can only get one by taking a look.
 pub type Sighting { found: Map<Text, io.Stat> = Map() }
 
-pub fn Folder.open(take grant: Writable, take names: List<Text>) -> Folder fails io.Error {
-  Folder { opened: grant.open(".", :read, like: none), grant, names }
+pub fn Folder.open(take grant: Writable, take names: List<Text>) -> Folder fails StoreError {
+  Folder { opened: on_disk(() => grant.open(".", :read, like: none)), grant, names }
 }
 
 // Returns what the names lead to now. It fails if the folder can't be looked in, and has changed

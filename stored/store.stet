@@ -7,15 +7,13 @@
 
 import grants { Writable }
 import io
-import system { Disk, OpenMode }
-import ./errors { Damage, Flaw, StoreError, damaged }
+import system { Disk }
+import ./errors { Damage, Flaw, StoreError, damaged, on_disk }
 import ./files
 import ./folder { Folder, Sighting }
 import ./heads { Head, HeadFile, LogNumber }
+import ./holding { head_name, log_names }
 import ./log as logs { CutShort }
-
-const head_name = "pathindex.head"
-const log_names: List<Str> = ["pathindex.0", "pathindex.1"]
 
 pub unique type Store {
   folder: Folder,
@@ -35,67 +33,32 @@ pub unique type Store {
 // of its batches. A store that's there isn't written to until all of it has been read.
 pub fn Store.start(take folder: Writable, replay: fn([u8]) -> Bool fails StoreError) -> Store
     fails StoreError {
-  {
-    folder.make_folders(".")
+  (head_file, both_logs) = on_disk(() => {
+    (held_head, found_logs) = holding.hold_files(edit folder)
+    read_committed(found_logs, held_head.head(), replay)
+    (held_head, holding.complete_files(edit folder, found_logs))
+  })
 
-    // No file is called missing until all the others have been tried for a holder. Of those who
-    // find no store, the one that holds its logs makes its head.
-    mode: OpenMode = if is_blank(folder) { :open_or_create } else { :write }
-    var found = log_names.map(name => hold_if_there(edit folder, name, mode))
-    if is_blank(folder) { folder.save_new(head_name, heads.new_file()) }
-
-    head_file = HeadFile.read(
-      hold_if_there(edit folder, head_name, :write) else fail damaged(head_name, 0, :missing)
-    )
-    head = head_file.head()
-    if found[head.log] is some(log) {
-      logs.read_batches(log, head, replay)
-    } else if head.size > 0 {
-      fail damaged(log_names[head.log], 0, :missing)
-    }
-
-    // Any log that's missing held nothing committed, so it's made again.
-    opened = List.filled_by(log_names.size, number => {
-      found[number].take() else hold(edit folder, log_names[number], :open_or_create)
-    })
-
-    // The last holder may have been killed before what was just read was safe from a power cut.
-    folder.sync_parent(head_name)
-    var store = Store {
-      folder: Folder.open(folder, log_names.map(name => name.text()) + [head_name]),
-      head_file,
-      logs: opened,
-      head,
-      is_settled: false,
-    }
-
-    store.settle()
-    store
-  } catch io.Error(error) {
-    fail StoreError.disk(error)
+  var store = Store {
+    folder: Folder.open(folder, log_names.map(name => name.text()) + [head_name]),
+    head: head_file.head(),
+    head_file,
+    logs: both_logs,
+    is_settled: false,
   }
+
+  on_disk(() => store.settle())
+  store
 }
 
-// Whether no store has been made here, or a crash came before it was finished.
-fn is_blank(folder: Writable) -> Bool fails io.Error {
-  not folder.readable.exists(head_name)
-    and log_names.all(name => (folder.readable.stat(name)?.size else 0) == 0)
-}
-
-// Opens a file, and locks it until it's dropped. Each of a store's files is locked, so that any one
-// of them keeps a second holder out after the others have been removed or replaced.
-fn hold(edit folder: Writable, name: Str, mode: OpenMode) -> io.File fails StoreError | io.Error {
-  file = folder.open(name, mode, like: none)
-  match Disk.lock(file.handle, at: 0, count: 1, :exclusive) {
-    :done => file
-    :failed(:busy) => fail StoreError.in_use
-    :failed(reason) => fail file.error(reason)
-  }
-}
-
-fn hold_if_there(edit folder: Writable, name: Str, mode: OpenMode) -> io.File?
+// A log that's missing is only damage if it held something committed.
+fn read_committed(found_logs: [io.File?], head: Head, replay: fn([u8]) -> Bool fails StoreError)
     fails StoreError | io.Error {
-  hold(edit folder, name, mode) catch io.Error { reason: :missing, .. } { return none }
+  if found_logs[head.log] is some(log) {
+    logs.read_batches(log, head, replay)
+  } else if head.size > 0 {
+    fail damaged(log_names[head.log], 0, :missing)
+  }
 }
 
 // The bytes in the store's files, apart from any that a failure has left there for now.
@@ -172,11 +135,6 @@ pub fn Store.replace(
   }) catch failure {
     fail @give_up(failure)
   }
-}
-
-// Turns a failure of the disk into a StoreError.
-fn on_disk(work: fn() fails StoreError | io.Error) fails StoreError {
-  work() catch io.Error(error) { fail StoreError.disk(error) }
 }
 
 // Every failure of a running store passes through here, so that damage isn't forgotten.
