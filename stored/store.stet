@@ -76,14 +76,12 @@ pub fn Store.reread(edit self, replay: fn([u8]) -> Bool fails StoreError) fails 
   claim if fails :damaged(_) { @damage is not none }
   claim if fails and old @damage is not none { @damage is not none }
 
-  on_disk(() => {
-    logs.read_batches(@logs[@head.log], @head, replay)
-    @check(@head.log, @head.size)
-    @settle()
-    @damage = none
-  }) catch failure {
-    fail @noted(failure)
-  }
+  @attempt(:read, store => {
+    logs.read_batches(store.logs[store.head.log], store.head, replay)
+    store.check(store.head.log, store.head.size)
+    store.settle()
+    store.damage = none
+  })
 }
 
 // Adds a batch durably. If this fails, a restart before the next write may still find the batch.
@@ -97,15 +95,13 @@ pub fn Store.append(edit self, batch: [u8]) fails StoreError {
   claim if fails :damaged(_) { @damage is not none }
 
   if @damage is some(known) { fail StoreError.damaged(known) }
-  on_disk(() => {
-    @check(@head.log, @head.size)
-    @settle()
-    @is_settled = false
-    @advance_head(@write_batch(@head.log, @head, batch))
-    @is_settled = true
-  }) catch failure {
-    fail @give_up(failure)
-  }
+  @attempt(:write, store => {
+    store.check(store.head.log, store.head.size)
+    store.settle()
+    store.is_settled = false
+    store.advance_head(store.write_batch(store.head.log, store.head, batch))
+    store.is_settled = true
+  })
 }
 
 // Replaces all the batches with those that `fill` adds, which go in the spare log. So it mends any
@@ -120,33 +116,37 @@ pub fn Store.replace(
   claim if fails and old @damage is not none { @damage is not none }
 
   spare = 1 - @head.log
-  on_disk(() => {
-    @check(spare, 0)
-    @settle()
-    @is_settled = false
+  @attempt(:write, store => {
+    store.check(spare, 0)
+    store.settle()
+    store.is_settled = false
     var head = Head {}
-    fill(batch => head = @write_batch(spare, head, batch))
-    @advance_head(Head { ..head, log: spare, compacted_size: head.size })
-    @settle()
+    fill(batch => head = store.write_batch(spare, head, batch))
+    store.advance_head(Head { ..head, log: spare, compacted_size: head.size })
+    store.settle()
 
     // Emptying a long log is slow, and now the new one has the only copy.
-    @check(@head.log, @head.size)
-    @damage = none
-  }) catch failure {
-    fail @give_up(failure)
+    store.check(store.head.log, store.head.size)
+    store.damage = none
+  })
+}
+
+type Access = read | write
+
+// Runs some work on the files. Every failure of a running store comes through here, so that damage
+// is never forgotten.
+fn Store.attempt(edit self, access: Access, work: fn(edit Store) fails StoreError | io.Error)
+    fails StoreError {
+  on_disk(() => work(edit self)) catch error {
+    if error is :damaged(found) { @damage = found }
+
+    // This frees the room that a failed write took. If it fails too, the next write tries again.
+    if access is :write {
+      @settle() catch _ {}
+    }
+
+    fail error
   }
-}
-
-// Every failure of a running store passes through here, so that damage isn't forgotten.
-fn Store.noted(edit self, take error: StoreError) -> StoreError {
-  if error is :damaged(found) { @damage = found }
-  error
-}
-
-// Frees the room that a failed write took. If that fails too, the next write tries again.
-fn Store.give_up(edit self, take error: StoreError) -> StoreError {
-  @settle() catch _ {}
-  @noted(error)
 }
 
 // Writes a batch to a log, where `head` ends, and returns the head that would take it in.
