@@ -100,15 +100,20 @@ pub fn StoredIndex.compact(edit self) fails StoreError uses files {
   // The changes go on waiting unless the store has taken them, so none is lost or stored twice.
   claim @uncommitted == if @store.head == old @store.head { old @uncommitted } else { [] }
 
-  @commit() catch :damaged(_) {}
-  old_log = @store.head.log
-  @store.replace(add => changes.write_all(@index, add)) catch error {
-    // If the new log counts, it has the changes, and they mustn't be made twice.
-    if @store.head.log != old_log { @uncommitted = [] }
-    fail error
-  }
+  @commit_unless_damaged()
+  @store.replace(add => changes.write_all(@index, add))
 
+  // The new log holds the whole index, so any change that was still waiting is now committed.
   @uncommitted = []
+  @store.finish_replacement()
+}
+
+// Damage mustn't stop a compaction, which is the way to mend it. The store remembers the damage,
+// and the changes go on waiting for the new log.
+fn StoredIndex.commit_unless_damaged(edit self) fails StoreError uses files {
+  claim if succeeds { @uncommitted.is_empty() or @knows_damage() }
+
+  @commit() catch :damaged(_) { return }
 }
 
 // How many bytes the store takes. Changes don't count until they're committed.
@@ -143,14 +148,15 @@ pub fn StoredIndex.children(self, folder: Str) -> List<Text> fails Refusal {
 
 pub fn StoredIndex.make_folders(edit self, path: Str) fails Refusal {
   claim if fails { identical(self, old self) }
-  claim if succeeds and @index.size != old @size {
+  claim if succeeds and @index.size != old @index.size {
     @has_noted(old @uncommitted, :make_folders(path))
   }
 
+  size_before = @index.size
   @index.make_folders(path)
 
   // Callers often ask before each put, when there's nothing to make.
-  if @index.size != @size { @note(:make_folders(path)) }
+  if @index.size != size_before { @note(:make_folders(path)) }
 }
 
 // Fails with `:unwritable_record`, and changes nothing, if the record can't be turned into bytes

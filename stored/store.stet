@@ -24,7 +24,7 @@ pub unique type Store {
   pub readonly head: Head,
   is_settled: Bool,
 
-  // What was last found wrong, until a reread or a replacement succeeds.
+  // What was last found wrong, until a reread succeeds or a replacement is finished.
   pub readonly damage: Damage? = none,
 }
   claim if @is_settled { @head_file.is_settled_on(@head) }
@@ -104,16 +104,16 @@ pub fn Store.append(edit self, batch: [u8]) fails StoreError {
   })
 }
 
-// Replaces all the batches with those that `fill` adds, which go in the spare log. So it mends any
-// damage to the log in use. If it fails, the store has either the old batches or the new.
+// Replaces all the batches with those that `fill` adds, by putting them in the spare log and
+// turning the head to it. If this fails, a restart before the next write may find either the old
+// batches or the new. The old log keeps its room, and any damage stays known, until
+// `finish_replacement`.
 pub fn Store.replace(
   edit self,
   fill: fn(fn([u8]) fails StoreError | io.Error) fails StoreError | io.Error,
 ) fails StoreError {
-  claim if succeeds { @damage is none and @head.log != old @head.log }
-  claim if @head.log == old @head.log { @head == old @head }
-  claim if fails :damaged(_) { @damage is not none }
-  claim if fails and old @damage is not none { @damage is not none }
+  claim if succeeds { @head.log != old @head.log } else { @head == old @head }
+  claim if fails :damaged(_) or old @damage is not none { @damage is not none }
 
   spare = 1 - @head.log
   @attempt(:write, store => {
@@ -123,6 +123,18 @@ pub fn Store.replace(
     var head = Head {}
     fill(batch => head = store.write_batch(spare, head, batch))
     store.advance_head(Head { ..head, log: spare, compacted_size: head.size })
+  })
+}
+
+// Empties the log that `replace` has left, and so mends any damage to it. The new batches count
+// even if this fails.
+pub fn Store.finish_replacement(edit self) fails StoreError {
+  claim @head == old @head
+  claim if succeeds { @damage is none }
+  claim if fails :damaged(_) { @damage is not none }
+  claim if fails and old @damage is not none { @damage is not none }
+
+  @attempt(:write, store => {
     store.settle()
 
     // Emptying a long log is slow, and now the new one has the only copy.

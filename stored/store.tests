@@ -120,16 +120,21 @@ test "a power cut while the store is being made leaves one that starts" {
   expect stored_batches().is_empty()
 }
 
+fn replace_with(edit store: Store, batch: Str) {
+  store.replace(add => add(batch))
+  store.finish_replacement()
+}
+
 test "a replacement that follows a failed one spares the log that a restart may find" {
   var store = held_store()
   store.append("old")
 
   // The second fault stops the store from settling after the first.
   Disk.failing_changes = [each(0..7), 0]
-  expect store.replace(add => add("new")) fails :disk(_)
+  expect replace_with(edit store, "new") fails :disk(_)
 
   Disk.power_loss_after = each(0..16)
-  store.replace(add => add("newest")) catch :disk(_) {}
+  replace_with(edit store, "newest") catch :disk(_) {}
   Disk.restart(each(0..4))
   expect stored_batches().join(",") is "old" | "new" | "newest"
 }
@@ -170,7 +175,7 @@ test "a holder rereads what's committed, from either log, and keeps its hold" {
   store.append("two")
   expect reread_batches(edit store) == ["one", "two"]
 
-  store.replace(add => add("both"))
+  replace_with(edit store, "both")
   store.append("three")
   expect reread_batches(edit store) == ["both", "three"]
   expect held_store() fails :in_use
