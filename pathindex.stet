@@ -198,7 +198,7 @@ fn PathIndex.prefix_of(self, folder: Str) -> Text fails Refusal {
     is_storable(result) and result == if folder == "/" { "/" } else { folder + "/" }
   }
 
-  @check_kind(folder, :folder)
+  @check_folder(folder)
   proof {
     if folder != "/" { valid_path_can_be_stored(folder) }
   }
@@ -240,7 +240,7 @@ pub fn PathIndex.make_folders(edit self, path: Str) fails Refusal {
     nearest = paths.parent(nearest)
   }
 
-  @check_kind(nearest, :folder)
+  @check_folder(nearest)
   for at, folder in reverse missing {
     spec made = if at == missing.size { nearest } else { missing[at] }
 
@@ -269,11 +269,7 @@ pub fn PathIndex.put(edit self, path: Str, take record: T) -> ignorable T? fails
   claim every other: Text { other == path or @entry(other) == (old self).entry(other) }
 
   spot = @seek(path)
-  if not @is_in_a_folder(path, spot) {
-    check_spelling(path)
-    @check_kind(paths.parent(path), :folder)
-  }
-
+  @check_place(path, spot)
   if @kind_at(path, spot) == :folder { fail Refusal { reason: :not_a_file, path } }
 
   spec (was, entry) = (@tree.items(), Entry<T>.file(record))
@@ -297,7 +293,8 @@ pub fn PathIndex.remove_file(edit self, path: Str) -> ignorable T fails Refusal 
   claim every other: Text { other == path or @entry(other) == (old self).entry(other) }
 
   spot = @seek(path)
-  if @kind_at(path, spot) != :file { @check_kind(path, :file) }
+  kind = @kind_at(path, spot) else fail absence_of(path)
+  if kind != :file { fail Refusal { reason: :not_a_file, path } }
 
   spec was = @tree.items()
   :file(record) = take @tree.remove_at(spot, path) else panic("the file was just found")
@@ -316,7 +313,7 @@ pub fn PathIndex.remove_tree(edit self, folder: Str) fails Refusal {
     }
   }
 
-  @check_kind(folder, :folder)
+  @check_folder(folder)
   if folder == paths.root { fail Refusal { reason: :is_root, path: folder } }
 
   spec was = @tree.items()
@@ -358,12 +355,10 @@ pub fn PathIndex.rename(edit self, from: Str, to: Str) fails Refusal {
   spec was = @tree.items()
   proof stored_path_has_a_place(was, from)
   (source, target) = (@seek(from), @seek(to))
-  if not source.is_found { _ = @existing_kind(from) }
-  is_placed = @is_in_a_folder(to, target)
-  if not is_placed { check_spelling(to) }
+  if not exists_at(from, source) { fail absence_of(from) }
   if from == to { return }
   check_not_inside(from, to)
-  if not is_placed { @check_kind(paths.parent(to), :folder) }
+  @check_place(to, target)
   if @kind_at(to, target) is not none { fail Refusal { reason: :exists, path: to } }
 
   proof parent_gives_a_place(was, to)
@@ -397,8 +392,8 @@ pub fn PathIndex.exchange(edit self, first: Str, second: Str) fails Refusal {
     }
   }
 
-  _ = @existing_kind(first)
-  _ = @existing_kind(second)
+  if @kind(first) is none { fail absence_of(first) }
+  if @kind(second) is none { fail absence_of(second) }
   if first == second { return }
   check_not_inside(first, second)
   check_not_inside(second, first)
@@ -459,6 +454,8 @@ fn attach<T: Owned>(edit tree: Tree<Entry<T>>, path: Str, take detached: Detache
   _ = tree.put(path, entry)
 }
 
+// Finds where a path is, or would go. A change asks its questions of that spot and then acts on it,
+// so that one descent does for both.
 inline fn PathIndex.seek(self, path: Str) -> Spot {
   claim @has_spot(path, result) and not path.bytes.has(0xff)
 
@@ -494,24 +491,39 @@ fn PathIndex.kind_at(self, path: Str, spot: Spot) -> Kind? {
   if path == paths.root { :folder } else { (try @tree.value_at(spot)).kind() }
 }
 
+// This is quicker than `kind_at`, which reads the entry. The root exists without being stored.
+fn exists_at(path: Str, spot: Spot) -> Bool { spot.is_found or path == paths.root }
+
+// Refuses a path that's badly spelled, or whose parent isn't a folder.
+fn PathIndex.check_place(self, path: Str, spot: Spot) fails Refusal {
+  proved require @has_spot(path, spot)
+  claim succeeds == (paths.is_valid(path) and @kind_of(paths.parent_of(path)) == :folder)
+
+  // This nearly always saves reading the whole path, and a second descent to its parent.
+  if @is_in_a_folder(path, spot) { return }
+  check_spelling(path)
+  @check_folder(paths.parent(path))
+}
+
 fn check_not_inside(from: Str, to: Str) fails Refusal {
-  if paths.is_beneath(to, from) { fail Refusal { reason: :inside_itself, path: from } }
+  if not paths.is_beneath(to, from) { return }
+
+  // "/a/../b" only looks as if it were inside "/a", so it's refused for its spelling.
+  check_spelling(to)
+  fail Refusal { reason: :inside_itself, path: from }
 }
 
 fn check_spelling(path: Str) fails Refusal {
   if not paths.is_valid(path) { fail Refusal { reason: :bad_path, path } }
 }
 
-// Only valid paths are stored, so a path that's found doesn't need its spelling checked.
-fn PathIndex.existing_kind(self, path: Str) -> Kind fails Refusal {
-  @kind(path) else {
-    check_spelling(path)
-    fail Refusal { reason: :missing, path }
-  }
+fn PathIndex.check_folder(self, path: Str) fails Refusal {
+  kind = @kind(path) else fail absence_of(path)
+  if kind != :folder { fail Refusal { reason: :not_a_folder, path } }
 }
 
-fn PathIndex.check_kind(self, path: Str, wanted: Kind) fails Refusal {
-  if @existing_kind(path) != wanted {
-    fail Refusal { reason: if wanted == :folder { :not_a_folder } else { :not_a_file }, path }
-  }
+// Says why nothing was found at a path. Only valid paths are stored, so one that's found doesn't
+// need its spelling checked.
+fn absence_of(path: Str) -> Refusal {
+  Refusal { reason: if paths.is_valid(path) { :missing } else { :bad_path }, path }
 }

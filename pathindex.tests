@@ -140,6 +140,14 @@ test "a folder can't move inside itself, but it can take a longer name" {
   expect index.list("/") == ["/ab", "/ab/b", "/ab/b/c"]
 }
 
+test "a rename with several faults is refused for the first" {
+  var index = index_of(["/a/b"])
+  expect index.rename("/c", "d") fails Refusal { reason: :missing, path: "/c" }
+  expect index.rename("/c", "/c") fails Refusal { reason: :missing, path: "/c" }
+  expect index.rename("/a", "/a/../c") fails Refusal { reason: :bad_path, path: "/a/../c" }
+  expect index.rename("/a", "/a/c/d") fails Refusal { reason: :inside_itself, path: "/a" }
+}
+
 test "a rename replaces nothing, and makes no folder" {
   var index = index_of(["/a/file", "/b/file"])
   index.make_folders("/empty")
