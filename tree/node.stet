@@ -10,7 +10,7 @@ type Branch<V: Owned> { bounds: Bounds, children: List<Child<V>> }
 type Child<V: Owned> { lift: Size, node: Node<V>, prefix: ProofOnly<List<u8>> }
 
 // The keys from `low` up to, but not including, `high`. A node doesn't store its own range, so
-// that's passed down to it.
+// that's passed down to it. Claims say the same with a Span, which owns its bytes.
 type Range { low: [u8], high: [u8] }
 
 const after_every_key: [u8] = [0xff]

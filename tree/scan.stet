@@ -30,8 +30,8 @@ internal fn Tree.scan<V: Owned, E>(
   }
 
   var key = List<u8>()
-  span = Range { low: prefix, high: past(prefix) }
-  @root.scan(span, reach, edit key, edit listing, visit, proof_only(all_keys()))
+  contents = Range { low: prefix, high: past(prefix) }
+  @root.scan(contents, reach, edit key, edit listing, visit, proof_only(all_keys()))
 }
 
 // Visits every node, so it takes time in proportion to the tree's size.
@@ -65,73 +65,76 @@ spec fn overlaps(span: Span, prefix: [u8]) -> Bool {
 }
 
 // `key` begins as all that was lifted above this node, and each whole key is put together in it.
-// `span` is `everything()` once the whole prefix has been lifted.
+// `contents` is the range of the keys that have the prefix, so it's `everything()` once all of that
+// has been lifted. `span` is the node's own range, which only the proof needs.
 fn Node.scan<V: Owned, E>(
   self,
-  span: Range,
+  contents: Range,
   reach: Reach,
   edit key: List<u8>,
   edit listing: Listing<V>,
   visit: fn([u8], V) fails E,
-  range: ProofOnly<Span>,
+  span: ProofOnly<Span>,
 ) fails E {
-  proved require @fits(range) and overlaps(range, span.low)
-  proved require span.span() == beneath(span.low) and is_folder(span.low) and is_storable(span.low)
+  proved require @fits(span) and overlaps(span, contents.low)
+  proved require contents.span() == beneath(contents.low)
+    and is_folder(contents.low)
+    and is_storable(contents.low)
   claim if succeeds { key.starts_with(old key) }
   claim if succeeds {
-    listing.seen == old listing.seen + prefixed(old key, wanted(@items(), span.low, reach))
+    listing.seen == old listing.seen + prefixed(old key, wanted(@items(), contents.low, reach))
   }
 
   spec (lifted, seen) = (key, listing.seen)
   lifted_size = key.size
-  proof node_can_be_searched(self, range)
+  proof node_can_be_searched(self, span)
   match self {
     :leaf(leaf) => {
-      is_whole = span.low.is_empty()
-      first = if is_whole { 0 } else { leaf.count_before(span.low) }
-      end = if is_whole { leaf.count() } else { leaf.count_before(span.high) }
-      proof wanted_are_between(leaf.items(), range, span.low, reach, first, end)
-      no_slash_from = if reach is :shallow { span.low.size } else { none }
+      is_whole = contents.low.is_empty()
+      first = if is_whole { 0 } else { leaf.count_before(contents.low) }
+      end = if is_whole { leaf.count() } else { leaf.count_before(contents.high) }
+      proof wanted_are_between(leaf.items(), span, contents.low, reach, first, end)
+      no_slash_from = if reach is :shallow { contents.low.size } else { none }
       leaf.scan(first, end, no_slash_from, edit key, edit listing, visit)
     }
     :branch(branch) => {
-      first = branch.bounds.count_through(span.low)
-      end = branch.bounds.count_before(span.high) + 1
-      proof others_are_unwanted(branch.value, range, span.low, reach, first, end)
+      first = branch.bounds.count_through(contents.low)
+      end = branch.bounds.count_before(contents.high) + 1
+      proof others_are_unwanted(branch.value, span, contents.low, reach, first, end)
       for at in first..end {
         invariant key.starts_with(lifted)
         invariant listing.seen
-          == seen + prefixed(lifted, wanted(items_of(branch.children[..at]), span.low, reach))
+          == seen + prefixed(lifted, wanted(items_of(branch.children[..at]), contents.low, reach))
 
         child = branch.children[at]
         spec before = items_of(branch.children[..at])
         proof {
-          scan_goes_down(child, branch.part(range, at), span.low, reach)
+          scan_goes_down(child, branch.part(span, at), contents.low, reach)
           items_around(branch.children, at)
           lists.prefix_spreads(
             lifted,
-            wanted(before, span.low, reach),
-            wanted(child.items(), span.low, reach),
+            wanted(before, contents.low, reach),
+            wanted(child.items(), contents.low, reach),
           )
           lists.prefixes_add_up(
             lifted,
             child.prefix,
-            wanted(child.node.items(), skip(span.low, child.lift), reach),
+            wanted(child.node.items(), skip(contents.low, child.lift), reach),
           )
         }
 
-        if reach is :shallow and child.lift > span.low.size { continue }
+        if reach is :shallow and child.lift > contents.low.size { continue }
         key.truncate(lifted_size)
         key.extend(branch.bounds.get(max(at - 1, 0))[..child.lift])
         prove key == lifted + child.prefix
-        inner = span.without(min(child.lift, span.low.size))
+        inner = contents.without(min(child.lift, contents.low.size))
         child.node.scan(
           inner,
           reach,
           edit key,
           edit listing,
           visit,
-          proof_only(branch.part(range, at).without(child.lift)),
+          proof_only(branch.part(span, at).without(child.lift)),
         )
       }
     }
