@@ -44,33 +44,42 @@ pub inline fn pad(key: [u8], room: [u8]) -> [u8] {
 pub inline fn Window.of(padded: [u8], from: Size) -> Window {
   claim from <= padded.size and result.bytes == start_of(padded[from..])
 
-  Window { bytes: gather(padded, from, 0) }
+  Window { bytes: gather(padded, from, :forward) }
 }
 
 pub inline fn Mirror.of(padded: [u8], from: Size) -> Mirror {
   claim from <= padded.size and result.text() == start_of(padded[from..])
 
-  Mirror { bytes: gather(padded, from, 63) }
+  Mirror { bytes: gather(padded, from, :backward) }
 }
 
-// Returns the bytes from `padded[from]` on, each at its position xor `flip`. They can't be read
+// A position xor `flip` is where its byte comes from. A window's width is a power of two, so
+// flipping all of a position's bits counts it from the other end, with no branch.
+table Direction | flip: u8 {
+  forward       | 0
+  backward      | width - 1
+}
+
+// Returns a window's worth of bytes from `padded[from]` on, in either direction. They can't be read
 // past the key's end, so they're read from further back and then shifted.
-inline fn gather(padded: [u8], from: Size, flip: u8) -> [u8; width] {
+inline fn gather(padded: [u8], from: Size, direction: Direction) -> [u8; width] {
   require padded.size >= width, from <= padded.size
-  claim if flip == 0 {
+  claim if direction is :forward {
     every at in 0..width { result[at] == (padded.get(from + at) else 0) }
   }
 
-  claim if flip == 63 {
-    every at in 0..width { result[at] == (padded.get(from + 63 - at) else 0) }
+  claim if direction is :backward {
+    every at in 0..width { result[at] == (padded.get(from + width - 1 - at) else 0) }
   }
 
   start = min(from, padded.size - width)
   var source = [u8(0); width], bytes = [u8(0); width]
   for at in 0..width { source[at] = padded[start + at] }
   for at in 0..width {
-    position = (u8(at) ^ flip) +% u8.wrap(from - start)
-    byte = source[Int(position & 63)]
+    position = (u8(at) ^ direction.flip) +% u8.wrap(from - start)
+
+    // Each lane reads some byte, even past the end, so that the loop can be one shuffle.
+    byte = source[Int(position & (width - 1))]
     bytes[at] = if position < width { byte } else { 0 }
   }
 
