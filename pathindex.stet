@@ -495,7 +495,7 @@ fn PathIndex.kind_at(self, path: Str, spot: Spot) -> Kind? {
 fn exists_at(path: Str, spot: Spot) -> Bool { spot.is_found or path == paths.root }
 
 // Refuses a path that's badly spelled, or whose parent isn't a folder.
-fn PathIndex.check_place(self, path: Str, spot: Spot) fails Refusal {
+inline fn PathIndex.check_place(self, path: Str, spot: Spot) fails Refusal {
   proved require @has_spot(path, spot)
   claim succeeds == (paths.is_valid(path) and @kind_of(paths.parent_of(path)) == :folder)
 
