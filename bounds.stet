@@ -1,4 +1,5 @@
-// A branch's bounds, in order. None may hold a NUL, and no key may start with 64 bytes of 0xff.
+// A branch's bounds, in order. None may hold a NUL, and a key that's searched for may have 0xff
+// only as its last byte.
 
 part proofs/bounds
 

@@ -127,23 +127,12 @@ pub proof fn positions_part<V: Owned>(items: [Item<V>], span: Span, first: Int, 
   position_parts(items[first..], span.high, end - first)
 }
 
-pub proof fn nothing_lies_anywhere<V: Owned>(items: [Item<V>], span: Span) {
-  require items.size == 0
-  claim lie_in(items, span)
-}
-
 pub proof fn joins_in_order<V: Owned>(a: [Item<V>], b: [Item<V>], span: Span, bound: [u8]) {
   require lie_in(a, Span { low: span.low, high: bound }),
     lie_in(b, Span { low: bound, high: span.high })
   require not bound.less(span.low), not span.high.less(bound)
   claim lie_in(a + b, span) and is_sorted(a + b)
   claim is_position(a + b, bound, a.size)
-}
-
-pub proof fn parts_in_order<V: Owned>(items: [Item<V>], span: Span, bound: [u8], at: Int) {
-  require lie_in(items, span), is_position(items, bound, at)
-  claim lie_in(items[..at], Span { low: span.low, high: bound })
-  claim lie_in(items[at..], Span { low: bound, high: span.high })
 }
 
 pub proof fn prefix_keeps_items<V: Owned>(prefix: [u8], items: [Item<V>], span: Span) {
@@ -190,21 +179,6 @@ pub proof fn splice_keeps_order<V: Owned>(
   (first, end) = (rank(items, span.low), rank(items, span.high))
   positions_part(items, span, first, end)
   joins_in_order(items[..first] + middle, items[end..], outer, span.high)
-}
-
-// Where a key is among items that have one node's in their middle.
-pub proof fn position_in_the_middle<V: Owned>(
-  a: [Item<V>],
-  prefix: [u8],
-  middle: [Item<V>],
-  b: [Item<V>],
-  key: [u8],
-  at: Int,
-) {
-  require is_position(middle, key, at)
-  require every item in a { item.key.less(prefix + key) }
-  require every item in b { not item.key.less(prefix + key) }
-  claim is_position(a + prefixed(prefix, middle) + b, prefix + key, a.size + at)
 }
 
 // A splice within one node's span is a splice of just its items.

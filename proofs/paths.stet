@@ -52,14 +52,6 @@ pub proof fn parent_is_nearest(path: [u8]) {
 
 pub proof fn root_is_not_spelled() { claim not is_spelled(root) }
 
-// A folder that has a path in it has a valid path itself.
-pub proof fn folder_is_spelled(folder: [u8], path: [u8]) {
-  require is_spelled(path), encloses(folder, path)
-  claim is_spelled(folder) and folder != root
-
-  spelling_parts(path, folder.size)
-}
-
 pub proof fn moved_path_is_spelled(path: [u8], from: [u8], to: [u8]) {
   require is_spelled(from), is_spelled(to), lies_within(path, from)
   claim is_spelled(moved(path, from, to)) == is_spelled(path)
