@@ -1,8 +1,20 @@
 # pathindex
 
-A file index, as a Stet package, which lives in memory and can be kept on disk too. Every file and folder is in one ordered tree, keyed by its whole path. So a deep file opens in one descent, and a folder of a million files is renamed in microseconds.
+This Stet package is a file index for a server that opens deeply buried files and swaps whole site trees. It keeps a record of your choosing for each file, in one ordered tree that's keyed by whole path. So a deep file opens in one search, and a folder of a million files is renamed in microseconds.
 
-Add it to a program with `stet add DIR local/pathindex`, where DIR is this folder.
+A `PathIndex` lives in memory. A `StoredIndex` has the same calls, and also keeps itself in a folder on the disk, its *store*, so that it comes back after a restart or a crash.
+
+## Try it
+In an empty folder, make a program and add the package to it. In place of /path/to/pathindex, write the folder that holds this file.
+
+```sh
+stet new site tool empty
+cd site
+stet add /path/to/pathindex local/pathindex
+```
+
+### An index in memory
+Replace src/main.stet with this program, which uploads a site and then renames it to make it live.
 
 ```stet
 import local/pathindex { PathIndex }
@@ -18,29 +30,20 @@ fn main() {
 }
 ```
 
-A `PathIndex<T>` keeps a T for each file, such as its contents or where they're stored. Keep contents in a Text, a List or a Box, which a rename leaves where they are. An array is part of the record itself, and a rename may move the bytes of a few thousand records. demo/main.stet swaps two releases of a site: `stet build demo/main.stet -o tmp/demo && tmp/demo`.
+Run it, and it prints the file and the site's paths.
 
-| Call | What it does |
-|-|-|
-| `open(path)` | Returns a file's record, or none. |
-| `kind(path)` | Returns `:file`, `:folder` or none. |
-| `list(folder)` | Returns every path beneath a folder, in byte order. |
-| `walk(folder, visit)` | Visits those paths and their entries, without collecting them. |
-| `children(folder)` | Returns just the paths that are directly in a folder. |
-| `make_folders(path)` | Makes a folder, and any that are missing above it. |
-| `put(path, record)` | Stores a file in a folder that exists, and returns the record that it replaces. |
-| `rename(from, to)` | Moves a file or a whole folder to a path that's free, in a folder that exists. |
-| `exchange(first, second)` | Has two files or folders trade places. |
-| `remove_file(path)` | Removes a file, and returns its record. |
-| `remove_tree(folder)` | Removes a folder and everything beneath it. |
-| `size` | Counts the files and folders, apart from the root. |
+```sh
+stet run
+```
 
-A path is spelled like `/a/b`, with no slash at its end, no NUL, and no empty, `.` or `..` name. A call that can't be done fails with a `Refusal`, which has a reason and the path at fault.
+```text
+the file's contents
+/www/live/css
+/www/live/css/main.css
+```
 
-Names and paths can be any length, so limit the paths that strangers choose. The time that `make_folders` takes grows with the square of the depth: 30 ms for 2,000 new levels, and 13 s for 40,000. A path of 1 MB can take 1 GB of memory. Renames can lengthen paths without limit, even with short arguments.
-
-## Keeping it on disk
-A `StoredIndex<T>` lives in a folder, its store, and comes back after a restart or a crash. To use one, put the line `may use files` below the package's entry in your package.stet. A program that only uses `PathIndex` needs no grant.
+### An index on the disk
+Now replace src/main.stet with this program, which swaps a new release for the live one and commits the swap.
 
 ```stet
 import grants
@@ -61,9 +64,62 @@ fn main() {
 }
 ```
 
-It prints "nothing is live yet" the first time, and "the home page" after that. A record can be a number, a text, or a type of yours with a line such as `Page is Bytes` (`stet doc BYTES`). What that line skips isn't stored.
+A stored index needs two more lines in your package.stet. The package's entry needs `may use files` below it, and your program's `limits` need `may edit ./site-index`. That entry is at the end of the file, so these commands add both.
 
-A stored index has all the calls above, which work in memory, and these. Its `index` field is the `PathIndex`, for code that only reads.
+```sh
+echo "  may use files" >> package.stet
+stet needs --fix
+```
+
+Run the program twice. The second run finds what the first one committed.
+
+```sh
+stet run
+stet run
+```
+
+```text
+nothing is live yet
+the home page
+```
+
+## What's proved, and what's only tested
+**The answers of the index in memory are proved.** `open` returns the record that was last put or moved there, in one descent. `list` and `children` return exactly the paths in their folder, in order. Each change is accepted exactly when it should be, and affects just the paths that it's about. One that's refused changes nothing. A folder never gets inside itself, and no record is ever copied.
+
+Those proofs are about calls that return, with sample types of record. The rest is only tested: that no call panics or loops forever, that the tree stays balanced, that a rename touches only the nodes near its cuts, what `walk` visits, and which reason a refusal gives.
+
+**That a stored index survives a restart or a crash is only tested,** on a simulated disk that fails and by killing real programs. So are the answers of its calls, that a discard brings back the last commit, that damage and a second holder are noticed, and that backups work.
+
+Some of its bookkeeping is proved. A commit hands the store exactly the changes that are waiting, and forgets them only if it succeeds. A change or a discard that fails leaves the index as it was. Once damage has been reported, no commit of changes succeeds until a compaction or a discard has.
+
+The last two sections give [the proofs](#the-proofs-in-detail) and [the tests](#the-tests-in-detail) in detail. Before those come the calls of [an index](#using-an-index) and of [a stored index](#using-a-stored-index), [what can go wrong with a store](#looking-after-a-store), and [the timings](#speed-and-memory).
+
+## Using an index
+A `PathIndex<T>` keeps a T for each file, such as its contents or where they're stored. Keep contents in a Text, a List or a Box, which a rename leaves where they are. An array is part of the record itself, and a rename may move the bytes of a few thousand records. A program that only uses `PathIndex` needs no grant.
+
+| Call | What it does |
+|-|-|
+| `open(path)` | Returns a file's record, or none. |
+| `kind(path)` | Returns `:file`, `:folder` or none. |
+| `list(folder)` | Returns every path beneath a folder, in byte order. |
+| `walk(folder, visit)` | Visits those paths and their entries, without collecting them. |
+| `children(folder)` | Returns just the paths that are directly in a folder. |
+| `make_folders(path)` | Makes a folder, and any that are missing above it. |
+| `put(path, record)` | Stores a file in a folder that exists, and returns the record that it replaces. |
+| `rename(from, to)` | Moves a file or a whole folder to a path that's free, in a folder that exists. |
+| `exchange(first, second)` | Has two files or folders trade places. |
+| `remove_file(path)` | Removes a file, and returns its record. |
+| `remove_tree(folder)` | Removes a folder and everything beneath it. |
+| `size` | Counts the files and folders, apart from the root. |
+
+A path is spelled like `/a/b`, with no slash at its end, no NUL, and no empty, `.` or `..` name. A call that can't be done fails with a `Refusal`, which has a reason and the path at fault.
+
+**Limit the paths that strangers choose,** since names and paths can be any length. The time that `make_folders` takes grows with the square of the depth: 30 ms for 2,000 new levels, and 13 s for 40,000. A compacted store has every path in full, so those 40,000 levels would take 1.6 GB there. A path of 1 MB can take 1 GB of memory. Renames can lengthen paths without limit, even with short arguments.
+
+demo/main.stet is a longer example, which swaps two releases of a site. To run it, use `stet build demo/main.stet -o tmp/demo && tmp/demo` in the package's folder.
+
+## Using a stored index
+A `StoredIndex<T>` has all the calls above, which work in memory, and these. Its `index` field is the `PathIndex`, for code that only reads.
 
 | Call | What it does |
 |-|-|
@@ -81,8 +137,13 @@ A stored index has all the calls above, which work in memory, and these. Its `in
 | `:disk(error)` | The disk failed or is full, or the store is [disturbed](#when-its-files-are-disturbed) in a way that isn't damage. The index keeps its changes, and the next successful commit stores them all, unless they're discarded. A restart before either may find the failed commit, but only whole. |
 | `:in_use` | Another index holds the store, in this program or another. |
 | `:damaged(damage)` | It gives the file, the offset and what's wrong. A start leaves the store untouched. A running index keeps its changes, and every commit of them fails until a compaction or a discard succeeds. |
-| `:unreadable_record(path)` | A stored record isn't a T, even if it has been replaced since the last compaction. The store is left untouched. |
+| `:unreadable_record(path)` | A stored record isn't a T, even if it has been replaced or removed since the last compaction. The store is left untouched. |
 | `:unwritable_record(path)` | `put` was given a record that can't be turned into bytes and back, such as one that nests over 256 levels deep. Nothing has changed. |
+
+### Record types
+A record can be a number, a text, or a type of yours with a line such as `Page is Bytes` (`stet doc BYTES`). What that line skips isn't stored.
+
+**A record type that holds versioned records needs `is_saved = true`,** as in `Site is Bytes { is_saved = true }`. Without it, the records inside aren't upgraded when the store is read (`stet doc HOW.migrate`).
 
 ### Discarding
 When a deploy goes wrong halfway, call `discard()`, so that the next commit doesn't store half of it. It undoes every change that's waiting, whichever site it was for, so finish one deploy before you begin another.
@@ -91,24 +152,17 @@ It builds the index again from the store, so each record comes back as a start w
 
 If it can't finish, it fails as a start would, with `:disk`, `:damaged` or `:unreadable_record`. The index then keeps all its changes, so **discard again before the next commit.**
 
-- **Time.** With no changes, it returns at once and doesn't touch the disk, unless damage has been found. Otherwise it takes about as long as a start, however few the changes are, since it reads the whole log. That's about a third of a second for a million files, in test/discard_million.stet, and longer if the log has grown since it was compacted. A `shared type` that holds the index answers nobody meanwhile. A start or a discard repeats every slow call since the last compaction, so very many renames or exchanges are a reason to compact, however few bytes they take.
-- **Memory.** Until it's done, it holds both the changed index and the one that it's building, and the bytes of one commit at a time. For the million files below, a program's peak goes from 86 MB to 168 MB once they're compacted, and from 175 MB to 259 MB while they're one commit. Nothing is kept for it between discards, so other calls cost no more.
+With no changes, a discard returns at once and doesn't touch the disk, unless damage has been found. Otherwise **it takes about as long as a start,** however few the changes are, since it reads the whole log. A `shared type` that holds the index answers nobody meanwhile. Until it's done, it holds both the changed index and the one that it's building, and the bytes of one commit at a time.
 
+A start or a discard repeats every slow call since the last compaction. So very many renames or exchanges are a reason to compact, however few bytes they take.
+
+## Looking after a store
 ### Crashes and damage
 The store is a log of the changes, and a small *head* that says how much of the log has been committed. A commit syncs its changes, and then each of the head's two copies in turn. A compaction fills a second log, turns the head to it, and empties the first.
 
 **Whatever lies beyond the committed log is taken for a crash's leftovers, and so is one unreadable copy of the head.** A start drops those quietly, and doesn't read the gap between the two copies, so damage there isn't reported, but it loses no successful commit. A changed byte in the committed log is damage, even in the last commit. So are two unreadable copies of the head, and a file that's missing or cut short, except for a missing log that held nothing committed, which a start makes again. The checksums are CRC-32C, which is no defense against someone who means harm. A store that has lost all its data and its head looks new, and one that's restored from a backup looks as it did then.
 
 A start rewrites 41 bytes in place, so that what it found is sure to stay. So it needs a disk that it can write, and a copy-on-write file system may refuse that when it's full.
-
-These are the times of test/stored_million.stet and slow/start.stet, built by `stet build`, for a million files with paths of about 80 bytes, on a disk that syncs in 0.1 ms. Compacted, they take 93 MB. That has every path in full, so the 40,000 levels above would take 1.6 GB.
-
-| | Time |
-|-|-|
-| Commit the million | 0.1 s |
-| Commit a rename, an exchange or a removal of them, which writes about 100 bytes in three syncs | 0.4 to 0.8 ms |
-| Compact | 0.2 s |
-| Start once compacted, or put them afresh in memory | 0.5 s |
 
 ### When its files are disturbed
 A store's files are pathindex.head, and the two logs pathindex.0 and pathindex.1. A start fails with `:in_use` for as long as any of the holder's three is still in place. This is what a running index does if something else changes them.
@@ -127,12 +181,12 @@ A store's files are pathindex.head, and the two logs pathindex.0 and pathindex.1
 - A package can't look inside a folder that has moved, so it goes by the folder's time of modification. It misses a change there that leaves that time as it was.
 
 ### Backing up and restoring
-To back up a running store, **copy its head first,** and then its logs, into a new folder. In name order the head comes last, and by then it counts commits that the copied log lacks.
+To back up a running store, **copy its head first,** and then its logs, into a new folder. In name order the head comes last, and by then it counts commits that the copied log lacks. These commands back up the store of the example above.
 
 ```sh
 mkdir backup
-cp store/pathindex.head backup
-cp store/pathindex.[01] backup
+cp site-index/pathindex.head backup
+cp site-index/pathindex.[01] backup
 ```
 
 The backup starts as one whole commit, no older than the last that succeeded before the backup began. A compaction during the copying can spoil it. So, rarely, can a commit that comes while the head is half read. Its start then refuses it as `:damaged`, so start an index on each backup to check it, and make another if that fails. Hard links are no backup, since the store changes its files in place.
@@ -140,8 +194,8 @@ The backup starts as one whole commit, no older than the last that succeeded bef
 To restore one, stop the program that holds the store, and then:
 
 ```sh
-mv store store.old
-cp -R backup store
+mv site-index site-index.old
+cp -R backup site-index
 ```
 
 **Restore a store's files together, with no holder.** Restoring an old head alone erases the later commits.
@@ -153,6 +207,7 @@ An open mostly waits for memory, so the nodes are laid out to need few reads.
 - A branch compares 64 bytes of the path at once, with three of its bounds at a time. It uses AVX-512 if it's there, and opens take about a fifth longer with just AVX2.
 - A leaf has a small hash table of its names, which leads to one slot with both the name and the record. Neighboring slots share one copy of their folder's path.
 
+## Speed and memory
 slow/day.stet plays an edge server's day on a million files, with paths of about 100 bytes and records of two Ints: `stet build slow/day.stet -o tmp/day && tmp/day`. These are its times on one core of a shared Xeon, where they vary by a quarter from run to run. The index then takes 55 MB once it's loaded, and under 65 MB by the day's end. Names of over 23 bytes, such as UUIDs, can double that.
 
 | | How many | Time for each |
@@ -166,7 +221,18 @@ slow/day.stet plays an edge server's day on a million files, with paths of about
 
 Those are mostly on nodes that have left the cache. In test/million.stet, an open among 1,000 hot files takes 0.12 µs, a repeated rename 3 to 9 µs, and a walk 14 ns for each path. An open takes two or three times as long where hundreds of neighboring files have the same name, or names that only differ after 64 bytes. A development build runs the vector code a lane at a time, and is over ten times slower.
 
-## What's proved
+For a stored index, these are the times of test/stored_million.stet and slow/start.stet, built by `stet build`, for a million files with paths of about 80 bytes, on a disk that syncs in 0.1 ms. Compacted, they take 93 MB.
+
+| | Time |
+|-|-|
+| Commit the million | 0.1 s |
+| Commit a rename, an exchange or a removal of them, which writes about 100 bytes in three syncs | 0.4 to 0.8 ms |
+| Compact | 0.2 s |
+| Start once compacted, or put them afresh in memory | 0.5 s |
+
+A discard of a million files takes about a third of a second in test/discard_million.stet, and longer if the log has grown since it was compacted. For the files in the table, it takes a program's peak memory from 86 MB to 168 MB once they're compacted, and from 175 MB to 259 MB while they're one commit. Nothing is kept for it between discards, so other calls cost no more.
+
+## The proofs in detail
 These are proved of `PathIndex`, the index in memory. The proofs are about the code that runs, including its vector searches and hash tables.
 - **Opening.** `open` returns the record that was last put at a path or moved there, and none if there's none. `kind` says what's there. An open searches at most one branch for each level of the tree and then one leaf, and allocates nothing.
 - **Listing.** `list` returns exactly the paths beneath its folder, and `children` exactly those directly in it, in byte order and each once. They succeed exactly when the folder exists.
@@ -197,7 +263,8 @@ Of a stored index, less is proved. **That a commit survives a restart, and that 
 - They're about calls that return. The tree's indexes and sums, and that a leaf has room, are checked as it runs, so a slip there would panic. That no call panics or loops forever is only tested.
 - Each call is proved for a sample type of record, such as Int or Text, and not for yours. The claims compare records with `==`, so they can't be proved for a record that holds a float. The code never compares records, and a program that uses the package needn't prove anything.
 
-## What's only tested
+## The tests in detail
+Each of these is only tested. To run the proofs and the tests, use `stet prove` and `stet test --scripts` in the package's folder.
 - Which reason and path a refusal gives. Every call is compared with a plain model of a file system over random runs, with tiny nodes and with real ones, and on 60,000 files while real branches split and merge.
 - That `walk` hands its closure the paths that `list` returns, with their entries. The scan that they share is proved.
 - That the tree stays balanced, with all that each node's range allows lifted out of it. A slip there could make a call slow or make it panic, but couldn't give a wrong answer.
@@ -205,4 +272,5 @@ Of a stored index, less is proved. **That a commit survives a restart, and that 
 - That a discard brings back exactly the last commit, that no restart finds what it undid, that it keeps the store, and that it leaves the disk alone when there's nothing to undo. Discards are among the steps of the random runs and the real programs below.
 - What a stored index finds when it starts: that paths and records come back exactly, that a crash never leaves a mixture, and that damage and a second holder are refused. So is that its calls give `PathIndex`'s answers. It's compared with an index in memory over random runs on a simulated disk, with failed writes and syncs, kills and torn power cuts. test/holders.py kills real programs as they commit, compact and discard. No real power has been cut, and it relies on the disk to keep what it has synced.
 - What happens when a store's files are disturbed. Each is removed or replaced, and each log is cut, between calls and in the middle of them, on a simulated disk. test/disturbed.stet replaces them on a real one.
-- That a backup starts as one recent commit or is refused. test/backups.py runs the commands above beside a real program, and tests/backups.tests tries other timings.
+- That a backup starts as one recent commit or is refused. test/backups.py runs the commands above beside a real program, and stored/simulated/backup_timings.tests tries other timings.
+- That the examples in this file run as they're shown. test/readme.py follows them from an empty folder.

@@ -17,7 +17,7 @@ import local/pathindex/stored { StoredIndex }
 
 fn main() {
   [command] = Env.args() else panic("give one of count, compact and read")
-  var index = StoredIndex<Text>.start(grants.writable("./store")) catch :damaged(_) {
+  var index = StoredIndex<Text>.start(grants.writable("./site-index")) catch :damaged(_) {
     return Console.print("damaged")
   }
 
@@ -41,7 +41,8 @@ fn main() {
 """
 
 with open("README.md") as readme:
-    commands = re.findall(r"```sh\n(.*?)```", readme.read(), re.DOTALL)
+    _, section = readme.read().split("### Backing up and restoring")
+commands = re.findall(r"```sh\n(.*?)```", section, re.DOTALL)
 assert len(commands) == 2, "README.md should show how to back up a store, and how to restore one"
 back_up, restore = commands
 
@@ -95,12 +96,12 @@ def check_backups(command):
             assert found == [found[0]] * 2, f"a backup has {found}"
             assert int(found[0]) >= oldest_allowed, f"a backup has {found}, after {oldest_allowed}"
         shutil.rmtree("backup")
-        shutil.rmtree("store.old")
-    shutil.rmtree("store")
+        shutil.rmtree("site-index.old")
+    shutil.rmtree("site-index")
     print(f"{command}: {refused} of 20 backups were refused")
 
 
-with importing_program(COUNTER, stores=["./store"]):
+with importing_program(COUNTER, stores=["./site-index"]):
     stet("build", "src/main.stet", "-o", "counter")
     check_backups("count")
     check_backups("compact")

@@ -81,3 +81,25 @@ test "a discard resets what a record doesn't store, unless it has nothing to und
   index.discard()
   expect index.open("/f") == Page { title: "home", hits: 0 }
 }
+
+data PriceV1 is Bytes { dollars: u32 }
+data Price { cents: Int }
+
+Price is Bytes {
+  version = 2
+  fn upgrade(take old: PriceV1) -> Price { Price { cents: Int(old.dollars) * 100 } }
+}
+
+data EarlierProduct { price: PriceV1 }
+EarlierProduct is Bytes { is_saved = true }
+
+data Product { price: Price }
+Product is Bytes { is_saved = true }
+
+test "a versioned record is upgraded inside one that says is_saved" {
+  var index = StoredIndex<EarlierProduct>.start(grants.writable("store"))
+  index.put("/f", EarlierProduct { price: PriceV1 { dollars: 3 } })
+  index.commit()
+  _ = take index
+  expect StoredIndex<Product>.start(grants.writable("store")).open("/f")?.price.cents == 300
+}
